@@ -1,5 +1,4 @@
-fn key(name: Str) -> Key { Key.read(name) else panic("{name} isn't a key") }
-fn range(text: Str) -> Range { Range.read(text) else panic("{text} isn't a range") }
+import ./samples { key, range }
 
 fn sung(written: Str, melody: Str, voice: Str) -> Part {
   Part { written: key(written), vocal: Vocal { melody: range(melody), voice: range(voice) } }

@@ -1,4 +1,4 @@
-fn key(name: Str) -> Key { Key.read(name) else panic("{name} isn't a key") }
+import ./samples { key }
 
 test "the usual table favors close keys" {
   usual = Costs.usual()

@@ -1,0 +1,34 @@
+// Values for other tests to start from.
+import ./music { Key, Meter, Range, Tempo }
+import ./songbook { Singer, Singing, Song, Songbook }
+
+pub fn key(name: Str) -> Key { Key.read(name) else panic("{name} isn't a key") }
+pub fn range(text: Str) -> Range { Range.read(text) else panic("{text} isn't a range") }
+pub fn meter(text: Str) -> Meter { Meter.read(text) else panic("{text} isn't a meter") }
+
+pub fn kolo(title: Str, written: Str, tempo: Tempo) -> Song {
+  Song { title, key: key(written), meter: meter("2/4"), tempo }
+}
+
+fn sung(title: Str, written: Str, signature: Str, tempo: Tempo, singer: Str, melody: Str) -> Song {
+  singing = Singing { singer, melody: range(melody) }
+  Song { title, key: key(written), meter: meter(signature), tempo, singing }
+}
+
+// Mira can sing Ajde Jano in Bm to Em, and Zoran can sing Đurđevdan only in Gm or G#m. The Aria
+// is too wide for her.
+pub fn small_songbook() -> Songbook {
+  Songbook {
+    singers: [
+      Singer { name: "Mira", range: range("A3-D5") },
+      Singer { name: "Zoran", range: range("G2-C#4") },
+    ],
+    songs: [
+      sung("Ajde Jano", "Dm", "7/8", 120, "Mira", "C4-C5"),
+      sung("Aria", "C", "4/4", 80, "Mira", "C4-C6"),
+      sung("Đurđevdan", "Am", "4/4", 100, "Zoran", "A3-D5"),
+      kolo("Moravac", "G", 130),
+      kolo("Užičko kolo", "A", 140),
+    ],
+  }
+}

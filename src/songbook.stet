@@ -1,0 +1,89 @@
+// The band's singers, and the songs that it knows. Each is known by its name.
+import unicode
+import ./jolts { Pulse }
+import ./music { Key, Meter, Range, Tempo }
+import ./refusal { Refusal }
+
+pub type Name = Text where not it.is_blank(), "can't be blank"
+
+pub data Singer { name: Name, range: Range }
+
+// `melody` is the tune's range in the song's written key.
+pub data Singing { singer: Name, melody: Range }
+
+// An instrumental has no `singing`.
+pub data Song { title: Name, key: Key, meter: Meter, tempo: Tempo, singing: Singing? = none }
+
+pub data Songbook { singers: List<Singer> = [], songs: List<Song> = [] }
+
+pub fn Song.pulse(self) -> Pulse { Pulse { meter: @meter, tempo: @tempo } }
+
+pub fn Songbook.singer(self, name: Str) -> Singer? {
+  claim if result is some(singer) { singer.name == name and @singers.has(singer) }
+
+  @singers.first_where(singer => singer.name == name)
+}
+
+pub fn Songbook.song(self, title: Str) -> Song? {
+  claim if result is some(song) { song.title == title and @songs.has(song) }
+
+  @songs.first_where(song => song.title == title)
+}
+
+// Fails unless each name means one singer or song, and every song's singer is listed.
+pub fn Songbook.check(self) {
+  var names = Set<Text>(), titles = Set<Text>()
+  for singer in @singers {
+    if not names.add(unicode.name_key(singer.name)) { fail Refusal.repeated_singer(singer.name) }
+  }
+
+  for song in @songs {
+    if not titles.add(unicode.name_key(song.title)) { fail Refusal.repeated_song(song.title) }
+    if song.singing is some(singing) and @singer(singing.singer) is none {
+      fail Refusal.missing_singer(song.title, singing.singer)
+    }
+  }
+}
+
+// Adds a singer, or replaces the one at a position, whose songs then follow any change of name.
+pub fn Songbook.put_singer(edit self, replacing: Size?, singer: Singer) {
+  at = replacing else return @singers.push(singer)
+  old_name = replace(edit @singers[at], singer).name
+  for edit song in @songs {
+    if edit song.singing is some(singing) and singing.singer == old_name {
+      singing.singer = singer.name
+    }
+  }
+}
+
+// Adds a song, or replaces the one at a position. The songs are kept in order of title.
+pub fn Songbook.put_song(edit self, replacing: Size?, song: Song) {
+  if replacing is some(at) { @songs[at] = song } else { @songs.push(song) }
+  @songs.sort_by(listed => plain_spelling(listed.title))
+}
+
+// The positions of the songs whose titles contain this text. A title that's all of it comes first.
+pub fn Songbook.search(self, typed: Str) -> List<Size> {
+  wanted = plain_spelling(typed)
+  var exact = List<Size>(), partial = List<Size>()
+  for at, song in @songs {
+    title = plain_spelling(song.title)
+    if title == wanted { exact.push(at) } else if title.contains(wanted) { partial.push(at) }
+  }
+
+  exact + partial
+}
+
+// A name as it would be typed in a hurry, in lower case and without accents.
+pub fn plain_spelling(name: Str) -> Text {
+  var plain = ""
+  for char in unicode.nfd(unicode.name_key(name)).chars {
+    match char {
+      'đ' => plain.add("dj")
+      '\u{300}'..='\u{36f}' => {}  // These are the accents.
+      else => plain.push_char(char)
+    }
+  }
+
+  plain
+}
