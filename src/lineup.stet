@@ -1,15 +1,37 @@
 // The order of the evening. It's a flat list of rows, in which a medley is a heading, the rows
 // that it holds, and an end. So a song joins or leaves a medley just by moving past one of those.
+//
+// A guest's request is kept in one of two places: on the song that answers it, or in `waiting`.
 import ./music { Key }
 import ./refusal { Refusal }
 import ./songbook { Name }
 
-// One playing of a song, by its title.
-pub data Slot { song: Name, pin: Key? = none }
+// One playing of a song, by its title. `guests` are those who asked for it.
+pub data Slot { song: Name, pin: Key? = none, guests: List<Name> = [] }
+
+// The song needn't be in the songbook.
+pub data Request { guest: Name, song: Name }
 
 pub type Row = song(Slot) | medley(Name) | end
 
-pub type Lineup { pub readonly rows: List<Row> = [] }
+pub type Lineup { pub readonly rows: List<Row> = [], pub readonly waiting: List<Request> = [] }
+
+pub spec fn times_placed(row: Row, request: Request) -> Int {
+  if row is :song(slot) and slot.song == request.song {
+    slot.guests.count_of(request.guest)
+  } else {
+    0
+  }
+}
+
+// How often this request is in the lineup, whether placed or waiting.
+pub spec fn times_asked(lineup: Lineup, request: Request) -> Int {
+  lineup.waiting.count_of(request) + lineup.rows.sum(row => times_placed(row, request))
+}
+
+pub spec fn keeps_requests(earlier: Lineup, later: Lineup) -> Bool {
+  every request: Request { times_asked(later, request) == times_asked(earlier, request) }
+}
 
 pub type Direction = up | down
 
@@ -43,14 +65,29 @@ pub fn Lineup.span(self, at: Size) -> (Size, Size) {
   require at < @rows.size
 
   claim result.0 <= at < result.1 <= @rows.size
+  claim if @rows[at] is not :song(_) {
+    result.0 < result.1 - 1 and @rows[result.0] is :medley(_) and @rows[result.1 - 1] is :end
+  }
 
   var first = at, last = at, depth = @rows[at].nesting()
   while depth > 0 {
+    invariant if last > at {
+      depth > 0 or (depth == 0 and @rows[last] is :end)
+    } else {
+      depth == @rows[at].nesting()
+    }
+
     last += 1
     depth += @rows[last].nesting()
   }
 
   while depth < 0 {
+    invariant if first < at {
+      depth < 0 or (depth == 0 and @rows[first] is :medley(_))
+    } else {
+      depth == min(@rows[at].nesting(), 0)
+    }
+
     first -= 1
     depth += @rows[first].nesting()
   }
@@ -58,12 +95,20 @@ pub fn Lineup.span(self, at: Size) -> (Size, Size) {
   (first, last + 1)
 }
 
+fn Lineup.slot(self, at: Size) -> edit Slot {
+  if edit @rows[at] is :song(slot) { slot } else { panic("this row should be a song") }
+}
+
 pub fn Lineup.add_song(edit self, at: Size, title: Name) {
+  claim keeps_requests(old self, self)
+
   @rows.insert(at, :song(Slot { song: title }))
 }
 
 // Makes a medley of the rows from `first` up to `end`, which have to be whole songs and medleys.
 pub fn Lineup.add_medley(edit self, first: Size, end: Size, name: Name) {
+  claim keeps_requests(old self, self)
+
   @rows.insert(end, :end)
   @rows.insert(first, :medley(name))
 }
@@ -71,12 +116,18 @@ pub fn Lineup.add_medley(edit self, first: Size, end: Size, name: Name) {
 pub fn Lineup.rename_medley(edit self, at: Size, name: Name) {
   require at < @rows.size and @rows[at] is :medley(_)
 
+  claim keeps_requests(old self, self)
+
   @rows[at] = :medley(name)
 }
 
-// Takes out a song, or dissolves a medley and leaves what it held.
+// Takes out a song, whose requests go back to waiting. Or dissolves a medley, and leaves what it
+// held.
 pub fn Lineup.remove(edit self, at: Size) {
-  if @rows[at] is :song(_) {
+  claim keeps_requests(old self, self)
+
+  if @rows[at] is :song(slot) {
+    @waiting.append(slot.requests())
     @rows.remove(at)
   } else {
     (first, end) = @span(at)
@@ -86,8 +137,9 @@ pub fn Lineup.remove(edit self, at: Size) {
 }
 
 pub fn Lineup.set_pin(edit self, at: Size, pin: Key?) {
-  :song(slot) = @rows[at] else panic("only a song can be pinned")
-  @rows[at] = :song(Slot { ..slot, pin })
+  claim keeps_requests(old self, self)
+
+  @slot(at).pin = pin
 }
 
 // Moves a song or a whole medley, and returns its new position. Moving a medley's end takes in or
@@ -95,6 +147,7 @@ pub fn Lineup.set_pin(edit self, at: Size, pin: Key?) {
 pub fn Lineup.move(edit self, at: Size, direction: Direction, stride: Stride) -> Size {
   // Every song keeps its pin, and none is lost or doubled.
   claim is_permutation(@rows, old @rows)
+  claim keeps_requests(old self, self)
 
   is_end = @rows[at] is :end
   (first, end) = if is_end { (at, at + 1) } else { @span(at) }
@@ -122,4 +175,108 @@ fn swap_blocks(edit rows: List<Row>, first: Size, middle: Size, end: Size) {
   claim is_permutation(rows, old rows)
 
   rows = rows[..first] + rows[middle..end] + rows[first..middle] + rows[end..]
+}
+
+fn Slot.requests(self) -> List<Request> {
+  claim every request: Request {
+    result.count_of(request) == times_placed(:song(self), request)
+  }
+
+  var requests = List<Request>()
+  for at, guest in @guests {
+    invariant every request: Request {
+      requests.count_of(request)
+        == if @song == request.song { @guests[..at].count_of(request.guest) } else { 0 }
+    }
+
+    requests.push(Request { guest, song: @song })
+  }
+
+  requests
+}
+
+pub fn Lineup.ask(edit self, request: Request) {
+  claim @waiting == old @waiting + [request] and @rows == old @rows
+
+  @waiting.push(request)
+}
+
+// Deletes a request that's waiting. This is the only way that one leaves the lineup.
+pub fn Lineup.withdraw(edit self, index: Size) {
+  claim @waiting == (old @waiting).without(index) and @rows == old @rows
+
+  @waiting.remove(index)
+}
+
+// Answers a waiting request with the song at a row, which has to be the one that it asks for.
+pub fn Lineup.place(edit self, index: Size, at: Size) {
+  claim keeps_requests(old self, self)
+  claim @waiting == (old @waiting).without(index)
+
+  request = @waiting.remove(index)
+  edit slot = @slot(at)
+  if slot.song != request.song { panic("a request is answered by the song that it asks for") }
+  slot.guests.push(request.guest)
+}
+
+// Sends a placed request back to waiting. Its song stays in the lineup.
+pub fn Lineup.unplace(edit self, at: Size, guest_index: Size) {
+  claim keeps_requests(old self, self)
+
+  edit slot = @slot(at)
+  request = Request { guest: slot.guests.remove(guest_index), song: slot.song }
+  @waiting.push(request)
+}
+
+// Follows a change of title in the songbook.
+pub fn Lineup.rename_song(edit self, from: Str, to: Name) {
+  for edit row in @rows {
+    if edit row is :song(slot) and slot.song == from { slot.song = to }
+  }
+
+  for edit request in @waiting {
+    if request.song == from { request.song = to }
+  }
+}
+
+pub type Status = waiting(index: Size) | placed(row: Size, guest_index: Size)
+pub data Listed { request: Request, status: Status }
+
+// Every request. Those that are waiting come first, and then the rest in playing order.
+pub fn Lineup.requests(self) -> List<Listed> {
+  claim every request: Request { times_listed(result, request) == times_asked(self, request) }
+
+  var listed = List<Listed>()
+  for index, asked in @waiting {
+    invariant every request: Request {
+      times_listed(listed, request) == @waiting[..index].count_of(request)
+    }
+
+    listed.push(Listed { request: asked, status: :waiting(index) })
+  }
+
+  for at, row in @rows {
+    invariant every request: Request {
+      times_listed(listed, request)
+        == @waiting.count_of(request) + @rows[..at].sum(done => times_placed(done, request))
+    }
+
+    :song(slot) = row else continue
+    spec earlier = listed
+    placed = slot.requests()
+    for index, asked in placed {
+      invariant every request: Request {
+        times_listed(listed, request)
+          == times_listed(earlier, request) + placed[..index].count_of(request)
+      }
+
+      listed.push(Listed { request: asked, status: :placed(at, index) })
+    }
+  }
+
+  listed
+}
+
+pub spec fn times_listed(listed: [Listed], request: Request) -> Int {
+  listed.count(entry => entry.request == request)
 }

@@ -81,3 +81,51 @@ test "no edits unpair a medley, and a move reports where its row went" (edits: L
     lineup.check()
   }
 }
+
+fn Lineup.statuses(self) -> Text {
+  @requests()
+    .map(entry => match entry.status {
+      :waiting(_) => "{entry.request.guest} waits for {entry.request.song}"
+      :placed(row, _) => "{entry.request.guest} has {entry.request.song} at {row}"
+    })
+    .join(", ")
+}
+
+fn with_two_placed() -> Lineup {
+  var lineup = sketched("[ab]")
+  for guest in ["Kum", "Baba"] {
+    lineup.ask(Request { guest, song: "b" })
+    lineup.place(0, 2)
+  }
+
+  lineup.ask(Request { guest: "Teča", song: "z" })
+  lineup
+}
+
+test "requests go where their song goes" {
+  var lineup = with_two_placed()
+  expect lineup.statuses() == "Teča waits for z, Kum has b at 2, Baba has b at 2"
+  _ = lineup.move(2, :down, :step)
+  expect lineup.statuses() == "Teča waits for z, Kum has b at 3, Baba has b at 3"
+}
+
+test "requests wait again when their song is taken out" {
+  var lineup = with_two_placed()
+  lineup.remove(2)
+  expect lineup.statuses() == "Teča waits for z, Kum waits for b, Baba waits for b"
+}
+
+test "one request can be sent back to waiting, and then withdrawn" {
+  var lineup = with_two_placed()
+  lineup.unplace(2, 0)
+  expect lineup.statuses() == "Teča waits for z, Kum waits for b, Baba has b at 2"
+  lineup.withdraw(1)
+  expect lineup.statuses() == "Teča waits for z, Baba has b at 2"
+}
+
+test "requests follow a song's new title" {
+  var lineup = with_two_placed()
+  lineup.rename_song("b", "c")
+  lineup.rename_song("z", "y")
+  expect lineup.statuses() == "Teča waits for y, Kum has c at 2, Baba has c at 2"
+}
