@@ -1,10 +1,15 @@
 // Why a change can't be made, or a file can't be used.
+import ./music { Key }
 
 pub type Refusal =
   | repeated_singer(name: Text)
   | repeated_song(title: Text)
   | missing_singer(title: Text, name: Text)
+  | missing_song(title: Text)
   | unpaired_medley
+  | too_wide(title: Text, singer: Text)
+  | pinned_out_of_range(title: Text, pin: Key, singer: Text)
+  | pinned_in_other_mode(title: Text, pin: Key)
 
 pub fn Refusal.message(self) -> Text {
   match self {
@@ -12,5 +17,11 @@ pub fn Refusal.message(self) -> Text {
     :repeated_song(title) => "There's already a song called {title}."
     :missing_singer(title, name) => "{title} needs its singer, {name}."
     :unpaired_medley => "Each medley needs one heading and one end."
+    :missing_song(title) => "The set list needs the song {title}."
+    :too_wide(title, singer) => "No key would keep {title} within {singer}'s range."
+    :pinned_out_of_range(title, pin, singer) =>
+      "{title} is pinned to {pin}, which would be outside {singer}'s range."
+    :pinned_in_other_mode(title, pin) =>
+      "{title} is pinned to {pin}, so it has to be {pin.mode.name}."
   }
 }

@@ -1,4 +1,6 @@
 // Values for other tests to start from.
+import ./gig { Gig }
+import ./lineup { Lineup, Row, Slot }
 import ./music { Key, Meter, Range, Tempo }
 import ./songbook { Singer, Singing, Song, Songbook }
 
@@ -31,4 +33,18 @@ pub fn small_songbook() -> Songbook {
       kolo("Užičko kolo", "A", 140),
     ],
   }
+}
+
+// A gig with the small songbook. Each word is a song's title, "[" and a medley's name, or "]".
+pub fn gig_of(words: [Str]) -> Gig {
+  rows = words.map(word => {
+    if word == "]" { return Row.end }
+    if word.strip_prefix("[") is some(name) {
+      Row.medley(name)
+    } else {
+      Row.song(Slot { song: word })
+    }
+  })
+
+  Gig { songbook: small_songbook(), lineup: Lineup.of(rows) }
 }

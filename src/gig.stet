@@ -1,0 +1,18 @@
+// All that the leader enters for one wedding. `Plan.of` checks it and chooses its keys.
+import ./costs { Costs }
+import ./jolts { TempoLimit, usual_tempo_limit }
+import ./lineup { Lineup }
+import ./songbook { Song, Songbook }
+
+pub data Gig {
+  songbook: Songbook = Songbook {},
+  lineup: Lineup = Lineup.of([]),
+  tempo_limit: TempoLimit = usual_tempo_limit,
+  costs: Costs = Costs.usual(),
+}
+
+// Adds a song to the songbook, or replaces one. The lineup follows any change of title.
+pub fn Gig.put_song(edit self, replacing: Size?, song: Song) {
+  if replacing is some(at) { @lineup.rename_song(@songbook.songs[at].title, song.title) }
+  @songbook.put_song(replacing, song)
+}

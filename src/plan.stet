@@ -1,0 +1,175 @@
+// A gig that has been checked, with a key for every song in its lineup. The screen and the cue
+// sheet show nothing but Plans, so the claims here hold for whatever the players see.
+import ./chooser { Part, Shift, Vocal, are_allowed, are_cheapest }
+import ./costs { Cost }
+import ./gig { Gig }
+import ./jolts { Jolts }
+import ./lineup { Row, Slot }
+import ./music { Key, Range }
+import ./refusal { Refusal }
+import ./songbook { Song, Songbook }
+
+// The song at one row of the lineup, and how far it's transposed.
+pub data Cue { row: Size, slot: Slot, song: Song, part: Part, shift: Shift = 0 }
+
+pub type Plan { pub readonly gig: Gig, pub readonly cues: List<Cue> }
+  // There's a cue for each song of the lineup, in order, and it has that song's real limits.
+  claim are_cues(@gig, @cues, @gig.lineup.rows.size)
+
+  // The keys are within those limits, and no others that are within them cost less.
+  claim are_allowed(@cues.map(cue => cue.part), @cues.map(cue => cue.shift))
+  claim are_cheapest(@cues.map(cue => cue.part), @gig.costs, @cues.map(cue => cue.shift))
+
+// These are the cues for the first `count` rows.
+pub spec fn are_cues(gig: Gig, cues: [Cue], count: Int) -> Bool {
+  rows = gig.lineup.rows
+  next_row = if cues.is_empty() { 0 } else { cues[cues.size - 1].row + 1 }
+  next_row <= count <= rows.size
+    and has_no_songs(rows, next_row, count)
+    and every at in 0..cues.size {
+      is_cue(gig, cues[at], if at == 0 { none } else { cues[at - 1].row })
+    }
+}
+
+// This is the cue for the first song after the row `previous`.
+pub spec fn is_cue(gig: Gig, cue: Cue, previous: Size?) -> Bool {
+  rows = gig.lineup.rows
+  next_row = if previous is some(row) { row + 1 } else { 0 }
+  next_row <= cue.row < rows.size
+    and has_no_songs(rows, next_row, cue.row)
+    and rows[cue.row] == :song(cue.slot)
+    and gig.songbook.song(cue.slot.song) == some(cue.song)
+    and is_part(gig.songbook, cue.song, cue.slot.pin, cue.part)
+    and cue.part.is_joined == (previous is not none and is_unbroken(rows, next_row, cue.row))
+}
+
+pub spec fn is_part(book: Songbook, song: Song, pin: Key?, part: Part) -> Bool {
+  if part.written != song.key or part.pin != pin { return false }
+  singing = song.singing else return part.vocal is none
+  book.singer(singing.singer) is some(singer)
+    and part.vocal == some(Vocal { melody: singing.melody, voice: singer.range })
+}
+
+pub spec fn has_no_songs(rows: [Row], first: Int, end: Int) -> Bool {
+  every at in 0..rows.size { not (first <= at < end and rows[at] is :song(_)) }
+}
+
+// Some medley is open just before each of these rows.
+pub spec fn is_unbroken(rows: [Row], first: Int, last: Int) -> Bool {
+  every at in 0..rows.size {
+    if first <= at <= last { rows[..at].sum(row => row.nesting()) > 0 }
+  }
+}
+
+// The harm that must never happen, in the terms that the leader entered.
+pub proof fn spares_singers_and_keeps_pins(plan: Plan, at: Size) {
+  require at < plan.cues.size
+
+  spec cue = plan.cues[at]
+  claim if cue.song.singing is some(singing) {
+    plan.gig.songbook.singer(singing.singer) is some(singer)
+      and singer.range.low <= singing.melody.low + cue.shift
+      and singing.melody.high + cue.shift <= singer.range.high
+  }
+
+  claim plan.gig.lineup.rows[cue.row] is :song(slot)
+    and if slot.pin is some(pin) { cue.key() == pin }
+}
+
+// The limits on a song's key, if it's played by itself.
+pub fn part_for(book: Songbook, song: Song, pin: Key?) -> Part {
+  claim if succeeds { is_part(book, song, pin, result) }
+
+  singing = song.singing else return Part { written: song.key, pin, is_joined: false }
+  singer = book.singer(singing.singer) else fail Refusal.missing_singer(song.title, singing.singer)
+  vocal = Vocal { melody: singing.melody, voice: singer.range }
+  Part { written: song.key, vocal, pin, is_joined: false }
+}
+
+fn untransposed_cues(gig: Gig) -> List<Cue> {
+  claim if succeeds { are_cues(gig, result, gig.lineup.rows.size) }
+
+  rows = gig.lineup.rows
+  var cues = List<Cue>(), depth = 0, is_playing = false
+  for at, row in rows {
+    invariant are_cues(gig, cues, at) and depth == rows[..at].sum(done => done.nesting())
+    invariant is_playing
+      == (not cues.is_empty() and is_unbroken(rows, cues[cues.size - 1].row + 1, at - 1))
+
+    if depth <= 0 { is_playing = false }
+    depth += row.nesting()
+    :song(slot) = row else continue
+    song = gig.songbook.song(slot.song) else fail Refusal.missing_song(slot.song)
+    part = Part { ..part_for(gig.songbook, song, slot.pin), is_joined: is_playing }
+    cues.push(Cue { row: at, slot, song, part })
+    is_playing = true
+  }
+
+  cues
+}
+
+// Fails with a Refusal if the gig is inconsistent, or if one of its songs can't be in any key.
+pub fn Plan.of(take gig: Gig) -> Plan {
+  claim if succeeds { result.gig == gig }
+
+  gig.songbook.check()
+  gig.lineup.check()
+  cues = untransposed_cues(gig)
+  parts = cues.map(cue => cue.part)
+  shifts = chooser.choose(parts, gig.costs) catch stuck { fail cues[stuck.at].why_no_key() }
+  shifted = List.filled_by(cues.size, at => Cue { ..cues[at], shift: shifts[at] })
+  prove shifted.map(cue => cue.part) == parts and shifted.map(cue => cue.shift) == shifts
+  Plan { gig, cues: shifted }
+}
+
+fn Cue.why_no_key(self) -> Refusal {
+  if @slot.pin is some(pin) and pin.mode != @song.key.mode {
+    return :pinned_in_other_mode(@song.title, pin)
+  }
+
+  singer = @song.singing?.singer else panic("an instrumental can be in any key")
+  if @slot.pin is some(pin) {
+    :pinned_out_of_range(@song.title, pin, singer)
+  } else {
+    :too_wide(@song.title, singer)
+  }
+}
+
+pub fn Cue.key(self) -> Key { @song.key.shifted(@shift) }
+
+// The melody's lowest and highest notes in the chosen key. An instrumental has none.
+pub fn Cue.sung_range(self) -> Range? {
+  melody = (try @song.singing).melody
+  Range { low: melody.low + @shift, high: melody.high + @shift }
+}
+
+// The position in `cues` of the song at a row, or none if that row isn't a song.
+pub fn Plan.cue_index(self, row: Size) -> Size? {
+  index = @cues.partition_point(cue => cue.row < row)
+  if @cues.get(index)?.row == row { index } else { none }
+}
+
+// Where one song runs into the next.
+pub data Join { before: Cue, after: Cue, cost: Cost, jolts: Jolts }
+
+// The join that leads into a cue, or none if the band stops before it.
+pub fn Plan.join_into(self, index: Size) -> Join? {
+  require index < @cues.size
+
+  claim (result is not none) == @cues[index].part.is_joined
+  claim if result is some(join) {
+    join.cost == @gig.costs.between(@cues[index - 1].key(), @cues[index].key())
+      and join.jolts
+        == jolts.between(@cues[index - 1].song.pulse(), @cues[index].song.pulse(), @gig.tempo_limit)
+  }
+
+  after = @cues[index]
+  if not after.part.is_joined { return none }
+  before = @cues[index - 1]
+  Join {
+    before,
+    after,
+    cost: @gig.costs.between(before.key(), after.key()),
+    jolts: jolts.between(before.song.pulse(), after.song.pulse(), @gig.tempo_limit),
+  }
+}

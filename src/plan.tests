@@ -1,0 +1,53 @@
+import ./samples { gig_of, key, range }
+
+fn keys(gig: Gig) -> Text { Plan.of(gig).cues.map(cue => "{cue.key()}").join(" ") }
+
+test "keys are chosen across a medley and those inside it, but not across a stop" {
+  expect keys(gig_of(["Moravac", "Užičko kolo"])) == "G A"
+  expect keys(gig_of(["[A", "Moravac", "]", "[B", "Užičko kolo", "]"])) == "G A"
+
+  var nested = gig_of(["[A", "[B", "Moravac", "]", "[C", "Užičko kolo", "]", "]"])
+  nested.lineup.set_pin(5, key("Bb"))
+  expect keys(nested) == "Bb Bb"
+}
+
+test "the band's own table decides" {
+  var gig = gig_of(["[A", "Ajde Jano", "Đurđevdan", "]"])
+  expect keys(gig) == "Dm Gm"
+  gig.costs.set(key("Em"), key("G#m"), 0)
+  expect keys(gig) == "Em G#m"
+}
+
+test "a cue gives the notes that the singer will really sing" {
+  cue = Plan.of(gig_of(["Đurđevdan"])).cues[0]
+  expect cue.key() == key("G#m") and cue.sung_range() == range("G#2-C#4")
+}
+
+test "a join has its cost and its jolts, and the first song of a medley has no join" {
+  plan = Plan.of(gig_of(["Moravac", "[A", "Ajde Jano", "Đurđevdan", "]"]))
+  expect plan.cue_index(1) is none and plan.cue_index(3) == 2 and plan.cue_index(4) is none
+  expect plan.join_into(each(0, 1)) is none
+  expect plan.join_into(2)?.cost == 1
+  expect plan.join_into(2)?.jolts == Jolts { in_tempo: true, in_meter: true }
+}
+
+test "a gig is refused if a song would have no key" {
+  expect Plan.of(gig_of(["Moravac", "Aria"])) fails :too_wide("Aria", "Mira")
+
+  var gig = gig_of(["Ajde Jano"])
+  gig.lineup.set_pin(0, key("Fm"))
+  expect Plan.of(gig) fails :pinned_out_of_range("Ajde Jano", _, "Mira")
+  gig.lineup.set_pin(0, key("D"))
+  expect Plan.of(gig) fails :pinned_in_other_mode("Ajde Jano", _)
+}
+
+test "a gig is refused if it's inconsistent" {
+  expect Plan.of(gig_of(["Waltz"])) fails :missing_song("Waltz")
+  expect Plan.of(gig_of(["[A"])) fails :unpaired_medley
+}
+
+test "a song that's renamed stays in the lineup" {
+  var gig = gig_of(["Moravac"])
+  gig.put_song(3, Song { ..gig.songbook.songs[3], title: "Brzi Moravac" })
+  expect Plan.of(gig).cues[0].song.title == "Brzi Moravac"
+}
