@@ -62,3 +62,20 @@ pub fn Costs.copy_to_all_keys(edit self, from: Key, to: Key) {
   cost = @between(from, to)
   for shift in 1..octave { @set(from.shifted(shift), to.shifted(shift), cost) }
 }
+
+// A file has the table by the keys' names. A change that it leaves out has its usual cost.
+pub Costs is StandIn {
+  fn stand_in(self) -> Map<Key, Map<Key, Cost>> {
+    keys = List.filled_by(key_count, index => key_at(index))
+    Map.of(keys, from => (from, Map.of(keys, to => (to, @between(from, to)))))
+  }
+
+  fn from_stand_in(take value: Map<Key, Map<Key, Cost>>) -> Costs? {
+    var costs = Costs.usual()
+    for from, row in value {
+      for to, cost in row { costs.set(from, to, cost) }
+    }
+
+    costs
+  }
+}

@@ -1,4 +1,5 @@
 // All that the leader enters for one wedding. `Plan.of` checks it and chooses its keys.
+import json { Json }
 import ./costs { Costs }
 import ./jolts { TempoLimit, usual_tempo_limit }
 import ./lineup { Lineup }
@@ -10,6 +11,13 @@ pub data Gig {
   tempo_limit: TempoLimit = usual_tempo_limit,
   costs: Costs = Costs.usual(),
 }
+
+pub Gig is Json { is_saved = true }
+
+pub fn Gig.to_json(self) -> Text { json.pretty(json.encode(self)) + "\n" }
+
+// A field that's unknown is refused, because the next save would drop it.
+pub fn Gig.from_json(bytes: [u8]) -> Gig { json.decode_saved<Gig>(bytes) }
 
 // Adds a song to the songbook, or replaces one. The lineup follows any change of title.
 pub fn Gig.put_song(edit self, replacing: Size?, song: Song) {

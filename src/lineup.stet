@@ -2,6 +2,7 @@
 // that it holds, and an end. So a song joins or leaves a medley just by moving past one of those.
 //
 // A guest's request is kept in one of two places: on the song that answers it, or in `waiting`.
+import json { Json }
 import ./music { Key }
 import ./refusal { Refusal }
 import ./songbook { Name }
@@ -15,6 +16,8 @@ pub data Request { guest: Name, song: Name }
 pub type Row = song(Slot) | medley(Name) | end
 
 pub type Lineup { pub readonly rows: List<Row> = [], pub readonly waiting: List<Request> = [] }
+
+pub Lineup is Json
 
 pub spec fn times_placed(row: Row, request: Request) -> Int {
   if row is :song(slot) and slot.song == request.song {

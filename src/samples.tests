@@ -4,6 +4,8 @@ import ./lineup { Lineup, Row, Slot }
 import ./music { Key, Meter, Range, Tempo }
 import ./songbook { Singer, Singing, Song, Songbook }
 
+pub const demo_file: [u8] = embed "../demo/wedding.json"
+
 pub fn key(name: Str) -> Key { Key.read(name) else panic("{name} isn't a key") }
 pub fn range(text: Str) -> Range { Range.read(text) else panic("{text} isn't a range") }
 pub fn meter(text: Str) -> Meter { Meter.read(text) else panic("{text} isn't a meter") }

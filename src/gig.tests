@@ -1,0 +1,27 @@
+import ./plan { Plan }
+import ./samples { demo_file, key }
+
+test "a gig is the same after it's saved and read back" (gig: Gig) {
+  expect Gig.from_json(gig.to_json()) == gig
+}
+
+test "the demo is a valid gig" { expect Plan.of(Gig.from_json(demo_file)).cues.size == 9 }
+
+test "a file may give just some of the costs" {
+  read_costs = Gig.from_json(`{"costs": {"C": {"F#m": 0}}}`).costs
+  expect read_costs.between(key("C"), key("F#m")) == 0
+    and read_costs.between(key("C"), key("F#")) == 9
+}
+
+test "a misspelled field or a value that's out of range is refused" {
+  file = each(
+    `{"tempo_limt": 10}`,
+    `{"tempo_limit": -1}`,
+    `{"costs": {"C": {"D": 100}}}`,
+    `{"costs": {"C": {"H": 1}}}`,
+    `{"songbook": {"singers": [{"name": "Mira", "range": "D5-G3"}]}}`,
+    `{"songbook": {"singers": [{"name": " ", "range": "G3-D5"}]}}`,
+  )
+
+  expect Gig.from_json(file) fails json.Error { .. }
+}
