@@ -1,15 +1,23 @@
-// medley
+// medley FILE
 //
 // Shows a screen on the terminal until the user quits.
 import cli
 import io
 import screen_io { ScreenIo }
+import system
 import terminal
 import extra/term_ui as ui
+import ./cue_sheet
+import ./gig_file
 import ./view
 
 // Builds a wedding band's set list.
-data Options is cli.Cli {}
+data Options {
+  file: cli.File,
+  print: Bool,  // print the cue sheet and stop
+}
+
+Options is cli.Cli { file as "FILE" }
 
 // How long the program has to finish after a signal such as SIGTERM.
 const time_to_stop = 5s
@@ -25,10 +33,19 @@ fn run_on_screen() -> ui.Ending {
   ending
 }
 
-fn main() -> u8 {
-  _ = cli.read<Options>("medley") catch e { return cli.report(e) }
-  ending = run_on_screen() catch e { return io.report(1, "medley: can't use the terminal: {e}") }
+fn print_cue_sheet(path: Path) -> u8 {
+  plan = gig_file.load(path) catch e { return complain("can't read the gig: {e.reason}") }
+  sheet = cue_sheet.text(plan else return complain("there's no such file"))
+  io.write_stdout(sheet) catch e { return complain("can't print the cue sheet: {e}") }
+  0
+}
 
+fn complain(message: Str) -> u8 { io.report(1, "medley: {system.unquoted_line(message)}") }
+
+fn main() -> u8 {
+  options = cli.read<Options>("medley") catch e { return cli.report(e) }
+  if options.print { return print_cue_sheet(options.file.path()) }
+  ending = run_on_screen() catch e { return complain("can't use the terminal: {e}") }
   match ending {
     :quit => 0
     :interrupted => 130  // as a shell reports Ctrl-C

@@ -1,9 +1,11 @@
 // These tests run the real main on a fake terminal. Time is simulated, so waiting takes no time.
 import sockets { FakeSignals }
-import system { FakeEnv, FakeLog, FakeStdin, FakeStdout }
+import system { FakeDisk, FakeEnv, FakeLog, FakeStdin, FakeStdout }
 import unix { FakeTerminal }
+import ./samples { demo_file }
 
-with Env = FakeEnv.new(),
+with Env = FakeEnv { vars: Map(), arguments: ["gig.json"] },
+  Fs, Disk, FileInfo, FileControl = FakeDisk.new(),
   Log = FakeLog.new(),
   Signals = FakeSignals.new(),
   Stdin = FakeStdin { input: [], stays_open: true },
@@ -34,4 +36,18 @@ test "the terminal is put back after SIGTERM" {
 test "it says so if there's no terminal" {
   Terminal.attached = false
   expect main() == 1 and Log.lines.any(line => line.contains("can't use the terminal"))
+}
+
+test "--print prints the cue sheet, and needs no terminal" {
+  Terminal.attached = false
+  Env.arguments.push("--print")
+  Fs.files["gig.json"] = copy demo_file
+  expect main() == 0 and Stdout.out.contains("== First dance ==")
+}
+
+test "--print says what's wrong with the file" {
+  Env.arguments.push("--print")
+  expect main() == 1 and Log.lines.any(line => line.contains("there's no such file"))
+  Fs.files["gig.json"] = copy `{"lineup": {"rows": [{"song": {"song": "Waltz"}}]}}`.bytes
+  expect main() == 1 and Log.lines.any(line => line.contains("needs the song Waltz"))
 }

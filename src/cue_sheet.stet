@@ -1,0 +1,78 @@
+// The page that goes on the players' stands, as plain text.
+import printf
+import unicode
+import ./plan { Cue, Plan }
+import ./wording
+
+const margin = "      "
+
+pub fn lines(plan: Plan) -> List<Text> {
+  rows = plan.gig.lineup.rows
+  songs = song_table(plan.cues)
+  var sheet: List<Text> = ["CUE SHEET", "", songs[0]], open_medleys = List<Text>()
+  for at, row in rows {
+    if open_medleys.is_empty() { sheet.push("") }
+    match row {
+      :medley(name) => {
+        sheet.push(if open_medleys.is_empty() { "== {name} ==" } else { "{margin}-- {name} --" })
+        open_medleys.push(name)
+      }
+      :end => {
+        name = open_medleys.pop() else panic("a plan's medleys are paired")
+        sheet.push(
+          if open_medleys.is_empty() { "== stop ==" } else { "{margin}-- end of {name} --" }
+        )
+      }
+      :song(slot) => {
+        index = plan.cue_index(at) else panic("each song has a cue")
+        sheet.append(lead_in(plan, index))
+        sheet.push(songs[index + 1])
+        if not slot.guests.is_empty() { sheet.push("{margin}for {slot.guests.join(", ")}") }
+      }
+    }
+  }
+
+  waiting = plan.gig.lineup.waiting
+  if not waiting.is_empty() { sheet.append(["", "REQUESTS STILL WAITING"]) }
+  for request in waiting { sheet.push("    {request.song}, for {request.guest}") }
+
+  sheet.map(line => printf.replace_control_chars(line))
+}
+
+pub fn text(plan: Plan) -> Text { lines(plan).join("\n") + "\n" }
+
+// A heading, and then a line for each cue, with the columns lined up.
+fn song_table(cues: [Cue]) -> List<Text> {
+  var cells: List<List<Text>> = [["No", "Song", "Key", "Meter", "Tempo", "Singer", "Written in"]]
+  for index, cue in cues {
+    singer = if cue.song.singing is some(singing) and cue.sung_range() is some(range) {
+      "{singing.singer} {range}"
+    } else {
+      "instrumental"
+    }
+
+    written = if cue.key() == cue.song.key { "" } else { "{cue.song.key}" }
+    song = cue.song
+    cells.push([
+      "{index + 1}",
+      song.title,
+      "{cue.key()}",
+      "{song.meter}",
+      "{song.tempo}",
+      singer,
+      written,
+    ])
+  }
+
+  table_text = unicode.format_table(cells, [:right, :left, :left, :left, :right])
+  table_text.lines().map(line => "{line.trim_end()}")
+}
+
+// The lines that tell the players how to get into a song from the one before.
+fn lead_in(plan: Plan, index: Size) -> List<Text> {
+  join = plan.join_into(index) else return []
+  var lead: List<Text> = ["{margin}> {wording.key_change(join.before.key(), join.after.key())}"]
+  jolts = wording.jolts_in(join)
+  if not jolts.is_empty() { lead.push("{margin}! JOLT: {jolts.join(", ")}") }
+  lead
+}
