@@ -63,6 +63,17 @@ pub fn Lineup.check(self) {
   if depth != 0 { fail Refusal.unpaired_medley }
 }
 
+// How many medleys each row is inside. A heading or an end isn't inside its own.
+pub fn Lineup.depths(self) -> List<Size> {
+  var depths = List<Size>(), depth = 0
+  for row in @rows {
+    depths.push(min(depth, depth + row.nesting()))
+    depth += row.nesting()
+  }
+
+  depths
+}
+
 // The rows of the song or medley at a row, as the first and the one after the last.
 pub fn Lineup.span(self, at: Size) -> (Size, Size) {
   require at < @rows.size

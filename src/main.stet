@@ -7,8 +7,10 @@ import screen_io { ScreenIo }
 import system
 import terminal
 import extra/term_ui as ui
+import ./app { App }
 import ./cue_sheet
 import ./gig_file
+import ./plan { Plan }
 import ./view
 
 // Builds a wedding band's set list.
@@ -23,9 +25,11 @@ Options is cli.Cli { file as "FILE" }
 const time_to_stop = 5s
 
 // Takes over the terminal, runs the view until it ends, and then puts the terminal back.
-fn run_on_screen() -> ui.Ending {
+fn run_on_screen(edit state: App) -> ui.Ending {
   (ending, received) = terminal.full_screen(time_to_stop, screen => with ScreenIo = screen.io() {
-    ui.run_without_undo((edit provider) => with ui.View = edit provider { view.show() })
+    ui.run(edit state, (edit draft, edit provider) => with ui.View = edit provider {
+      view.show(edit draft)
+    })
   })
 
   // If a signal stopped the program, it exits by that signal once main has returned.
@@ -33,9 +37,8 @@ fn run_on_screen() -> ui.Ending {
   ending
 }
 
-fn print_cue_sheet(path: Path) -> u8 {
-  plan = gig_file.load(path) catch e { return complain("can't read the gig: {e.reason}") }
-  sheet = cue_sheet.text(plan else return complain("there's no such file"))
+fn print_cue_sheet(saved: Plan?) -> u8 {
+  sheet = cue_sheet.text(saved else return complain("there's no such file"))
   io.write_stdout(sheet) catch e { return complain("can't print the cue sheet: {e}") }
   0
 }
@@ -44,8 +47,14 @@ fn complain(message: Str) -> u8 { io.report(1, "medley: {system.unquoted_line(me
 
 fn main() -> u8 {
   options = cli.read<Options>("medley") catch e { return cli.report(e) }
-  if options.print { return print_cue_sheet(options.file.path()) }
-  ending = run_on_screen() catch e { return complain("can't use the terminal: {e}") }
+  saved = gig_file.load(options.file.path()) catch e {
+    return complain("can't read the gig: {e.reason}")
+  }
+
+  if options.print { return print_cue_sheet(saved) }
+
+  var state = App.new(saved else Plan.empty())
+  ending = run_on_screen(edit state) catch e { return complain("can't use the terminal: {e}") }
   match ending {
     :quit => 0
     :interrupted => 130  // as a shell reports Ctrl-C

@@ -122,6 +122,8 @@ pub fn Plan.of(take gig: Gig) -> Plan {
   Plan { gig, cues: shifted }
 }
 
+pub fn Plan.empty() -> Plan { Plan { gig: Gig {}, cues: [] } }
+
 fn Cue.why_no_key(self) -> Refusal {
   if @slot.pin is some(pin) and pin.mode != @song.key.mode {
     return :pinned_in_other_mode(@song.title, pin)
@@ -143,11 +145,17 @@ pub fn Cue.sung_range(self) -> Range? {
   Range { low: melody.low + @shift, high: melody.high + @shift }
 }
 
+// The keys that the singer could manage, whatever the song is pinned to.
+pub fn Cue.keys_in_range(self) -> List<Key> { Part { ..@part, pin: none }.allowed_keys() }
+
 // The position in `cues` of the song at a row, or none if that row isn't a song.
 pub fn Plan.cue_index(self, row: Size) -> Size? {
-  index = @cues.partition_point(cue => cue.row < row)
+  index = @cues_before(row)
   if @cues.get(index)?.row == row { index } else { none }
 }
+
+// How many songs come before a row.
+pub fn Plan.cues_before(self, row: Size) -> Size { @cues.partition_point(cue => cue.row < row) }
 
 // Where one song runs into the next.
 pub data Join { before: Cue, after: Cue, cost: Cost, jolts: Jolts }
@@ -172,4 +180,21 @@ pub fn Plan.join_into(self, index: Size) -> Join? {
     cost: @gig.costs.between(before.key(), after.key()),
     jolts: jolts.between(before.song.pulse(), after.song.pulse(), @gig.tempo_limit),
   }
+}
+
+pub data Totals { songs: Size, cost: Int = 0, jolts: Int = 0 }
+
+// Adds up the joins within the medley whose heading or end is at a row.
+pub fn Plan.totals(self, row: Size) -> Totals {
+  (first_row, end_row) = @gig.lineup.span(row)
+  first = @cues_before(first_row)
+  end = @cues_before(end_row)
+  var totals = Totals { songs: end - first }
+  for index in first + 1..end {
+    join = @join_into(index) else panic("a medley's songs are joined")
+    totals.cost += join.cost
+    totals.jolts += join.jolts.count()
+  }
+
+  totals
 }

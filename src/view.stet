@@ -1,8 +1,22 @@
-// What the screen shows, and what each key does.
+// The frame around the pages, and the keys that work on all of them.
 import extra/term_ui as ui
+import ./app { App }
+import ./pages/set_list
+import ./widgets { attention, heading }
 
-pub fn show() {
-  ui.panel("Set list", height: :fill, () => ui.label("The set list is empty."))
+pub fn show(edit state: App) {
+  ui.label("Set list", style: heading)
+  ui.separator()
+  ui.column(height: :fill, () => set_list.show(edit state))
+  waiting_line(state)
   if ui.is_pressed(:char('q'), help: "quit") { ui.quit() }
   ui.key_help()
+}
+
+// The count comes first, so that it's seen even if the list is cut short.
+fn waiting_line(state: App) {
+  waiting = state.gig().lineup.waiting
+  if waiting.is_empty() { return }
+  names = waiting.map(request => "{request.song} ({request.guest})").join(", ")
+  ui.label("♥ {waiting.size} waiting: {names}", style: attention)
 }

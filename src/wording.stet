@@ -1,4 +1,4 @@
-// How the screen and the cue sheet describe a join.
+// How the screen and the cue sheet describe keys and joins.
 import ./music { Key }
 import ./plan { Join }
 
@@ -12,6 +12,14 @@ pub fn key_change(from: Key, to: Key) -> Text {
   if step == 0 { return "to {to.mode.name}" }
   interval = "{if step > 0 { "up" } else { "down" }} {intervals[step.abs() - 1]}"
   if from.mode == to.mode { interval } else { "{interval} to {to.mode.name}" }
+}
+
+pub fn key_list(keys: [Key]) -> Text {
+  match keys.size {
+    0 => "no key"
+    12 => "any key"
+    else => keys.map(key => "{key}").join(" ")
+  }
 }
 
 // A few words for each jolt in the join.

@@ -1,0 +1,112 @@
+// The page with the evening's songs and medleys, and the keys that were chosen for them.
+import extra/term_ui as ui
+import extra/tui { Run, Style }
+import /src/app { App }
+import /src/plan { Cue, Join, Plan }
+import /src/widgets { alarm, attention, heading, muted, strong }
+import /src/wording
+
+table Column | title: Str | width: ui.Length {
+  song       | "Song"     | :fill
+  singer     | "Singer"   | :percent(10)
+  key        | "Key"      | :fixed(4)
+  meter      | "Meter"    | :fixed(5)
+  tempo      | "Tempo"    | :fixed(5)
+  cost       | "Cost"     | :fixed(4)
+  jolts      | "Jolts"    | :fixed(13)
+}
+
+pub fn show(edit state: App) {
+  plan = state.plan
+  rows = plan.gig.lineup.rows
+  if rows.is_empty() {
+    ui.text("The set list is empty.", style: muted)
+    return ui.spacer()
+  }
+
+  depths = plan.gig.lineup.depths()
+  columns = Column.all.map(column => ui.TableColumn { title: column.title, width: column.width })
+  selected = ui.table_list("set", columns, rows.size, state.row, (row, column) => {
+    ui.styled_text(cell(plan, row, depths[row], Column.all[column]), wraps: false)
+  })
+
+  state.row = widgets.move_by_letters(selected, rows.size)
+  ui.separator()
+  ui.column(height: :fixed(3), () => details(plan, state.row))
+}
+
+fn cell(plan: Plan, row: Size, depth: Size, column: Column) -> List<Run> {
+  rails = Run { text: "│ ".repeat(depth), style: heading }
+  if plan.cue_index(row) is some(index) {
+    content = song_cell(plan.cues[index], plan.join_into(index), column)
+    return if column is :song { [rails] + content } else { content }
+  }
+
+  :medley(name) = plan.gig.lineup.rows[row] else {
+    return if column is :song { [rails, Run { text: "└─", style: heading }] } else { [] }
+  }
+
+  match column {
+    :song => [rails, Run { text: "┌ {name}", style: heading }]
+    :cost => [Run { text: "{plan.totals(row).cost}".pad_start(4), style: heading }]
+    else => []
+  }
+}
+
+fn song_cell(cue: Cue, join: Join?, column: Column) -> List<Run> {
+  match column {
+    :song => [
+      Run { text: if cue.slot.guests.is_empty() { "" } else { "♥ " }, style: attention },
+      Run { text: cue.song.title },
+    ]
+    :singer => [Run { text: cue.song.singing?.singer else "-" }]
+    :key => [
+      Run { text: "{cue.key()}{if cue.slot.pin is none { "" } else { "*" }}", style: strong },
+    ]
+    :meter => [Run { text: "{cue.song.meter}".pad_start(5) }]
+    :tempo => [Run { text: "{cue.song.tempo}".pad_start(5) }]
+    :cost => if join is some(into) { [Run { text: "{into.cost}".pad_start(4) }] } else { [] }
+    :jolts => if join is some(into) { [Run { text: jolt_flags(into), style: alarm }] } else { [] }
+  }
+}
+
+fn jolt_flags(join: Join) -> Text {
+  match (join.jolts.in_meter, join.jolts.in_tempo) {
+    (true, true) => "! meter tempo"
+    (true, false) => "! meter"
+    (false, true) => "! tempo"
+    (false, false) => ""
+  }
+}
+
+// Says more about the selected row.
+fn details(plan: Plan, row: Size) {
+  index = plan.cue_index(row) else {
+    totals = plan.totals(row)
+    songs = totals.songs.with_noun("song", "songs")
+    jolts = totals.jolts.with_noun("jolt", "jolts")
+    return ui.label("This medley has {songs} and {jolts}. Its key changes cost {totals.cost}.")
+  }
+
+  cue = plan.cues[index]
+  ui.label(key_details(cue))
+  if plan.join_into(index) is some(join) {
+    change = wording.key_change(join.before.key(), cue.key())
+    jolts = wording.jolts_in(join).map(jolt => " ! {jolt}").join("")
+    ui.styled_text(
+      [Run { text: "From {join.before.key()}: {change}." }, Run { text: jolts, style: alarm }],
+      wraps: false,
+    )
+  }
+
+  if not cue.slot.guests.is_empty() {
+    ui.label("For {cue.slot.guests.join(", ")}.", style: attention)
+  }
+}
+
+fn key_details(cue: Cue) -> Text {
+  written = "{if cue.slot.pin is none { "" } else { "Pinned. " }}Written in {cue.song.key}."
+  singing = cue.song.singing else return "{written} Instrumental, so any key will do."
+  range = cue.sung_range() else panic("a song that has a singer is sung")
+  "{written} {singing.singer} sings {range}. Fits {wording.key_list(cue.keys_in_range())}."
+}

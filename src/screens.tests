@@ -1,0 +1,32 @@
+// Runs the view with no terminal, for the tests of each page.
+import extra/term_ui as ui
+import ./app { App }
+import ./gig { Gig }
+import ./plan { Plan }
+import ./samples { demo_file }
+import ./view
+
+pub data Screen { state: App, session: ui.Session, text: Text = "", selection: Text = "" }
+
+pub fn Screen.of(gig: Gig, size: (Int, Int) = (80, 24)) -> Screen {
+  var screen = Screen { state: App.new(Plan.of(gig)), session: ui.Session.new(size) }
+  screen.press("")
+  screen
+}
+
+pub fn Screen.demo() -> Screen { Screen.of(Gig.from_json(demo_file)) }
+
+pub fn Screen.press(edit self, keys: Str) {
+  @session.send_keys(keys, uses_alt: false)
+  frame =
+    @session.render((edit provider) => with ui.View = edit provider { view.show(edit @state) })
+  @text = frame.text()
+  @selection = squeezed(ui.highlighted_text(frame))
+}
+
+// True if some line has these words in a row, however they're spaced.
+pub fn Screen.shows(self, words: Str) -> Bool {
+  @text.lines().any(line => squeezed(line).contains(words))
+}
+
+fn squeezed(line: Str) -> Text { line.words().list().join(" ") }
