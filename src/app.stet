@@ -1,13 +1,61 @@
-// The state of the interface. Nothing here uses the screen or a file.
+// The state of the interface, and the one way that it changes the gig. Nothing here uses the screen
+// or a file.
 import ./gig { Gig }
 import ./plan { Plan }
 
+const max_undo_steps = 500
+
+pub type Notice = done(Text) | refused(Text)
+
+// What undo goes back to.
+pub data Version { plan: Frozen<Plan>, row: Size }
+
 pub data App {
   plan: Frozen<Plan>,
+  past: Deque<Version> = Deque(),
+  undone: List<Version> = [],
   // The selected row of the lineup.
   row: Size = 0,
+  // This is shown until the next key.
+  notice: Notice? = none,
 }
 
 pub fn App.new(take plan: Plan) -> App { App { plan: Frozen.of(plan) } }
 
 pub fn App.gig(self) -> read Gig { @plan.gig }
+
+// Edits a copy of the gig and chooses its keys afresh. If that's refused, nothing changes, and the
+// notice says why.
+pub fn App.change(edit self, apply: fn(edit Gig)) -> Bool {
+  var gig = copy @plan.gig
+  apply(edit gig)
+  if gig == @plan.gig { return true }
+  plan = Plan.of(gig) catch refusal {
+    @notice = :refused("Not changed. {refusal.message()}")
+    return false
+  }
+
+  @past.push_back(@switch_to(Version { plan: Frozen.of(plan), row: @row }))
+  if @past.size > max_undo_steps { _ = @past.pop_front() }
+  @undone.clear()
+  true
+}
+
+pub fn App.undo(edit self) {
+  version = @past.pop_back() else return @refuse("There's nothing to undo.")
+  @undone.push(@switch_to(version))
+  @notice = :done("Undone.")
+}
+
+pub fn App.redo(edit self) {
+  version = @undone.pop() else return @refuse("There's nothing to redo.")
+  @past.push_back(@switch_to(version))
+  @notice = :done("Redone.")
+}
+
+pub fn App.refuse(edit self, reason: Str) { @notice = :refused(reason) }
+
+// Returns the version that it replaces.
+fn App.switch_to(edit self, version: Version) -> Version {
+  Version { plan: replace(edit @plan, version.plan), row: replace(edit @row, version.row) }
+}

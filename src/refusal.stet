@@ -20,7 +20,7 @@ pub fn Refusal.message(self) -> Text {
     :missing_song(title) => "The set list needs the song {title}."
     :too_wide(title, singer) => "No key would keep {title} within {singer}'s range."
     :pinned_out_of_range(title, pin, singer) =>
-      "{title} is pinned to {pin}, which would be outside {singer}'s range."
+      "{title}, pinned to {pin}, would leave {singer}'s range."
     :pinned_in_other_mode(title, pin) =>
       "{title} is pinned to {pin}, so it has to be {pin.mode.name}."
   }

@@ -29,4 +29,9 @@ pub fn Screen.shows(self, words: Str) -> Bool {
   @text.lines().any(line => squeezed(line).contains(words))
 }
 
+// The titles and keys of the whole lineup.
+pub fn Screen.songs(self) -> Text {
+  @state.plan.cues.map(cue => "{cue.song.title} {cue.key()}").join(", ")
+}
+
 fn squeezed(line: Str) -> Text { line.words().list().join(" ") }

@@ -2,15 +2,31 @@
 import extra/term_ui as ui
 import ./app { App }
 import ./pages/set_list
-import ./widgets { attention, heading }
+import ./widgets { alarm, attention, heading }
 
 pub fn show(edit state: App) {
+  ui.intercept_keys(_ => {
+    state.notice = none
+    false
+  })
+
   ui.label("Set list", style: heading)
   ui.separator()
   ui.column(height: :fill, () => set_list.show(edit state))
+  notice_line(state)
   waiting_line(state)
+  if ui.is_pressed(:char('u'), help: "undo") { state.undo() }
+  if ui.is_pressed(:char('U')) { state.redo() }
   if ui.is_pressed(:char('q'), help: "quit") { ui.quit() }
   ui.key_help()
+}
+
+fn notice_line(state: App) {
+  match state.notice {
+    some(:done(text)) => ui.text(text)
+    some(:refused(text)) => ui.text(text, style: alarm)
+    none => ui.label("")
+  }
 }
 
 // The count comes first, so that it's seen even if the list is cut short.

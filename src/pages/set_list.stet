@@ -2,6 +2,8 @@
 import extra/term_ui as ui
 import extra/tui { Run, Style }
 import /src/app { App }
+import /src/lineup { Direction, Stride }
+import /src/music { Key }
 import /src/plan { Cue, Join, Plan }
 import /src/widgets { alarm, attention, heading, muted, strong }
 import /src/wording
@@ -33,6 +35,38 @@ pub fn show(edit state: App) {
   state.row = widgets.move_by_letters(selected, rows.size)
   ui.separator()
   ui.column(height: :fixed(3), () => details(plan, state.row))
+  row_keys(edit state)
+}
+
+fn row_keys(edit state: App) {
+  row = state.row
+  if ui.is_pressed(:char('J'), help: "down") { move(edit state, :down, :step) }
+  if ui.is_pressed(:char('K'), help: "up") { move(edit state, :up, :step) }
+  if ui.is_pressed(:char(']')) { move(edit state, :down, :hop) }
+  if ui.is_pressed(:char('[')) { move(edit state, :up, :hop) }
+  if ui.is_pressed(:char('d'), help: "remove") { _ = state.change(gig => gig.lineup.remove(row)) }
+  plan = copy state.plan
+  if plan.cue_index(state.row) is some(index) { pin_keys(edit state, plan.cues[index]) }
+}
+
+fn move(edit state: App, direction: Direction, stride: Stride) {
+  var row = state.row
+  if state.change(gig => row = gig.lineup.move(row, direction, stride)) { state.row = row }
+}
+
+fn pin_keys(edit state: App, cue: Cue) {
+  is_pinned = cue.slot.pin is not none
+  if ui.is_pressed(:char('p'), help: if is_pinned { "unpin" } else { "pin" }) {
+    set_pin(edit state, if is_pinned { none } else { cue.key() })
+  }
+
+  if ui.is_pressed(:char('+'), help: "higher") { set_pin(edit state, cue.key().shifted(1)) }
+  if ui.is_pressed(:char('-'), help: "lower") { set_pin(edit state, cue.key().shifted(-1)) }
+}
+
+fn set_pin(edit state: App, pin: Key?) {
+  row = state.row
+  _ = state.change(gig => gig.lineup.set_pin(row, pin))
 }
 
 fn cell(plan: Plan, row: Size, depth: Size, column: Column) -> List<Run> {

@@ -1,4 +1,5 @@
 import /src/gig { Gig }
+import /src/samples { gig_of }
 import /src/screens { Screen }
 
 test "each song is shown with its key, and each jolt is flagged" {
@@ -18,3 +19,41 @@ test "the selected song or medley is described" {
 }
 
 expect Screen.of(Gig {}).shows("The set list is empty.")
+
+test "keys are chosen again after each move" {
+  var screen = Screen.of(gig_of(["Užičko kolo", "[Dance", "Moravac", "]"]))
+  screen.press("jjpkk")
+  expect screen.songs() == "Užičko kolo A, Moravac G"
+  screen.press("J")
+  expect screen.songs() == "Užičko kolo G, Moravac G" and screen.selection.contains("Užičko")
+  screen.press("K]")
+  expect screen.songs() == "Moravac G, Užičko kolo A" and screen.selection.contains("Užičko")
+}
+
+test "+ and - pin a song a semitone away, as far as its singer can go" {
+  var screen = Screen.of(gig_of(["Ajde Jano"]))
+  screen.press("+++")
+  expect screen.shows("Ajde Jano Mira Em*")
+  expect screen.shows("Not changed. Ajde Jano, pinned to Fm, would leave Mira's range.")
+  screen.press("-")
+  expect screen.shows("Mira Ebm*") and not screen.shows("Not changed")
+  screen.press("p")
+  expect screen.shows("Mira Dm 7/8")
+}
+
+test "a request is shown waiting once its song is removed" {
+  var screen = Screen.demo()
+  screen.press("jjd")
+  expect screen.shows("3 waiting") and not screen.songs().contains("Đurđevdan")
+}
+
+test "changes can be undone and redone, until there's a new one" {
+  var screen = Screen.of(gig_of(["Moravac", "Užičko kolo"]))
+  screen.press("jdd")
+  expect screen.shows("The set list is empty.")
+  screen.press("uuu")
+  expect screen.songs() == "Moravac G, Užičko kolo A" and screen.shows("nothing to undo")
+  expect screen.selection.contains("Užičko")
+  screen.press("U+U")
+  expect screen.songs() == "Moravac Ab" and screen.shows("nothing to redo")
+}
