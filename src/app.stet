@@ -18,9 +18,11 @@ pub data App {
   row: Size = 0,
   // This is shown until the next key.
   notice: Notice? = none,
+  // Why the last save failed. This is shown until one succeeds.
+  save_problem: Text? = none,
 }
 
-pub fn App.new(take plan: Plan) -> App { App { plan: Frozen.of(plan) } }
+pub fn App.new(plan: Frozen<Plan>) -> App { App { plan } }
 
 pub fn App.gig(self) -> read Gig { @plan.gig }
 

@@ -7,14 +7,22 @@ import ./refusal { Refusal }
 
 pub data Unusable { reason: Text }
 
+// What this run knows about the file.
+pub type GigFile {
+  // The plan that the file has, or none after a failed save, which may or may not have replaced it.
+  saved: Frozen<Plan>?,
+  // What the file may hold if nobody else has changed it.
+  expected: List<List<u8>>,
+}
+
 // Returns none if there's no such file.
-pub fn load(path: Path) -> Plan? {
+pub fn load(path: Path) -> (Frozen<Plan>, GigFile)? {
   contents = io.read(path) catch e {
     if e.reason is :missing { return none }
     fail Unusable { reason: "{e}" }
   }
 
-  Plan.of(Gig.from_json(contents)) catch e {
+  plan = Frozen.of(Plan.of(Gig.from_json(contents))) catch e {
     fail Unusable {
       reason: match e {
         json.Error(problem) => "{problem}"
@@ -22,4 +30,36 @@ pub fn load(path: Path) -> Plan? {
       },
     }
   }
+
+  (plan, GigFile { saved: plan, expected: [contents] })
+}
+
+// A new gig, whose file isn't made until there's something in it.
+pub fn blank() -> (Frozen<Plan>, GigFile) {
+  plan = Frozen.of(Plan.empty())
+  (plan, GigFile { saved: plan, expected: [] })
+}
+
+pub fn GigFile.has(self, plan: Frozen<Plan>) -> Bool {
+  @saved is some(saved) and saved.gig == plan.gig
+}
+
+// Saves the plan if the file doesn't have it yet. It won't overwrite another program's changes.
+pub fn GigFile.save(edit self, path: Path, plan: Frozen<Plan>) {
+  if @has(plan) { return }
+  contents = plan.gig.to_json().into_bytes()
+  @saved = none
+  @expected.push_unique(contents)
+  io.update(path, wait: 1s, found => {
+    if found is some(bytes) and not @expected.any(ours => ours == bytes) {
+      fail Unusable { reason: "another program has changed the file" }
+    }
+
+    copy contents
+  }) catch io.Error(e) {
+    fail Unusable { reason: "{e}" }
+  }
+
+  @saved = plan
+  @expected = [contents]
 }

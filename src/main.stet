@@ -1,19 +1,20 @@
 // medley FILE
 //
-// Shows a screen on the terminal until the user quits.
+// Edits the gig in FILE on the terminal, and saves it as it changes.
 import cli
 import io
+import json
 import screen_io { ScreenIo }
 import system
 import terminal
 import extra/term_ui as ui
 import ./app { App }
 import ./cue_sheet
-import ./gig_file
+import ./gig_file { GigFile }
 import ./plan { Plan }
 import ./view
 
-// Builds a wedding band's set list.
+// Builds a wedding band's set list, and keeps it in FILE.
 data Options {
   file: cli.File,
   print: Bool,  // print the cue sheet and stop
@@ -24,11 +25,26 @@ Options is cli.Cli { file as "FILE" }
 // How long the program has to finish after a signal such as SIGTERM.
 const time_to_stop = 5s
 
+const save_delay = 250ms
+const retry_delay = 2s
+
+type State { app: App, file: GigFile }
+
+// The dance won't wait for a full disk, so editing goes on after a failure, and it's tried again.
+fn autosave(path: Path, edit state: State) {
+  if state.file.has(state.app.plan) { return }
+  if ui.every("save", if state.app.save_problem is none { save_delay } else { retry_delay }) {
+    state.app.save_problem = none
+    state.file.save(path, state.app.plan) catch e { state.app.save_problem = e.reason }
+  }
+}
+
 // Takes over the terminal, runs the view until it ends, and then puts the terminal back.
-fn run_on_screen(edit state: App) -> ui.Ending {
+fn run_on_screen(path: Path, edit state: State) -> ui.Ending {
   (ending, received) = terminal.full_screen(time_to_stop, screen => with ScreenIo = screen.io() {
     ui.run(edit state, (edit draft, edit provider) => with ui.View = edit provider {
-      view.show(edit draft)
+      view.show(edit draft.app)
+      autosave(path, edit draft)
     })
   })
 
@@ -37,9 +53,28 @@ fn run_on_screen(edit state: App) -> ui.Ending {
   ending
 }
 
-fn print_cue_sheet(saved: Plan?) -> u8 {
-  sheet = cue_sheet.text(saved else return complain("there's no such file"))
-  io.write_stdout(sheet) catch e { return complain("can't print the cue sheet: {e}") }
+fn edit_gig(path: Path, plan: Frozen<Plan>, file: GigFile) -> u8 {
+  var state = State { app: App.new(plan), file }
+  exit_code: u8 = match run_on_screen(path, edit state) {
+    :quit => 0
+    :interrupted => 130  // as a shell reports Ctrl-C
+  } catch e {
+    complain("can't use the terminal: {e}")
+  }
+
+  state.file.save(path, state.app.plan) catch e {
+    Console.print(json.encode(state.app.gig()))
+    return complain("can't save the gig, so it's printed above: {e.reason}")
+  }
+
+  exit_code
+}
+
+fn print_cue_sheet(plan: Plan) -> u8 {
+  io.write_stdout(cue_sheet.text(plan)) catch e {
+    return complain("can't print the cue sheet: {e}")
+  }
+
   0
 }
 
@@ -47,16 +82,13 @@ fn complain(message: Str) -> u8 { io.report(1, "medley: {system.unquoted_line(me
 
 fn main() -> u8 {
   options = cli.read<Options>("medley") catch e { return cli.report(e) }
-  saved = gig_file.load(options.file.path()) catch e {
-    return complain("can't read the gig: {e.reason}")
+  path = options.file.path()
+  loaded = gig_file.load(path) catch e { return complain("can't read the gig: {e.reason}") }
+  if options.print {
+    (plan, _) = loaded else return complain("there's no such file")
+    return print_cue_sheet(plan.value)
   }
 
-  if options.print { return print_cue_sheet(saved) }
-
-  var state = App.new(saved else Plan.empty())
-  ending = run_on_screen(edit state) catch e { return complain("can't use the terminal: {e}") }
-  match ending {
-    :quit => 0
-    :interrupted => 130  // as a shell reports Ctrl-C
-  }
+  (plan, file) = loaded else gig_file.blank()
+  edit_gig(path, plan, file)
 }

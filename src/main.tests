@@ -51,3 +51,42 @@ test "--print says what's wrong with the file" {
   Fs.files["gig.json"] = copy `{"lineup": {"rows": [{"song": {"song": "Waltz"}}]}}`.bytes
   expect main() == 1 and Log.lines.any(line => line.contains("needs the song Waltz"))
 }
+
+fn saved_row_count() -> Size? { (try gig_file.load("gig.json")).0.gig.lineup.rows.size }
+
+test "changes are saved, however the program ends" {
+  run_as_written()
+  Fs.files["gig.json"] = copy demo_file
+  Stdin.after(1s, "jd")
+  match each("q", "\x03", "signal") {
+    "signal" => Signals.after(1100ms, :term)
+    key => Stdin.after(1100ms, key)
+  }
+
+  _ = main()
+  expect saved_row_count() == 14
+}
+
+test "a file isn't rewritten or made unless something changes" {
+  run_as_written()
+  if each(true, false) { Fs.files["gig.json"] = copy demo_file }
+  before = copy Fs.files
+  Stdin.after(1s, "jjq")
+  expect main() == 0 and Fs.files == before
+}
+
+test "a gig that can't be saved is printed at the end" {
+  run_as_written()
+  Fs.files["gig.json"] = copy demo_file
+  Fs.free_bytes = 0
+  Stdin.after(1s, "jd")
+  Stdin.after(2s, "q")
+  expect main() == 1 and Fs.files["gig.json"] == demo_file
+  expect Stdout.out.contains("NOT SAVED") and Stdout.out.contains(`{"songbook":`)
+}
+
+test "a file that isn't a gig is left alone" {
+  run_as_written()
+  Fs.files["gig.json"] = copy "shopping list".bytes
+  expect main() == 1 and Fs.files["gig.json"] == "shopping list"
+}

@@ -9,7 +9,7 @@ import ./view
 pub data Screen { state: App, session: ui.Session, text: Text = "", selection: Text = "" }
 
 pub fn Screen.of(gig: Gig, size: (Int, Int) = (80, 24)) -> Screen {
-  var screen = Screen { state: App.new(Plan.of(gig)), session: ui.Session.new(size) }
+  var screen = Screen { state: App.new(Frozen.of(Plan.of(gig))), session: ui.Session.new(size) }
   screen.press("")
   screen
 }

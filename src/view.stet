@@ -14,6 +14,7 @@ pub fn show(edit state: App) {
   ui.separator()
   ui.column(height: :fill, () => set_list.show(edit state))
   notice_line(state)
+  if state.save_problem is some(problem) { ui.label("NOT SAVED: {problem}", style: alarm) }
   waiting_line(state)
   if ui.is_pressed(:char('u'), help: "undo") { state.undo() }
   if ui.is_pressed(:char('U')) { state.redo() }

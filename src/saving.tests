@@ -1,0 +1,63 @@
+// Runs the real main on a simulated machine, to see what happens to the file.
+import extra/tui
+import server/scenarios { HostProcess, becomes_true, run_command, start_command }
+import ./main
+import ./samples { demo_file }
+
+fn with_demo(scene: fn()) {
+  scenarios.run(main.main, autostart: false, files: [("gig.json", demo_file)], scene)
+}
+
+fn shows(app: HostProcess, text: Str) -> Bool {
+  var pane = tui.Pane.new(80, 24, 0)
+  _ = pane.push(app.terminal_output().bytes)
+  pane.frame(0).text().contains(text)
+}
+
+fn start_editor() -> HostProcess {
+  app = start_command("gig.json", has_terminal: true)
+  expect becomes_true(1s, () => shows(app, "First dance"))
+  app
+}
+
+fn saved_sheet() -> Text { run_command("gig.json --print").stdout }
+
+test "a change survives a kill or a power cut a second later" with scenarios {
+  with_demo(() => {
+    app = start_editor()
+    app.type_text("jd")
+    scenarios.wait(1s)
+    if each(true, false) { app.signal(:kill) } else { scenarios.power_loss() }
+    expect saved_sheet().contains("Đurđevdan") and not saved_sheet().contains("Zapevala")
+  })
+}
+
+test "of two copies that edit one file at once, one saves and the other says it can't"
+    with scenarios {
+  with_demo(() => {
+    first = start_editor()
+    second = start_editor()
+    first.type_text("jd")
+    second.type_text("jjjd")
+    scenarios.wait(5s)
+    first_lost = shows(first, "NOT SAVED: another program has changed the file")
+    expect shows(second, "NOT SAVED: another program has changed the file") == not first_lost
+    expect saved_sheet().contains("Zapevala") == first_lost
+    expect saved_sheet().contains("Moravo") == not first_lost
+  })
+}
+
+test "saving carries on once the disk is mended" with scenarios {
+  with_demo(() => {
+    app = start_editor()
+
+    // A save has two syncs, and the second comes after the new file is in place.
+    scenarios.set_disk_fault(each(:full, :error, :error_after(0), :error_after(1)))
+    app.type_text("jd")
+    expect becomes_true(1s, () => shows(app, "NOT SAVED"))
+    app.type_text("d")
+    scenarios.set_disk_fault(:ok)
+    expect becomes_true(5s, () => not shows(app, "NOT SAVED"))
+    expect saved_sheet().contains(" 1  Oj, Moravo")
+  })
+}
