@@ -1,9 +1,16 @@
 // The state of the interface, and the one way that it changes the gig. Nothing here uses the screen
 // or a file.
+import ./form { Form }
 import ./gig { Gig }
 import ./plan { Plan }
+import ./songbook { Singer }
 
 const max_undo_steps = 500
+
+pub table Page | title: Str {
+  set_list     | "Set list"
+  singers      | "Singers"
+}
 
 pub type Notice = done(Text) | refused(Text)
 
@@ -14,8 +21,11 @@ pub data App {
   plan: Frozen<Plan>,
   past: Deque<Version> = Deque(),
   undone: List<Version> = [],
-  // The selected row of the lineup.
+  page: Page = :set_list,
+  // What's selected on each page. `row` is in the lineup.
   row: Size = 0,
+  singer: Size = 0,
+  form: Form? = none,
   // This is shown until the next key.
   notice: Notice? = none,
   // Why the last save failed. This is shown until one succeeds.
@@ -60,4 +70,10 @@ pub fn App.refuse(edit self, reason: Str) { @notice = :refused(reason) }
 // Returns the version that it replaces.
 fn App.switch_to(edit self, version: Version) -> Version {
   Version { plan: replace(edit @plan, version.plan), row: replace(edit @row, version.row) }
+}
+
+pub fn App.put_singer(edit self, replacing: Size?, singer: Singer) -> Bool {
+  if not @change(gig => gig.songbook.put_singer(replacing, singer)) { return false }
+  @singer = replacing else (@plan.gig.songbook.singers.size - 1)
+  true
 }

@@ -6,6 +6,9 @@ import ./plan { Plan }
 import ./samples { demo_file }
 import ./view
 
+pub const escape = "\x1b"
+pub const clear_line = "\x15"
+
 pub data Screen { state: App, session: ui.Session, text: Text = "", selection: Text = "" }
 
 pub fn Screen.of(gig: Gig, size: (Int, Int) = (80, 24)) -> Screen {

@@ -1,7 +1,10 @@
 // The frame around the pages, and the keys that work on all of them.
 import extra/term_ui as ui
-import ./app { App }
+import extra/tui { Run, Style }
+import ./app { App, Page }
+import ./form_dialog
 import ./pages/set_list
+import ./pages/singers
 import ./widgets { alarm, attention, heading }
 
 pub fn show(edit state: App) {
@@ -10,9 +13,13 @@ pub fn show(edit state: App) {
     false
   })
 
-  ui.label("Set list", style: heading)
+  page_tabs(edit state)
   ui.separator()
-  ui.column(height: :fill, () => set_list.show(edit state))
+  ui.column(height: :fill, () => match state.page {
+    :set_list => set_list.show(edit state)
+    :singers => singers.show(edit state)
+  })
+
   notice_line(state)
   if state.save_problem is some(problem) { ui.label("NOT SAVED: {problem}", style: alarm) }
   waiting_line(state)
@@ -20,6 +27,21 @@ pub fn show(edit state: App) {
   if ui.is_pressed(:char('U')) { state.redo() }
   if ui.is_pressed(:char('q'), help: "quit") { ui.quit() }
   ui.key_help()
+  form_dialog.show(edit state)
+}
+
+fn page_tabs(edit state: App) {
+  for index, page in Page.all {
+    if ui.is_pressed(:char(Char(u8('1' + index)))) { state.page = page }
+  }
+
+  ui.styled_text(
+    runs: Page.all.map(page => Run {
+      text: " {Int(page) + 1} {page.title} ",
+      style: if page == state.page { Style { ..heading, underline: true } } else { Style {} },
+    }),
+    wraps: false,
+  )
 }
 
 fn notice_line(state: App) {

@@ -14,3 +14,12 @@ pub fn move_by_letters(selected: Size, count: Size) -> Size {
   if ui.is_pressed(:char('k')) and selected > 0 { return selected - 1 }
   selected
 }
+
+pub fn is_edit_pressed() -> Bool {
+  ui.is_pressed(:char('e'), help: "edit") or ui.is_pressed(:enter)
+}
+
+pub fn empty_page(advice: Str) {
+  ui.text(advice, style: muted)
+  ui.spacer()
+}

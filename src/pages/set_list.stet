@@ -5,7 +5,7 @@ import /src/app { App }
 import /src/lineup { Direction, Stride }
 import /src/music { Key }
 import /src/plan { Cue, Join, Plan }
-import /src/widgets { alarm, attention, heading, muted, strong }
+import /src/widgets { alarm, attention, heading, strong }
 import /src/wording
 
 table Column | title: Str | width: ui.Length {
@@ -21,10 +21,7 @@ table Column | title: Str | width: ui.Length {
 pub fn show(edit state: App) {
   plan = state.plan
   rows = plan.gig.lineup.rows
-  if rows.is_empty() {
-    ui.text("The set list is empty.", style: muted)
-    return ui.spacer()
-  }
+  if rows.is_empty() { return widgets.empty_page("The set list is empty.") }
 
   depths = plan.gig.lineup.depths()
   columns = Column.all.map(column => ui.TableColumn { title: column.title, width: column.width })
