@@ -3,12 +3,13 @@
 import ./form { Form }
 import ./gig { Gig }
 import ./plan { Plan }
-import ./songbook { Singer }
+import ./songbook { Singer, Song }
 
 const max_undo_steps = 500
 
 pub table Page | title: Str {
   set_list     | "Set list"
+  songs        | "Songs"
   singers      | "Singers"
 }
 
@@ -24,6 +25,7 @@ pub data App {
   page: Page = :set_list,
   // What's selected on each page. `row` is in the lineup.
   row: Size = 0,
+  song: Size = 0,
   singer: Size = 0,
   form: Form? = none,
   // This is shown until the next key.
@@ -75,5 +77,11 @@ fn App.switch_to(edit self, version: Version) -> Version {
 pub fn App.put_singer(edit self, replacing: Size?, singer: Singer) -> Bool {
   if not @change(gig => gig.songbook.put_singer(replacing, singer)) { return false }
   @singer = replacing else (@plan.gig.songbook.singers.size - 1)
+  true
+}
+
+pub fn App.put_song(edit self, replacing: Size?, song: Song) -> Bool {
+  if not @change(gig => gig.put_song(replacing, song)) { return false }
+  @song = @plan.gig.songbook.songs.find(song) else panic("the song was just put there")
   true
 }

@@ -1,15 +1,21 @@
 // What the user types into a dialog, and how it's read.
 import unicode
-import ./music { Range }
-import ./songbook { Name, Singer }
+import ./music { Key, Meter, Range, max_tempo }
+import ./songbook { Name, Singer, Singing, Song, Songbook, plain_spelling }
 
 pub table Field | label: Str | hint: Str {
   singer_name   | "Name"     | ""
   voice         | "Range"    | "lowest and highest note, such as G3-E5"
+  title         | "Title"    | ""
+  key           | "Key"      | "as it's written, such as Am or Bb"
+  meter         | "Meter"    | "such as 2/4 or 7/8"
+  tempo         | "Tempo"    | "beats per minute"
+  singer        | "Singer"   | "blank for an instrumental"
+  melody        | "Melody"   | "lowest and highest note in that key, such as D4-F5"
 }
 
 // What a form is for. `replacing` is a position in the songbook, or none to add to it.
-pub type Purpose = singer(replacing: Size?)
+pub type Purpose = singer(replacing: Size?) | song(replacing: Size?)
 
 pub data Entry { field: Field, text: Text = "" }
 pub data Mistake { field: Field, reason: Text }
@@ -23,12 +29,53 @@ pub fn for_singer(replacing: Size?, singer: Singer?) -> Form {
   }
 }
 
+pub fn for_song(replacing: Size?, song: Song?) -> Form {
+  Form {
+    purpose: :song(replacing),
+    title: if replacing is none { "New song" } else { "Edit song" },
+    entries: [
+      entry(:title, song?.title),
+      entry(:key, song?.key),
+      entry(:meter, song?.meter),
+      entry(:tempo, song?.tempo),
+      entry(:singer, song?.singing?.singer),
+      entry(:melody, song?.singing?.melody),
+    ],
+  }
+}
+
 fn entry<T: Shown>(field: Field, value: T?) -> Entry {
   Entry { field, text: if value is some(shown) { "{shown}" } else { "" } }
 }
 
 pub fn Form.read_singer(self) -> Singer {
   Singer { name: @name(:singer_name), range: @parsed<Range>(:voice) }
+}
+
+pub fn Form.read_song(self, book: Songbook) -> Song {
+  Song {
+    title: @name(:title),
+    key: @parsed<Key>(:key),
+    meter: @parsed<Meter>(:meter),
+    tempo: @number(:tempo, 1, max_tempo),
+    singing: @read_singing(book),
+  }
+}
+
+// A melody with no singer is a mistake, since no range would limit that song's key.
+fn Form.read_singing(self, book: Songbook) -> Singing? {
+  name = @typed(:singer)
+  if name.is_empty() {
+    if @typed(:melody).is_empty() { return none }
+    fail Mistake { field: :singer, reason: "is needed, or else leave the melody blank too" }
+  }
+
+  singer = book.singers.first_where(
+    listed => unicode.name_key(listed.name) == unicode.name_key(name)
+  )
+    else book.singers.first_where(listed => plain_spelling(listed.name) == plain_spelling(name))
+    else fail Mistake { field: :singer, reason: "isn't on the Singers page" }
+  Singing { singer: singer.name, melody: @parsed<Range>(:melody) }
 }
 
 fn Form.typed(self, field: Field) -> Str {
@@ -42,4 +89,11 @@ fn Form.name(self, field: Field) -> Name {
 
 fn Form.parsed<T: FromText>(self, field: Field) -> T {
   T.read(@typed(field)) else fail Mistake { field, reason: T.misfit }
+}
+
+fn Form.number(self, field: Field, lowest: Int, highest: Int) -> Int {
+  claim if succeeds { lowest <= result <= highest }
+
+  if @typed(field).to_int() is some(number) and lowest <= number <= highest { return number }
+  fail Mistake { field, reason: "must be a whole number from {lowest} to {highest}" }
 }

@@ -53,5 +53,6 @@ fn submit(edit state: App, filled: Form) {
 fn apply(edit state: App, filled: Form) -> Bool {
   match filled.purpose {
     :singer(replacing) => state.put_singer(replacing, filled.read_singer())
+    :song(replacing) => state.put_song(replacing, filled.read_song(state.gig().songbook))
   }
 }

@@ -22,8 +22,10 @@ pub type Beats = Int where it >= 1
 pub type BeatUnit = Int where it is 1 | 2 | 4 | 8 | 16 | 32
 pub data Meter { beats: Beats, unit: BeatUnit }
 
+pub const max_tempo = 999
+
 // In beats per minute.
-pub type Tempo = Int where 1 <= it <= 999
+pub type Tempo = Int where 1 <= it <= max_tempo
 
 const note_names: [Str; octave] = ["C", "C#", "D", "Eb", "E", "F", "F#", "G", "G#", "A", "Bb", "B"]
 

@@ -5,6 +5,7 @@ import ./app { App, Page }
 import ./form_dialog
 import ./pages/set_list
 import ./pages/singers
+import ./pages/songs
 import ./widgets { alarm, attention, heading }
 
 pub fn show(edit state: App) {
@@ -17,6 +18,7 @@ pub fn show(edit state: App) {
   ui.separator()
   ui.column(height: :fill, () => match state.page {
     :set_list => set_list.show(edit state)
+    :songs => songs.show(edit state)
     :singers => singers.show(edit state)
   })
 

@@ -4,13 +4,13 @@ import /src/screens { Screen, clear_line, escape }
 
 test "a singer is added, and letters that are typed aren't taken as commands" {
   var screen = Screen.of(Gig {})
-  screen.press("2aQuinn 2\rg3-e5\r")
+  screen.press("3aQuinn 2\rg3-e5\r")
   expect screen.state.form is none and screen.selection == "Quinn 2 G3-E5 0"
 }
 
 test "a mistake keeps the form open, at the field that has it" {
   var screen = Screen.of(Gig {})
-  screen.press("2a\rG3-E5\r")
+  screen.press("3a\rG3-E5\r")
   expect screen.shows("Name can't be blank.")
   screen.press("Mira\t{clear_line}E5-G3\r")
   expect screen.shows("Range must be a low note and a high note")
@@ -20,13 +20,13 @@ test "a mistake keeps the form open, at the field that has it" {
 
 test "narrowing a range moves a song into it" {
   var screen = Screen.of(gig_of(["Ajde Jano"]))
-  screen.press("2e\t{clear_line}A3-Bb4\r")
+  screen.press("3e\t{clear_line}A3-Bb4\r")
   expect screen.songs() == "Ajde Jano Cm"
 }
 
 test "a range can't be narrowed past a pin, or until a song has no key" {
   var screen = Screen.of(gig_of(["Ajde Jano"]))
-  screen.press("p2e\t{clear_line}A3-Bb4\r")
+  screen.press("p3e\t{clear_line}A3-Bb4\r")
   expect screen.shows("Ajde Jano, pinned to Dm, would leave Mira's")
   screen.press("{escape}ue\t{clear_line}A3-G4\r")
   expect screen.shows("No key would keep Ajde Jano within Mira's range.")
@@ -35,7 +35,7 @@ test "a range can't be narrowed past a pin, or until a song has no key" {
 
 test "a singer can be deleted only if she has no songs" {
   var screen = Screen.of(gig_of([]))
-  screen.press("2d")
+  screen.press("3d")
   expect screen.shows("Not changed. Ajde Jano needs its singer, Mira.")
   screen.press("aAna\rC4-C5\rd")
   expect screen.state.gig().songbook.singers.size == 2
