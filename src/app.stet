@@ -3,7 +3,7 @@
 import ./form { Form }
 import ./gig { Gig }
 import ./plan { Plan }
-import ./songbook { Singer, Song }
+import ./songbook { Name, Singer, Song }
 
 const max_undo_steps = 500
 
@@ -14,6 +14,9 @@ pub table Page | title: Str {
 }
 
 pub type Notice = done(Text) | refused(Text)
+
+// The dialog that finds a song.
+pub data Picker { typed: Text = "", selected: Size = 0 }
 
 // What undo goes back to.
 pub data Version { plan: Frozen<Plan>, row: Size }
@@ -28,6 +31,7 @@ pub data App {
   song: Size = 0,
   singer: Size = 0,
   form: Form? = none,
+  picker: Picker? = none,
   // This is shown until the next key.
   notice: Notice? = none,
   // Why the last save failed. This is shown until one succeeds.
@@ -83,5 +87,26 @@ pub fn App.put_singer(edit self, replacing: Size?, singer: Singer) -> Bool {
 pub fn App.put_song(edit self, replacing: Size?, song: Song) -> Bool {
   if not @change(gig => gig.put_song(replacing, song)) { return false }
   @song = @plan.gig.songbook.songs.find(song) else panic("the song was just put there")
+  true
+}
+
+// Where a new row goes, which is just below the selected one.
+pub fn App.next_row(self) -> Size {
+  if @plan.gig.lineup.rows.is_empty() { 0 } else { @row + 1 }
+}
+
+pub fn App.add_to_lineup(edit self, title: Name) {
+  at = @next_row()
+  if @change(gig => gig.lineup.add_song(at, title)) { @row = at }
+}
+
+// Makes a medley around the selected song or medley. On a medley's end, or in an empty lineup, it
+// starts an empty one below. What's selected then is ready for the next song to go in.
+pub fn App.add_medley(edit self, name: Name) -> Bool {
+  lineup = @plan.gig.lineup
+  is_empty = lineup.rows.is_empty() or lineup.rows[@row] is :end
+  (first, end) = if is_empty { (@next_row(), @next_row()) } else { lineup.span(@row) }
+  if not @change(gig => gig.lineup.add_medley(first, end, name)) { return false }
+  @row = end
   true
 }

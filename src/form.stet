@@ -5,6 +5,7 @@ import ./songbook { Name, Singer, Singing, Song, Songbook, plain_spelling }
 
 pub table Field | label: Str | hint: Str {
   singer_name   | "Name"     | ""
+  medley_name   | "Name"     | "such as First dance"
   voice         | "Range"    | "lowest and highest note, such as G3-E5"
   title         | "Title"    | ""
   key           | "Key"      | "as it's written, such as Am or Bb"
@@ -14,8 +15,9 @@ pub table Field | label: Str | hint: Str {
   melody        | "Melody"   | "lowest and highest note in that key, such as D4-F5"
 }
 
-// What a form is for. `replacing` is a position in the songbook, or none to add to it.
-pub type Purpose = singer(replacing: Size?) | song(replacing: Size?)
+// What a form is for. `replacing` is a position in the songbook or the lineup, or none to add to
+// it.
+pub type Purpose = singer(replacing: Size?) | song(replacing: Size?) | medley(replacing: Size?)
 
 pub data Entry { field: Field, text: Text = "" }
 pub data Mistake { field: Field, reason: Text }
@@ -41,6 +43,14 @@ pub fn for_song(replacing: Size?, song: Song?) -> Form {
       entry(:singer, song?.singing?.singer),
       entry(:melody, song?.singing?.melody),
     ],
+  }
+}
+
+pub fn for_medley(replacing: Size?, name: Name?) -> Form {
+  Form {
+    purpose: :medley(replacing),
+    title: if replacing is none { "New medley" } else { "Rename medley" },
+    entries: [entry(:medley_name, name)],
   }
 }
 
@@ -83,7 +93,7 @@ fn Form.typed(self, field: Field) -> Str {
   unicode.trim(@entries[at].text)
 }
 
-fn Form.name(self, field: Field) -> Name {
+pub fn Form.name(self, field: Field) -> Name {
   Name.of(@typed(field)) else fail Mistake { field, reason: "can't be blank" }
 }
 

@@ -54,5 +54,10 @@ fn apply(edit state: App, filled: Form) -> Bool {
   match filled.purpose {
     :singer(replacing) => state.put_singer(replacing, filled.read_singer())
     :song(replacing) => state.put_song(replacing, filled.read_song(state.gig().songbook))
+    :medley(none) => state.add_medley(filled.name(:medley_name))
+    :medley(some(row)) => {
+      name = filled.name(:medley_name)
+      state.change(gig => gig.lineup.rename_medley(row, name))
+    }
   }
 }

@@ -7,6 +7,7 @@ import ./samples { demo_file }
 import ./view
 
 pub const escape = "\x1b"
+pub const down = "\x1b[B"
 pub const clear_line = "\x15"
 
 pub data Screen { state: App, session: ui.Session, text: Text = "", selection: Text = "" }

@@ -6,6 +6,7 @@ import ./form_dialog
 import ./pages/set_list
 import ./pages/singers
 import ./pages/songs
+import ./picker_dialog
 import ./widgets { alarm, attention, heading }
 
 pub fn show(edit state: App) {
@@ -29,6 +30,7 @@ pub fn show(edit state: App) {
   if ui.is_pressed(:char('U')) { state.redo() }
   if ui.is_pressed(:char('q'), help: "quit") { ui.quit() }
   ui.key_help()
+  picker_dialog.show(edit state)
   form_dialog.show(edit state)
 }
 

@@ -1,7 +1,8 @@
 // The page with the evening's songs and medleys, and the keys that were chosen for them.
 import extra/term_ui as ui
 import extra/tui { Run, Style }
-import /src/app { App }
+import /src/app { App, Picker }
+import /src/form
 import /src/lineup { Direction, Stride }
 import /src/music { Key }
 import /src/plan { Cue, Join, Plan }
@@ -18,10 +19,14 @@ table Column | title: Str | width: ui.Length {
   jolts      | "Jolts"    | :fixed(13)
 }
 
+const first_steps = "The set list is empty. List your singers on page 3 and your songs on page 2. Then come back, and press m to start a medley and a to add a song."
+
 pub fn show(edit state: App) {
-  plan = state.plan
+  if ui.is_pressed(:char('a'), help: "add song") { state.picker = Picker {} }
+  if ui.is_pressed(:char('m'), help: "medley") { state.form = form.for_medley(none, none) }
+  plan = copy state.plan
   rows = plan.gig.lineup.rows
-  if rows.is_empty() { return widgets.empty_page("The set list is empty.") }
+  if rows.is_empty() { return widgets.empty_page(first_steps) }
 
   depths = plan.gig.lineup.depths()
   columns = Column.all.map(column => ui.TableColumn { title: column.title, width: column.width })
@@ -44,6 +49,9 @@ fn row_keys(edit state: App) {
   if ui.is_pressed(:char('d'), help: "remove") { _ = state.change(gig => gig.lineup.remove(row)) }
   plan = copy state.plan
   if plan.cue_index(state.row) is some(index) { pin_keys(edit state, plan.cues[index]) }
+  if plan.gig.lineup.rows.get(state.row) is some(:medley(name)) and widgets.is_edit_pressed() {
+    state.form = form.for_medley(state.row, name)
+  }
 }
 
 fn move(edit state: App, direction: Direction, stride: Stride) {

@@ -1,6 +1,6 @@
 import /src/gig { Gig }
 import /src/samples { gig_of }
-import /src/screens { Screen }
+import /src/screens { Screen, clear_line, down, escape }
 
 test "each song is shown with its key, and each jolt is flagged" {
   screen = Screen.demo()
@@ -56,4 +56,35 @@ test "changes can be undone and redone, until there's a new one" {
   expect screen.selection.contains("Užičko")
   screen.press("U+U")
   expect screen.songs() == "Moravac Ab" and screen.shows("nothing to redo")
+}
+
+test "a medley is built from songs that are found by a few letters" {
+  var screen = Screen.of(gig_of([]))
+  screen.press("mDance\rajano\radjur\r")
+  expect screen.shows("│ Đurđevdan Zoran Gm 4/4 100 1 ! meter tempo")
+  screen.press("jmKolos\ra{down.repeat(3)}\r")
+  expect screen.songs() == "Ajde Jano Dm, Đurđevdan Gm, Moravac G"
+  expect screen.state.gig().lineup.depths() == [0, 1, 1, 0, 0, 1, 0]
+}
+
+test "typing more of a title selects the first match again" {
+  var screen = Screen.of(gig_of([]))
+  screen.press("a{down.repeat(4)}an\r")
+  expect screen.songs() == "Ajde Jano Dm"
+}
+
+test "a song that's unknown or too wide isn't added" {
+  var screen = Screen.of(gig_of([]))
+  screen.press("awaltz\r")
+  expect screen.shows("Nothing in the songbook matches.")
+  screen.press("{escape}aaria\r")
+  expect screen.songs() == "" and screen.shows("No key would keep Aria within Mira's range.")
+}
+
+test "songs that are already listed can be gathered into a medley, which can be renamed" {
+  var screen = Screen.of(gig_of(["Ajde Jano", "Moravac", "Užičko kolo"]))
+  screen.press("jmKolo\rjJ")
+  expect screen.state.gig().lineup.depths() == [0, 0, 1, 1, 0]
+  screen.press("kkke{clear_line}Kolos\r")
+  expect screen.selection == "┌ Kolos 0"
 }
