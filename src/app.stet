@@ -2,6 +2,7 @@
 // or a file.
 import ./form { Form }
 import ./gig { Gig }
+import ./lineup { Request }
 import ./plan { Plan }
 import ./songbook { Name, Singer, Song }
 
@@ -11,12 +12,18 @@ pub table Page | title: Str {
   set_list     | "Set list"
   songs        | "Songs"
   singers      | "Singers"
+  requests     | "Requests"
 }
 
 pub type Notice = done(Text) | refused(Text)
 
+pub table PickerPurpose | title: Str {
+  lineup                | "Add a song to the set list"
+  request               | "Which song is the guest asking for?"
+}
+
 // The dialog that finds a song.
-pub data Picker { typed: Text = "", selected: Size = 0 }
+pub data Picker { purpose: PickerPurpose, typed: Text = "", selected: Size = 0 }
 
 // What undo goes back to.
 pub data Version { plan: Frozen<Plan>, row: Size }
@@ -30,6 +37,7 @@ pub data App {
   row: Size = 0,
   song: Size = 0,
   singer: Size = 0,
+  request: Size = 0,
   form: Form? = none,
   picker: Picker? = none,
   // This is shown until the next key.
@@ -109,4 +117,23 @@ pub fn App.add_medley(edit self, name: Name) -> Bool {
   if not @change(gig => gig.lineup.add_medley(first, end, name)) { return false }
   @row = end
   true
+}
+
+pub fn App.show_row(edit self, row: Size) { (@page, @row) = (:set_list, row) }
+
+pub fn App.show_newest_request(edit self) {
+  (@page, @request) = (:requests, @plan.gig.lineup.waiting.size - 1)
+}
+
+pub fn App.ask(edit self, request: Request) -> Bool {
+  if not @change(gig => gig.lineup.ask(request)) { return false }
+  @show_newest_request()
+  true
+}
+
+// Answers a waiting request with the selected row if that's its song, or else with a new one below.
+pub fn App.slot_in(edit self, index: Size, title: Name) {
+  is_selected = @plan.gig.lineup.rows.get(@row) is some(:song(slot)) and slot.song == title
+  at = if is_selected { @row } else { @next_row() }
+  if @change(gig => gig.answer(index, title, at, not is_selected)) { @show_row(at) }
 }

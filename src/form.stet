@@ -6,6 +6,7 @@ import ./songbook { Name, Singer, Singing, Song, Songbook, plain_spelling }
 pub table Field | label: Str | hint: Str {
   singer_name   | "Name"     | ""
   medley_name   | "Name"     | "such as First dance"
+  guest         | "Guest"    | "who asked for it"
   voice         | "Range"    | "lowest and highest note, such as G3-E5"
   title         | "Title"    | ""
   key           | "Key"      | "as it's written, such as Am or Bb"
@@ -17,7 +18,12 @@ pub table Field | label: Str | hint: Str {
 
 // What a form is for. `replacing` is a position in the songbook or the lineup, or none to add to
 // it.
-pub type Purpose = singer(replacing: Size?) | song(replacing: Size?) | medley(replacing: Size?)
+pub type Purpose =
+  | singer(replacing: Size?)
+  | song(replacing: Size?)
+  | medley(replacing: Size?)
+  | request(song: Name)
+  | requested_song(asked_for: Name)
 
 pub data Entry { field: Field, text: Text = "" }
 pub data Mistake { field: Field, reason: Text }
@@ -52,6 +58,17 @@ pub fn for_medley(replacing: Size?, name: Name?) -> Form {
     title: if replacing is none { "New medley" } else { "Rename medley" },
     entries: [entry(:medley_name, name)],
   }
+}
+
+pub fn for_request(song: Name) -> Form {
+  Form { purpose: :request(song), title: "Request for {song}", entries: [Entry { field: :guest }] }
+}
+
+// A new song, which starts with the title that a guest asked for.
+pub fn for_requested_song(asked_for: Name) -> Form {
+  var blank = for_song(none, none)
+  blank.entries[0].text = asked_for
+  Form { ..blank, purpose: :requested_song(asked_for) }
 }
 
 fn entry<T: Shown>(field: Field, value: T?) -> Entry {

@@ -2,6 +2,7 @@
 import extra/term_ui as ui
 import ./app { App }
 import ./form { Form, Mistake }
+import ./lineup { Request }
 import ./widgets { alarm }
 
 pub fn show(edit state: App) {
@@ -54,6 +55,14 @@ fn apply(edit state: App, filled: Form) -> Bool {
   match filled.purpose {
     :singer(replacing) => state.put_singer(replacing, filled.read_singer())
     :song(replacing) => state.put_song(replacing, filled.read_song(state.gig().songbook))
+    :request(song) => state.ask(Request { guest: filled.name(:guest), song })
+    :requested_song(asked_for) => {
+      song = filled.read_song(state.gig().songbook)
+      state.change(gig => {
+        gig.put_song(none, song)
+        gig.lineup.rename_song(asked_for, song.title)
+      })
+    }
     :medley(none) => state.add_medley(filled.name(:medley_name))
     :medley(some(row)) => {
       name = filled.name(:medley_name)

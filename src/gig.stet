@@ -3,7 +3,7 @@ import json { Json }
 import ./costs { Costs }
 import ./jolts { TempoLimit, usual_tempo_limit }
 import ./lineup { Lineup }
-import ./songbook { Song, Songbook }
+import ./songbook { Name, Song, Songbook }
 
 pub data Gig {
   songbook: Songbook = Songbook {},
@@ -23,4 +23,12 @@ pub fn Gig.from_json(bytes: [u8]) -> Gig { json.decode_saved<Gig>(bytes) }
 pub fn Gig.put_song(edit self, replacing: Size?, song: Song) {
   if replacing is some(at) { @lineup.rename_song(@songbook.songs[at].title, song.title) }
   @songbook.put_song(replacing, song)
+}
+
+// Answers a waiting request with the song that has this title in the songbook. It's added at a row,
+// unless `is_new` is false because it's there already.
+pub fn Gig.answer(edit self, index: Size, title: Name, at: Size, is_new: Bool) {
+  @lineup.rename_song(copy @lineup.waiting[index].song, title)
+  if is_new { @lineup.add_song(at, title) }
+  @lineup.place(index, at)
 }

@@ -1,35 +1,52 @@
 // Finds a song by a few letters of its title.
+import unicode
 import extra/term_ui as ui
-import ./app { App }
-import ./songbook { Song }
+import ./app { App, Picker }
+import ./form
+import ./songbook { Name, Song, Songbook }
 import ./widgets { muted }
 
 pub fn show(edit state: App) {
   plan = copy state.plan
-  book = plan.gig.songbook
   edit picker = state.picker else return
-  var chosen: Text? = none, is_canceled = false
-  ui.dialog("picker", "Add a song to the set list", width: :fixed(70), () => {
-    is_entered = ui.text_input("title", edit picker.typed, placeholder: "type part of its title")
-    if ui.has_changed("typed", picker.typed) { picker.selected = 0 }
-    found = book.search(picker.typed)
-    picker.selected = ui.list(
-      "found",
-      found.size,
-      picker.selected,
-      false,
-      height: :fixed(10),
-      index => { song_line(book.songs[found[index]]) },
-    )
-
-    if found.is_empty() { ui.label("Nothing in the songbook matches.", style: muted) }
-    if is_entered and found.get(picker.selected) is some(at) { chosen = book.songs[at].title }
+  purpose = picker.purpose
+  var chosen: Name? = none, is_canceled = false
+  ui.dialog("picker", purpose.title, width: :fixed(70), () => {
+    chosen = search_box(plan.gig.songbook, edit picker)
     is_canceled = ui.is_pressed(:escape, help: "cancel")
     ui.key_help()
   })
 
-  if is_canceled or chosen is not none { state.picker = none }
-  if chosen is some(title) { state.add_to_lineup(title) }
+  if is_canceled { state.picker = none }
+  title = chosen else return
+  state.picker = none
+  match purpose {
+    :lineup => state.add_to_lineup(title)
+    :request => state.form = form.for_request(title)
+  }
+}
+
+// Returns the selected title when Enter is pressed.
+fn search_box(book: Songbook, edit picker: Picker) -> Name? {
+  is_entered = ui.text_input("title", edit picker.typed, placeholder: "type part of its title")
+  if ui.has_changed("typed", picker.typed) { picker.selected = 0 }
+  found = book.search(picker.typed)
+
+  // A guest may ask for anything, so the last choice is just what was typed.
+  is_unknown = picker.purpose is :request and book.song_like(picker.typed) is none
+  unknown = if is_unknown { Name.of(unicode.trim(picker.typed)) } else { none }
+  count = found.size + if unknown is none { 0 } else { 1 }
+  picker.selected = ui.list("found", count, picker.selected, false, height: :fixed(10), index => {
+    if found.get(index) is some(at) {
+      song_line(book.songs[at])
+    } else if unknown is some(title) {
+      ui.label("{title} (not in the songbook)")
+    }
+  })
+
+  ui.label(if count == 0 { "Nothing in the songbook matches." } else { "" }, style: muted)
+  if not is_entered { return none }
+  if found.get(picker.selected) is some(at) { book.songs[at].title } else { unknown }
 }
 
 fn song_line(song: Song) {

@@ -30,6 +30,12 @@ pub fn Songbook.song(self, title: Str) -> Song? {
   @songs.first_where(song => song.title == title)
 }
 
+// The song with this title, or else one whose title differs only in case or accents.
+pub fn Songbook.song_like(self, title: Str) -> Song? {
+  wanted = plain_spelling(title)
+  @song(title) else @songs.first_where(song => plain_spelling(song.title) == wanted)
+}
+
 // Fails unless each name means one singer or song, and every song's singer is listed.
 pub fn Songbook.check(self) {
   var names = Set<Text>(), titles = Set<Text>()

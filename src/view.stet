@@ -1,8 +1,9 @@
 // The frame around the pages, and the keys that work on all of them.
 import extra/term_ui as ui
 import extra/tui { Run, Style }
-import ./app { App, Page }
+import ./app { App, Page, Picker }
 import ./form_dialog
+import ./pages/requests
 import ./pages/set_list
 import ./pages/singers
 import ./pages/songs
@@ -20,12 +21,14 @@ pub fn show(edit state: App) {
   ui.column(height: :fill, () => match state.page {
     :set_list => set_list.show(edit state)
     :songs => songs.show(edit state)
+    :requests => requests.show(edit state)
     :singers => singers.show(edit state)
   })
 
   notice_line(state)
   if state.save_problem is some(problem) { ui.label("NOT SAVED: {problem}", style: alarm) }
   waiting_line(state)
+  if ui.is_pressed(:char('r'), help: "request") { state.picker = Picker { purpose: :request } }
   if ui.is_pressed(:char('u'), help: "undo") { state.undo() }
   if ui.is_pressed(:char('U')) { state.redo() }
   if ui.is_pressed(:char('q'), help: "quit") { ui.quit() }

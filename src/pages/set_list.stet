@@ -22,7 +22,7 @@ table Column | title: Str | width: ui.Length {
 const first_steps = "The set list is empty. List your singers on page 3 and your songs on page 2. Then come back, and press m to start a medley and a to add a song."
 
 pub fn show(edit state: App) {
-  if ui.is_pressed(:char('a'), help: "add song") { state.picker = Picker {} }
+  if ui.is_pressed(:char('a'), help: "add song") { state.picker = Picker { purpose: :lineup } }
   if ui.is_pressed(:char('m'), help: "medley") { state.form = form.for_medley(none, none) }
   plan = copy state.plan
   rows = plan.gig.lineup.rows

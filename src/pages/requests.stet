@@ -1,0 +1,83 @@
+// The page with every guest's request, and where it stands.
+import extra/term_ui as ui
+import extra/tui { Style }
+import /src/app { App }
+import /src/form
+import /src/lineup { Listed, Request }
+import /src/plan { Plan }
+import /src/widgets { attention }
+
+const columns = [
+  ui.TableColumn { title: "Song" },
+  ui.TableColumn { title: "For", width: :percent(25) },
+  ui.TableColumn { title: "Status", width: :fixed(28) },
+]
+
+pub fn show(edit state: App) {
+  plan = copy state.plan
+  listed = plan.gig.lineup.requests()
+  if listed.is_empty() {
+    return widgets.empty_page("No requests yet. Press r to take one.")
+  }
+
+  selected = ui.table_list("requests", columns, listed.size, state.request, (row, column) => {
+    entry = listed[row]
+    style = if entry.status is :waiting(_) { attention } else { Style {} }
+    match column {
+      0 => ui.label(entry.request.song, style: style)
+      1 => ui.label(entry.request.guest, style: style)
+      else => ui.label(status(plan, entry), style: style)
+    }
+  })
+
+  state.request = widgets.move_by_letters(selected, listed.size)
+  ui.separator()
+  entry = listed[state.request]
+  match entry.status {
+    :waiting(index) => waiting_keys(edit state, index, entry.request)
+    :placed(row, guest_index) => placed_keys(edit state, row, guest_index)
+  }
+}
+
+fn status(plan: Plan, entry: Listed) -> Text {
+  match entry.status {
+    :placed(row, _) => "placed, as song {plan.cues_before(row) + 1}"
+    :waiting(_) if plan.gig.songbook.song_like(entry.request.song) is none =>
+      "waiting, not in the songbook"
+    :waiting(_) => "waiting"
+  }
+}
+
+fn waiting_keys(edit state: App, index: Size, request: Request) {
+  if state.gig().songbook.song_like(request.song) is some(song) {
+    ui.label("Enter slots it in {place_below(state.plan, state.row)}.")
+    if ui.is_pressed(:enter, help: "slot in") { state.slot_in(index, song.title) }
+  } else {
+    ui.label("Enter adds this song to the songbook, so that it can be slotted in.")
+    if ui.is_pressed(:enter, help: "add song") {
+      state.form = form.for_requested_song(request.song)
+    }
+  }
+
+  if ui.is_pressed(:char('d'), help: "delete") {
+    _ = state.change(gig => gig.lineup.withdraw(index))
+  }
+}
+
+fn placed_keys(edit state: App, row: Size, guest_index: Size) {
+  ui.label("Enter shows it in the set list.")
+  if ui.is_pressed(:enter, help: "show") { state.show_row(row) }
+  if ui.is_pressed(:char('w'), help: "back to waiting") {
+    if state.change(gig => gig.lineup.unplace(row, guest_index)) { state.show_newest_request() }
+  }
+}
+
+// Describes the place just below the set list's selected row.
+fn place_below(plan: Plan, row: Size) -> Text {
+  match plan.gig.lineup.rows.get(row) {
+    none => "as the first song"
+    some(:song(slot)) => "after {slot.song}, which is selected in the set list"
+    some(:medley(name)) => "at the start of {name}, which is selected in the set list"
+    some(:end) => "after the medley that's selected in the set list"
+  }
+}

@@ -1,0 +1,55 @@
+import /src/samples { gig_of }
+import /src/screens { Screen, clear_line, down }
+
+fn dance() -> Screen {
+  Screen.of(gig_of(["[Dance", "Ajde Jano", "Užičko kolo", "]"]))
+}
+
+test "a request waits until it's slotted in below the selected song" {
+  var screen = dance()
+  screen.press("jrmor\rKum\r")
+  expect screen.selection == "Moravac Kum waiting" and screen.shows("1 waiting: Moravac (Kum)")
+  expect screen.shows("Enter slots it in after Ajde Jano")
+  screen.press("\r")
+  expect screen.selection.contains("♥ Moravac") and not screen.shows("waiting")
+  screen.press("4")
+  expect screen.selection == "Moravac Kum placed, as song 2"
+}
+
+test "a request for the selected song is answered by it" {
+  var screen = dance()
+  screen.press("jrjano\rKum\r\rrjano\rBaba\r\r")
+  expect screen.state.plan.cues.size == 2 and screen.shows("For Kum, Baba.")
+}
+
+test "a request that can't be sung stays waiting" {
+  var screen = dance()
+  screen.press("raria\rKum\r\r")
+  expect screen.shows("No key would keep Aria") and screen.selection == "Aria Kum waiting"
+}
+
+test "a song that the band doesn't know can be asked for, added and slotted in" {
+  var screen = dance()
+  screen.press("rkolo{down}\rKum\r")
+  expect screen.selection == "kolo Kum waiting, not in the songbook"
+  screen.press("\r{clear_line}Žikino kolo\rG\r3/8\r140\r\r\r")
+  expect screen.selection == "Žikino kolo Kum waiting"
+  screen.press("\r")
+  expect screen.selection.contains("♥ Žikino kolo")
+}
+
+test "a request is matched to a song that's added later with other accents" {
+  var screen = dance()
+  screen.press("rcacak\rKum\r2aČačak\rD\r2/4\r150\r\r\r4\r")
+  expect screen.selection.contains("♥ Čačak")
+}
+
+test "only a waiting request can be deleted" {
+  var screen = dance()
+  screen.press("rmor\rKum\r\r4d")
+  expect screen.selection == "Moravac Kum placed, as song 1"
+  screen.press("w")
+  expect screen.selection == "Moravac Kum waiting"
+  screen.press("d")
+  expect screen.shows("No requests yet.") and screen.state.plan.cues.size == 3
+}
