@@ -3,6 +3,7 @@
 import ./form { Form }
 import ./gig { Gig }
 import ./lineup { Request }
+import ./placement
 import ./plan { Plan }
 import ./songbook { Name, Singer, Song }
 
@@ -136,4 +137,11 @@ pub fn App.slot_in(edit self, index: Size, title: Name) {
   is_selected = @plan.gig.lineup.rows.get(@row) is some(:song(slot)) and slot.song == title
   at = if is_selected { @row } else { @next_row() }
   if @change(gig => gig.answer(index, title, at, not is_selected)) { @show_row(at) }
+}
+
+// Answers a waiting request wherever in the rest of the selected medley it fits best. If there's no
+// choice to make, this is the same as `slot_in`.
+pub fn App.slot_in_smoothly(edit self, index: Size, song: Song) {
+  at = placement.smoothest_row(@plan.value, song, @row) else return @slot_in(index, song.title)
+  if @change(gig => gig.answer(index, song.title, at, true)) { @show_row(at) }
 }

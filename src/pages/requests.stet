@@ -51,6 +51,8 @@ fn status(plan: Plan, entry: Listed) -> Text {
 fn waiting_keys(edit state: App, index: Size, request: Request) {
   if state.gig().songbook.song_like(request.song) is some(song) {
     ui.label("Enter slots it in {place_below(state.plan, state.row)}.")
+    ui.label("b finds the smoothest place for it in the rest of that medley.")
+    if ui.is_pressed(:char('b'), help: "best place") { state.slot_in_smoothly(index, song) }
     if ui.is_pressed(:enter, help: "slot in") { state.slot_in(index, song.title) }
   } else {
     ui.label("Enter adds this song to the songbook, so that it can be slotted in.")

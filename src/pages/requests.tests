@@ -53,3 +53,16 @@ test "only a waiting request can be deleted" {
   screen.press("d")
   expect screen.shows("No requests yet.") and screen.state.plan.cues.size == 3
 }
+
+test "b slots a request in where it jolts least" {
+  var screen = Screen.demo()
+  screen.press("jjjjj4b")
+  expect screen.selection.contains("♥ Mesečina") and screen.state.plan.totals(5).jolts == 1
+  expect screen.shows("1 waiting")
+}
+
+test "b is the same as Enter outside a medley" {
+  var screen = Screen.of(gig_of([]))
+  screen.press("rmor\rKum\rb")
+  expect screen.songs() == "Moravac G"
+}
