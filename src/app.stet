@@ -1,5 +1,6 @@
 // The state of the interface, and the one way that it changes the gig. Nothing here uses the screen
 // or a file.
+import ./costs { KeyIndex }
 import ./form { Form }
 import ./gig { Gig }
 import ./lineup { Request }
@@ -14,6 +15,7 @@ pub table Page | title: Str {
   songs        | "Songs"
   singers      | "Singers"
   requests     | "Requests"
+  key_changes  | "Key changes"
 }
 
 pub type Notice = done(Text) | refused(Text)
@@ -39,6 +41,8 @@ pub data App {
   song: Size = 0,
   singer: Size = 0,
   request: Size = 0,
+  from_key: KeyIndex = 0,
+  to_key: KeyIndex = 0,
   form: Form? = none,
   picker: Picker? = none,
   // This is shown until the next key.

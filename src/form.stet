@@ -1,5 +1,7 @@
 // What the user types into a dialog, and how it's read.
 import unicode
+import ./costs { Cost, max_cost }
+import ./jolts { TempoLimit, max_tempo_limit }
 import ./music { Key, Meter, Range, max_tempo }
 import ./songbook { Name, Singer, Singing, Song, Songbook, plain_spelling }
 
@@ -14,6 +16,8 @@ pub table Field | label: Str | hint: Str {
   tempo         | "Tempo"    | "beats per minute"
   singer        | "Singer"   | "blank for an instrumental"
   melody        | "Melody"   | "lowest and highest note in that key, such as D4-F5"
+  cost          | "Cost"     | "0 is seamless"
+  tempo_limit   | "Percent"  | ""
 }
 
 // What a form is for. `replacing` is a position in the songbook or the lineup, or none to add to
@@ -24,6 +28,8 @@ pub type Purpose =
   | medley(replacing: Size?)
   | request(song: Name)
   | requested_song(asked_for: Name)
+  | cost(from: Key, to: Key)
+  | tempo_limit
 
 pub data Entry { field: Field, text: Text = "" }
 pub data Mistake { field: Field, reason: Text }
@@ -71,6 +77,22 @@ pub fn for_requested_song(asked_for: Name) -> Form {
   Form { ..blank, purpose: :requested_song(asked_for) }
 }
 
+pub fn for_cost(from: Key, to: Key, cost: Cost) -> Form {
+  Form {
+    purpose: :cost(from, to),
+    title: "From {from} to {to}",
+    entries: [entry(:cost, some(cost))],
+  }
+}
+
+pub fn for_tempo_limit(limit: TempoLimit) -> Form {
+  Form {
+    purpose: :tempo_limit,
+    title: "The largest change of tempo that isn't a jolt",
+    entries: [entry(:tempo_limit, some(limit))],
+  }
+}
+
 fn entry<T: Shown>(field: Field, value: T?) -> Entry {
   Entry { field, text: if value is some(shown) { "{shown}" } else { "" } }
 }
@@ -104,6 +126,10 @@ fn Form.read_singing(self, book: Songbook) -> Singing? {
     else fail Mistake { field: :singer, reason: "isn't on the Singers page" }
   Singing { singer: singer.name, melody: @parsed<Range>(:melody) }
 }
+
+pub fn Form.read_cost(self) -> Cost { @number(:cost, 0, max_cost) }
+
+pub fn Form.read_tempo_limit(self) -> TempoLimit { @number(:tempo_limit, 0, max_tempo_limit) }
 
 fn Form.typed(self, field: Field) -> Str {
   at = @entries.find_where(entry => entry.field == field) else panic("this form has no {field}")

@@ -63,6 +63,14 @@ fn apply(edit state: App, filled: Form) -> Bool {
         gig.lineup.rename_song(asked_for, song.title)
       })
     }
+    :cost(from, to) => {
+      cost = filled.read_cost()
+      state.change(gig => gig.costs.set(from, to, cost))
+    }
+    :tempo_limit => {
+      limit = filled.read_tempo_limit()
+      state.change(gig => gig.tempo_limit = limit)
+    }
     :medley(none) => state.add_medley(filled.name(:medley_name))
     :medley(some(row)) => {
       name = filled.name(:medley_name)

@@ -1,8 +1,10 @@
 // What would make the dancers stumble where one song runs into the next.
 import ./music { Meter, Tempo }
 
+pub const max_tempo_limit = 999
+
 // The most that the faster of two joined songs may exceed the slower by, in percent.
-pub type TempoLimit = Int where 0 <= it <= 999
+pub type TempoLimit = Int where 0 <= it <= max_tempo_limit
 
 pub const usual_tempo_limit: TempoLimit = 15
 

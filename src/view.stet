@@ -3,6 +3,7 @@ import extra/term_ui as ui
 import extra/tui { Run, Style }
 import ./app { App, Page, Picker }
 import ./form_dialog
+import ./pages/key_changes
 import ./pages/requests
 import ./pages/set_list
 import ./pages/singers
@@ -21,8 +22,9 @@ pub fn show(edit state: App) {
   ui.column(height: :fill, () => match state.page {
     :set_list => set_list.show(edit state)
     :songs => songs.show(edit state)
-    :requests => requests.show(edit state)
     :singers => singers.show(edit state)
+    :requests => requests.show(edit state)
+    :key_changes => key_changes.show(edit state)
   })
 
   notice_line(state)
