@@ -16,6 +16,7 @@ pub table Page | title: Str {
   singers      | "Singers"
   requests     | "Requests"
   key_changes  | "Key changes"
+  cue_sheet    | "Cue sheet"
 }
 
 pub type Notice = done(Text) | refused(Text)

@@ -17,10 +17,11 @@ import ./view
 // Builds a wedding band's set list, and keeps it in FILE.
 data Options {
   file: cli.File,
-  print: Bool,  // print the cue sheet and stop
+  cues: cli.File?,  // where the c key writes the cue sheet, in place of cue-sheet.txt
+  print: Bool,      // print the cue sheet and stop
 }
 
-Options is cli.Cli { file as "FILE" }
+Options is cli.Cli { file as "FILE", cues as "--cues SHEET" }
 
 // How long the program has to finish after a signal such as SIGTERM.
 const time_to_stop = 5s
@@ -28,6 +29,7 @@ const time_to_stop = 5s
 const save_delay = 250ms
 const retry_delay = 2s
 
+type Paths { gig: Path, cues: Path }
 type State { app: App, file: GigFile }
 
 // The dance won't wait for a full disk, so editing goes on after a failure, and it's tried again.
@@ -39,12 +41,27 @@ fn autosave(path: Path, edit state: State) {
   }
 }
 
+fn write_cue_sheet(paths: Paths, edit state: App) {
+  {
+    if io.is_same_file(paths.cues, paths.gig) {
+      return state.refuse("The cue sheet can't go in the gig's own file. Start with --cues SHEET.")
+    }
+
+    io.save(paths.cues, cue_sheet.text(state.plan.value))
+  } catch e {
+    return state.refuse("The cue sheet wasn't written: {e}")
+  }
+
+  state.notice = :done("The cue sheet is in {paths.cues.display()}, ready to print.")
+}
+
 // Takes over the terminal, runs the view until it ends, and then puts the terminal back.
-fn run_on_screen(path: Path, edit state: State) -> ui.Ending {
+fn run_on_screen(paths: Paths, edit state: State) -> ui.Ending {
   (ending, received) = terminal.full_screen(time_to_stop, screen => with ScreenIo = screen.io() {
     ui.run(edit state, (edit draft, edit provider) => with ui.View = edit provider {
       view.show(edit draft.app)
-      autosave(path, edit draft)
+      if ui.is_pressed(:char('c'), help: "cue sheet") { write_cue_sheet(paths, edit draft.app) }
+      autosave(paths.gig, edit draft)
     })
   })
 
@@ -53,16 +70,16 @@ fn run_on_screen(path: Path, edit state: State) -> ui.Ending {
   ending
 }
 
-fn edit_gig(path: Path, plan: Frozen<Plan>, file: GigFile) -> u8 {
+fn edit_gig(paths: Paths, plan: Frozen<Plan>, file: GigFile) -> u8 {
   var state = State { app: App.new(plan), file }
-  exit_code: u8 = match run_on_screen(path, edit state) {
+  exit_code: u8 = match run_on_screen(paths, edit state) {
     :quit => 0
     :interrupted => 130  // as a shell reports Ctrl-C
   } catch e {
     complain("can't use the terminal: {e}")
   }
 
-  state.file.save(path, state.app.plan) catch e {
+  state.file.save(paths.gig, state.app.plan) catch e {
     Console.print(json.encode(state.app.gig()))
     return complain("can't save the gig, so it's printed above: {e.reason}")
   }
@@ -90,5 +107,6 @@ fn main() -> u8 {
   }
 
   (plan, file) = loaded else gig_file.blank()
-  edit_gig(path, plan, file)
+  cues: Path = if options.cues is some(named) { named.path() } else { "cue-sheet.txt" }
+  edit_gig(Paths { gig: path, cues }, plan, file)
 }

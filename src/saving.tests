@@ -1,4 +1,4 @@
-// Runs the real main on a simulated machine, to see what happens to the file.
+// Runs the real main on a simulated machine, to see what happens to its files.
 import extra/tui
 import server/scenarios { HostProcess, becomes_true, run_command, start_command }
 import ./main
@@ -14,8 +14,8 @@ fn shows(app: HostProcess, text: Str) -> Bool {
   pane.frame(0).text().contains(text)
 }
 
-fn start_editor() -> HostProcess {
-  app = start_command("gig.json", has_terminal: true)
+fn start_editor(options: Str = "") -> HostProcess {
+  app = start_command("gig.json {options}", has_terminal: true)
   expect becomes_true(1s, () => shows(app, "First dance"))
   app
 }
@@ -59,5 +59,26 @@ test "saving carries on once the disk is mended" with scenarios {
     scenarios.set_disk_fault(:ok)
     expect becomes_true(5s, () => not shows(app, "NOT SAVED"))
     expect saved_sheet().contains(" 1  Oj, Moravo")
+  })
+}
+
+test "c writes the cue sheet for the set as it is now" with scenarios {
+  with_demo(() => {
+    (options, sheet) = each(("", "cue-sheet.txt"), ("--cues stand.txt", "stand.txt"))
+    app = start_editor(options)
+    app.type_text("jdc")
+    expect becomes_true(1s, () => shows(app, "The cue sheet is in {sheet}"))
+    scenarios.wait(1s)
+    expect scenarios.read_file(sheet) == saved_sheet() and saved_sheet().contains(" 1  Đurđevdan")
+  })
+}
+
+test "the cue sheet never replaces the gig, and a failure to write it is shown" with scenarios {
+  with_demo(() => {
+    (sheet, complaint) = each(("gig.json", "gig's own file"), ("missing/sheet", "wasn't written"))
+    app = start_editor("--cues {sheet}")
+    app.type_text("c")
+    expect becomes_true(1s, () => shows(app, complaint))
+    expect scenarios.read_file_bytes("gig.json") is some(kept) and kept == demo_file
   })
 }

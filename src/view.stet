@@ -2,6 +2,7 @@
 import extra/term_ui as ui
 import extra/tui { Run, Style }
 import ./app { App, Page, Picker }
+import ./cue_sheet
 import ./form_dialog
 import ./pages/key_changes
 import ./pages/requests
@@ -25,6 +26,7 @@ pub fn show(edit state: App) {
     :singers => singers.show(edit state)
     :requests => requests.show(edit state)
     :key_changes => key_changes.show(edit state)
+    :cue_sheet => cue_sheet_preview(state)
   })
 
   notice_line(state)
@@ -51,6 +53,13 @@ fn page_tabs(edit state: App) {
     }),
     wraps: false,
   )
+}
+
+fn cue_sheet_preview(state: App) {
+  lines = cue_sheet.lines(state.plan.value)
+  ui.scroll_list("sheet", lines.size, index => ui.label(lines[index]))
+  if ui.is_pressed(:char('j')) { ui.scroll_by("sheet", 1) }
+  if ui.is_pressed(:char('k')) { ui.scroll_by("sheet", -1) }
 }
 
 fn notice_line(state: App) {
