@@ -46,6 +46,7 @@ pub data App {
   to_key: KeyIndex = 0,
   form: Form? = none,
   picker: Picker? = none,
+  is_help_open: Bool = false,
   // This is shown until the next key.
   notice: Notice? = none,
   // Why the last save failed. This is shown until one succeeds.

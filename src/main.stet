@@ -60,7 +60,7 @@ fn run_on_screen(paths: Paths, edit state: State) -> ui.Ending {
   (ending, received) = terminal.full_screen(time_to_stop, screen => with ScreenIo = screen.io() {
     ui.run(edit state, (edit draft, edit provider) => with ui.View = edit provider {
       view.show(edit draft.app)
-      if ui.is_pressed(:char('c'), help: "cue sheet") { write_cue_sheet(paths, edit draft.app) }
+      if ui.is_pressed(:char('c')) { write_cue_sheet(paths, edit draft.app) }
       autosave(paths.gig, edit draft)
     })
   })

@@ -4,13 +4,14 @@ import extra/tui { Run, Style }
 import ./app { App, Page, Picker }
 import ./cue_sheet
 import ./form_dialog
+import ./help_dialog
 import ./pages/key_changes
 import ./pages/requests
 import ./pages/set_list
 import ./pages/singers
 import ./pages/songs
 import ./picker_dialog
-import ./widgets { alarm, attention, heading }
+import ./widgets { alarm, attention, heading, muted }
 
 pub fn show(edit state: App) {
   ui.intercept_keys(_ => {
@@ -32,13 +33,15 @@ pub fn show(edit state: App) {
   notice_line(state)
   if state.save_problem is some(problem) { ui.label("NOT SAVED: {problem}", style: alarm) }
   waiting_line(state)
-  if ui.is_pressed(:char('r'), help: "request") { state.picker = Picker { purpose: :request } }
-  if ui.is_pressed(:char('u'), help: "undo") { state.undo() }
+  if ui.is_pressed(:char('r')) { state.picker = Picker { purpose: :request } }
+  if ui.is_pressed(:char('u')) { state.undo() }
   if ui.is_pressed(:char('U')) { state.redo() }
+  if ui.is_pressed(:char('?'), help: "all keys") { state.is_help_open = true }
   if ui.is_pressed(:char('q'), help: "quit") { ui.quit() }
   ui.key_help()
   picker_dialog.show(edit state)
   form_dialog.show(edit state)
+  help_dialog.show(edit state)
 }
 
 fn page_tabs(edit state: App) {
@@ -58,6 +61,7 @@ fn page_tabs(edit state: App) {
 fn cue_sheet_preview(state: App) {
   lines = cue_sheet.lines(state.plan.value)
   ui.scroll_list("sheet", lines.size, index => ui.label(lines[index]))
+  ui.label("Press c to write this to a file, for printing.", style: muted)
   if ui.is_pressed(:char('j')) { ui.scroll_by("sheet", 1) }
   if ui.is_pressed(:char('k')) { ui.scroll_by("sheet", -1) }
 }

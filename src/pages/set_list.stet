@@ -22,7 +22,7 @@ table Column | title: Str | width: ui.Length {
 const first_steps = "The set list is empty. List your singers on page 3 and your songs on page 2. Then come back, and press m to start a medley and a to add a song."
 
 pub fn show(edit state: App) {
-  if ui.is_pressed(:char('a'), help: "add song") { state.picker = Picker { purpose: :lineup } }
+  if ui.is_pressed(:char('a'), help: "add") { state.picker = Picker { purpose: :lineup } }
   if ui.is_pressed(:char('m'), help: "medley") { state.form = form.for_medley(none, none) }
   plan = copy state.plan
   rows = plan.gig.lineup.rows
@@ -65,8 +65,8 @@ fn pin_keys(edit state: App, cue: Cue) {
     set_pin(edit state, if is_pinned { none } else { cue.key() })
   }
 
-  if ui.is_pressed(:char('+'), help: "higher") { set_pin(edit state, cue.key().shifted(1)) }
-  if ui.is_pressed(:char('-'), help: "lower") { set_pin(edit state, cue.key().shifted(-1)) }
+  if ui.is_pressed(:char('+')) { set_pin(edit state, cue.key().shifted(1)) }
+  if ui.is_pressed(:char('-')) { set_pin(edit state, cue.key().shifted(-1)) }
 }
 
 fn set_pin(edit state: App, pin: Key?) {
