@@ -1,3 +1,5 @@
+import ./gig { Gig }
+import ./samples { demo_file }
 import ./screens { Screen, escape }
 
 test "the cue sheet can be read on the screen" {
@@ -14,4 +16,78 @@ test "? lists the keys, until it's closed" {
   expect screen.shows("] [ move it past a whole medley") and not screen.text.contains("…│")
   screen.press(each("?", escape))
   expect not screen.shows("past a whole medley")
+}
+
+test "every page and dialog can be drawn at any size" (columns: u8, rows: u8) {
+  var screen = Screen.of(Gig.from_json(demo_file), (Int(columns), Int(rows)))
+  for keys in ["jj", "2", "e", escape, "3", "4", "r", escape, "5", "kh", "6", "?"] {
+    screen.press(keys)
+  }
+}
+
+// Whole things that a leader might do, none of which deletes a request or touches a pin.
+table Action         | keys: Str {
+  select_down        | "1j"
+  select_up          | "1k"
+  select_last        | "1\x1b[F"
+  move_down          | "1J"
+  move_up            | "1K"
+  hop_down           | "1]"
+  hop_up             | "1["
+  group              | "1mMore\r"
+  add_song           | "1aniska\r"
+  slot_in            | "4\r\x1b"
+  slot_in_best       | "4b"
+  unplace            | "4jw"
+  first_request      | "4\x1b[H"
+  hoarse_singer      | "3e\t\x15A3-D5\r\x1b"
+  very_hoarse_singer | "3e\t\x15A3-A4\r\x1b"
+  dearer_change      | "5jl+++a"
+  undo               | "u"
+  redo               | "U"
+  remove             | "1d"
+}
+
+// Checks the rules as a player would, from the gig and the printed sheet.
+fn check_rules(screen: Screen) {
+  gig = screen.state.gig()
+  sheet = cue_sheet.text(screen.state.plan.value)
+  for guest in ["Kum Pera", "Baba Rada", "Teča Mile"] { expect sheet.count(guest) == 1 }
+  if not gig.lineup.waiting.is_empty() and screen.state.form is none {
+    expect screen.shows("♥ {gig.lineup.waiting.size} waiting")
+  }
+
+  for index, cue in screen.state.plan.cues {
+    line = sheet.lines().first_where(line => line.trim().starts_with("{index + 1}  "))
+      else panic("no line")
+    expect line.contains(cue.song.title) and line.contains("  {cue.key()}  ")
+    if cue.song.title == "Užičko kolo" { expect "{cue.key()}" == "A" }
+    if cue.song.singing is some(singing) and cue.sung_range() is some(sung) {
+      voice = gig.songbook.singer(singing.singer)?.range else panic("no singer")
+      expect voice.low <= sung.low and sung.high <= voice.high
+    }
+  }
+}
+
+test "no run of actions loses a request, moves a pin or strains a singer" (actions: List<Action>) {
+  set_time_limit(120s)
+  var screen = Screen.demo()
+  for action in actions.first_items(40) {
+    screen.press(action.keys)
+    check_rules(screen)
+  }
+}
+
+test "no keys or clicks cause a panic, and all that they do can be undone" (choices: List<u16>) {
+  set_time_limit(120s)
+  start = if choices.size % 4 == 0 { Gig {} } else { Gig.from_json(demo_file) }
+  var screen = Screen.of(start)
+  for choice in choices.first_items(60) {
+    events = screen.session.active_events()
+    screen.session.send_event(events[choice % events.size])
+    screen.press("")
+  }
+
+  while screen.state.past.size > 0 { screen.state.undo() }
+  expect screen.state.gig() == start
 }

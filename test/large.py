@@ -1,0 +1,77 @@
+#!/usr/bin/env python3
+"""Runs the built program on one medley of 2,000 songs, far more than any wedding has, and checks
+the printed keys against a solver of its own."""
+import fcntl
+import json
+import os
+import pty
+import random
+import struct
+import subprocess
+import termios
+import time
+
+PROGRAM = os.environ["PROGRAM"]
+COUNT = 2000
+MAJOR = "C Db D Eb E F F# G Ab A Bb B".split()
+MINOR = "Cm C#m Dm Ebm Em Fm F#m Gm G#m Am Bbm Bm".split()
+VOICE = (43, 62)
+
+rng = random.Random(1)
+costs = {a: {b: rng.randrange(100) for b in MAJOR + MINOR} for a in MAJOR + MINOR}
+
+
+def span(low, high):
+    return "-".join(f"{MAJOR[pitch % 12]}{pitch // 12}" for pitch in (low, high))
+
+
+songs, rows, allowed = [], [], {}
+for number in range(COUNT):
+    title, keys, tonic = f"Song{number:04}", rng.choice([MAJOR, MINOR]), rng.randrange(12)
+    low = rng.randrange(36, 60)
+    high = low + rng.randrange(8, 20)
+    singing = {"singer": "Mira", "melody": span(low, high)}
+    songs.append({"title": title, "key": keys[tonic], "meter": "2/4", "tempo": 120, "singing": singing})
+    rows.append({"song": {"song": title}})
+    allowed[title] = [keys[(tonic + shift) % 12] for shift in range(VOICE[0] - low, VOICE[1] - high + 1)]
+    if number % 10 == 5:
+        rows[-1]["song"]["pin"] = rng.choice(allowed[title])
+        allowed[title] = [rows[-1]["song"]["pin"]]
+
+with open("gig.json", "w") as file:
+    songbook = {"singers": [{"name": "Mira", "range": span(*VOICE)}], "songs": songs}
+    waiting = [{"guest": "Kum", "song": "Song0007"}]
+    lineup = {"rows": [{"medley": "All night"}] + rows + ["end"], "waiting": waiting}
+    json.dump({"songbook": songbook, "lineup": lineup, "costs": costs}, file)
+
+# Move the first song down, slot the request in at its best place, write the sheet and quit.
+started = time.monotonic()
+keyboard, terminal = pty.openpty()
+fcntl.ioctl(terminal, termios.TIOCSWINSZ, struct.pack("4H", 24, 80, 0, 0))
+program = subprocess.Popen([PROGRAM, "gig.json"], stdin=terminal, stdout=terminal)
+os.close(terminal)
+screen = b""
+while b"night" not in screen:
+    screen += os.read(keyboard, 4096)
+os.write(keyboard, b"jJJJ4b6cq")
+try:
+    while os.read(keyboard, 4096):
+        pass
+except OSError:
+    pass  # On Linux, this is how a read says that the program has closed the terminal.
+assert program.wait() == 0
+print(f"the session took {time.monotonic() - started:.2f} s")
+
+sheet = subprocess.run([PROGRAM, "gig.json", "--print"], capture_output=True, check=True).stdout
+with open("cue-sheet.txt", "rb") as file:
+    assert file.read() == sheet
+assert sheet.count(b"for Kum") == 1 and b"WAITING" not in sheet
+
+played = [line.split()[1:3] for line in sheet.decode().splitlines() if " 2/4 " in line]
+assert len(played) == COUNT + 1 and played[3][0] == "Song0000"
+assert all(key in allowed[title] for title, key in played)
+
+best = {key: 0 for key in allowed[played[0][0]]}
+for title, _ in played[1:]:
+    best = {key: min(cost + costs[last][key] for last, cost in best.items()) for key in allowed[title]}
+assert sum(costs[a][b] for (_, a), (_, b) in zip(played, played[1:])) == min(best.values())
