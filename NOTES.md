@@ -6,6 +6,8 @@
 - **What if a pin and a singer's range disagree?** Neither gives way. The change that would cause
   it is refused, and the message names the song.
 - **What is a jolt?** Here, any change of meter, or a change of tempo beyond the band's limit.
+- **Should notes have their Serbian names?** They have English ones, so B is B natural and H is
+  refused. Keys are major or minor, so a song in another scale goes under the nearer of those.
 
 ## Rules that must always hold
 1. No song is put in a key that takes its melody outside its singer's range.
@@ -15,3 +17,30 @@
 5. Every jolt in tempo or meter inside a medley is flagged.
 6. The cue sheet gives the players the same songs, order and keys as the screen.
 7. My work is never lost without my being told.
+
+## Other rules
+- A melody may be sung in any octave that fits. The smallest move is taken, and the notes are shown.
+- A song with no singer is an instrumental, and may go into any key. To limit it, pin it, or list
+  the instrument as a singer.
+- A song has one singer. For two, list it under two titles. Titles and singers' names are unique,
+  whatever their case, and a search ignores accents too.
+- A song that's too wide for its singer may be in the songbook, but not in the set list.
+- A song that's in the set list, or a singer who has songs, can't be deleted.
+- Of equally cheap choices, the one whose keys are nearest to the written ones is taken.
+- The band stops between outermost medleys and around a song that's in none. There, a change of key
+  is free and nothing is a jolt.
+- A tempo jolts if the faster song is more than the limit above the slower. That starts at 15%.
+  Tempos are compared as numbers, even across a change of meter.
+- A cost is from 0 to 99, a tempo from 1 to 999, the tempo limit from 0 to 999%, and a note from C0
+  to B9. A new table favors the same key, fourths, fifths, and relative and parallel keys.
+- A key is shown in its usual spelling, so Gb becomes F#.
+- A guest may ask for a song that isn't in the songbook. It waits until that's added.
+- A request for the selected song is answered by it, so several guests can share one playing. When a
+  song is taken out, its requests wait again. Only a waiting request can be deleted.
+- The smoothest place for a request has the fewest jolts, then the lowest cost, and then is soonest.
+- The program doesn't know what's been played, so a move may change the keys of earlier songs.
+- Undo goes back 500 changes, within one run.
+- A change is saved within a quarter of a second. If that fails, the screen says NOT SAVED and it's
+  tried again. If it still fails at the end, the gig is printed as JSON and the exit code is 1.
+- A file that another program has changed meanwhile, or that isn't a valid gig, is never overwritten.
+- The cue sheet's file is replaced each time that it's written, and lists the waiting requests too.
