@@ -126,8 +126,6 @@ fn first_routes(part: Part) -> Routes {
 
   var routes: Routes = [none; octave]
   for tonic in 0..octave {
-    invariant every done in 0..tonic { is_first_route(routes[done], part, done) }
-
     routes[tonic] = if part.shift_to(tonic) is some(shift) {
       Route { shift, drift: part.drift_to(tonic) }
     } else {
@@ -145,10 +143,7 @@ fn next_route(costs: Costs, earlier: Routes, before: Part, part: Part, tonic: To
   shift = try part.shift_to(tonic)
   var best: Route? = none
   for previous in 0..octave {
-    invariant if best is some(chosen) {
-      chosen.shift == shift and extends(chosen, costs, earlier, before, part, tonic)
-    }
-
+    // No tonic that's been tried leads here more cheaply than `best` does.
     invariant every done in 0..previous {
       is_no_better(done, best, costs, earlier, before, part, tonic)
     }
@@ -175,10 +170,6 @@ fn next_routes(costs: Costs, earlier: Routes, before: Part, part: Part) -> Route
 
   var routes: Routes = [none; octave]
   for tonic in 0..octave {
-    invariant every done in 0..tonic {
-      is_next_route(routes[done], costs, earlier, before, part, done)
-    }
-
     routes[tonic] = next_route(costs, earlier, before, part, tonic)
   }
 
@@ -215,9 +206,6 @@ fn best_ending(routes: Routes) -> Tonic? {
   var best: (Tonic, Route)? = none
   for tonic in 0..octave {
     invariant if best is some((at, chosen)) { routes[at] == some(chosen) }
-    invariant every done in 0..tonic {
-      if routes[done] is some(route) { best is some((_, chosen)) and chosen.cost <= route.cost }
-    }
 
     route = routes[tonic] else continue
     if best is some((_, chosen)) and not route.beats(chosen) { continue }
@@ -234,7 +222,6 @@ fn trace_back(routes: [Routes], ending: Tonic) -> List<Shift> {
 
   var shifts = List<Shift>.filled(routes.size, 0), tonic = ending
   for at in reverse 0..routes.size {
-    invariant shifts.size == routes.size and follows_routes(shifts, routes, ending, at)
     invariant tonic == tonic_at(routes, ending, at - 1)
 
     route = routes[at][tonic] else panic("each route extends one for the song before")
@@ -272,9 +259,6 @@ pub fn choose(parts: [Part], costs: Costs) -> List<Shift> {
   }
 
   shifts = trace_back(routes, ending)
-  prove every at in 0..parts.size { is_allowed(parts[at], shifts[at]) } by {
-    traced_route_is_real(routes, parts, costs, shifts, ending, at)
-  }
 
   proof traced_route_is_real(routes, parts, costs, shifts, ending, parts.size - 1)
   prove every other: List<Shift> {

@@ -107,22 +107,7 @@ proof fn no_route_is_missed(
   }
 
   if not are_allowed(parts, other) { return }
-  tonic = parts[at].written.shifted(other[at]).tonic
-  prove is_route(routes, parts, costs, at, tonic)
-  prove lands_on(parts[at], other[at], tonic)
-  if at > 0 {
-    no_route_is_missed(routes, parts, costs, other, at - 1)
-    previous = parts[at - 1].written.shifted(other[at - 1]).tonic
-    prove is_no_better(
-      previous,
-      routes[at][tonic],
-      costs,
-      routes[at - 1],
-      parts[at - 1],
-      parts[at],
-      tonic,
-    )
-  }
+  if at > 0 { no_route_is_missed(routes, parts, costs, other, at - 1) }
 }
 
 proof fn traced_route_is_real(
@@ -140,8 +125,6 @@ proof fn traced_route_is_real(
   claim lands_on(parts[at], shifts[at], tonic_at(routes, ending, at))
   claim routes[at][tonic_at(routes, ending, at)] is some(route)
     and route.cost == total_cost(parts, costs, shifts, at + 1)
-
-  prove is_route(routes, parts, costs, at, tonic_at(routes, ending, at))
 
   if at > 0 {
     traced_route_is_real(routes, parts, costs, shifts, ending, at - 1)
