@@ -112,6 +112,8 @@ pub Meter is FromText {
 
 // The key that's `shift` semitones higher, or lower if that's negative.
 pub fn Key.shifted(self, shift: Int) -> Key {
+  claim result.mode == @mode and (result.tonic - @tonic - shift) % octave == 0
+
   Key { tonic: (@tonic + shift).floor_mod(octave), mode: @mode }
 }
 
