@@ -36,6 +36,30 @@ pub spec fn keeps_requests(earlier: Lineup, later: Lineup) -> Bool {
   every request: Request { times_asked(later, request) == times_asked(earlier, request) }
 }
 
+// The songs in playing order, each with its pin and its guests.
+pub spec fn songs_of(rows: [Row]) -> [Row] { rows.filter(row => row is :song(_)) }
+
+proof fn songs_stay_without(rows: [Row], at: Size) {
+  require at < rows.size and rows[at] is not :song(_)
+
+  claim songs_of(rows.without(at)) == songs_of(rows)
+}
+
+// The song at this row has the new pin, and nothing else is different.
+pub spec fn changes_one_pin(earlier: [Row], later: [Row], at: Size, pin: Key?) -> Bool {
+  earlier.get(at) is some(:song(slot))
+    and later == earlier.with_item_at(at, :song(Slot { ..slot, pin }))
+}
+
+// The song at this row has the same title and pin, and no other row is different at all.
+pub spec fn changes_only_guests(earlier: [Row], later: [Row], at: Size) -> Bool {
+  earlier.get(at) is some(:song(was))
+    and later.get(at) is some(:song(now))
+    and now.song == was.song
+    and now.pin == was.pin
+    and later == earlier.with_item_at(at, :song(now))
+}
+
 pub type Direction = up | down
 
 // A step goes into a neighboring medley, and a hop goes over it.
@@ -114,23 +138,28 @@ fn Lineup.slot(self, at: Size) -> edit Slot {
 }
 
 pub fn Lineup.add_song(edit self, at: Size, title: Name) {
-  claim keeps_requests(old self, self)
+  claim keeps_requests(old self, self) and @waiting == old @waiting
+  claim @rows[at] == :song(Slot { song: title }) and @rows.without(at) == old @rows
 
   @rows.insert(at, :song(Slot { song: title }))
 }
 
 // Makes a medley of the rows from `first` up to `end`, which have to be whole songs and medleys.
 pub fn Lineup.add_medley(edit self, first: Size, end: Size, name: Name) {
-  claim keeps_requests(old self, self)
+  claim keeps_requests(old self, self) and @waiting == old @waiting
+  claim songs_of(@rows) == songs_of(old @rows)
 
   @rows.insert(end, :end)
+  proof songs_stay_without(@rows, end)
   @rows.insert(first, :medley(name))
+  proof songs_stay_without(@rows, first)
 }
 
 pub fn Lineup.rename_medley(edit self, at: Size, name: Name) {
   require at < @rows.size and @rows[at] is :medley(_)
 
-  claim keeps_requests(old self, self)
+  claim keeps_requests(old self, self) and @waiting == old @waiting
+  claim songs_of(@rows) == songs_of(old @rows)
 
   @rows[at] = :medley(name)
 }
@@ -139,19 +168,27 @@ pub fn Lineup.rename_medley(edit self, at: Size, name: Name) {
 // held.
 pub fn Lineup.remove(edit self, at: Size) {
   claim keeps_requests(old self, self)
+  claim if (old @rows)[at] is :song(_) {
+    @rows == (old @rows).without(at)
+  } else {
+    songs_of(@rows) == songs_of(old @rows)
+  }
 
   if @rows[at] is :song(slot) {
     @waiting.append(slot.requests())
     @rows.remove(at)
   } else {
     (first, end) = @span(at)
+    proof songs_stay_without(@rows, end - 1)
     @rows.remove(end - 1)
+    proof songs_stay_without(@rows, first)
     @rows.remove(first)
   }
 }
 
 pub fn Lineup.set_pin(edit self, at: Size, pin: Key?) {
-  claim keeps_requests(old self, self)
+  claim keeps_requests(old self, self) and @waiting == old @waiting
+  claim changes_one_pin(old @rows, @rows, at, pin)
 
   @slot(at).pin = pin
 }
@@ -226,6 +263,8 @@ pub fn Lineup.withdraw(edit self, index: Size) {
 pub fn Lineup.place(edit self, index: Size, at: Size) {
   claim keeps_requests(old self, self)
   claim @waiting == (old @waiting).without(index)
+  claim changes_only_guests(old @rows, @rows, at)
+  claim times_placed(@rows[at], (old @waiting)[index]) > 0
 
   request = @waiting.remove(index)
   edit slot = @slot(at)
@@ -236,6 +275,9 @@ pub fn Lineup.place(edit self, index: Size, at: Size) {
 // Sends a placed request back to waiting. Its song stays in the lineup.
 pub fn Lineup.unplace(edit self, at: Size, guest_index: Size) {
   claim keeps_requests(old self, self)
+  claim changes_only_guests(old @rows, @rows, at)
+  claim (old @rows)[at] is :song(was)
+    and @waiting == old @waiting + [Request { guest: was.guests[guest_index], song: was.song }]
 
   edit slot = @slot(at)
   request = Request { guest: slot.guests.remove(guest_index), song: slot.song }
