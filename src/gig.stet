@@ -2,7 +2,10 @@
 import json { Json }
 import ./costs { Costs }
 import ./jolts { TempoLimit, usual_tempo_limit }
-import ./lineup { Lineup }
+import ./lineup {
+  Lineup, Request, carries_requests, changes_only_guests, follows_title, retitled_request,
+  times_placed,
+}
 import ./songbook { Name, Song, Songbook }
 
 pub data Gig {
@@ -21,13 +24,56 @@ pub fn Gig.from_json(bytes: [u8]) -> Gig { json.decode_saved<Gig>(bytes) }
 
 // Adds a song to the songbook, or replaces one. The lineup follows any change of title.
 pub fn Gig.put_song(edit self, replacing: Size?, song: Song) {
+  claim if replacing is some(at) {
+    was = (old @songbook).songs[at].title
+    follows_title(old @lineup, @lineup, was, song.title)
+      and carries_requests(old @lineup, @lineup, was, song.title)
+  } else {
+    @lineup == old @lineup
+  }
+
   if replacing is some(at) { @lineup.rename_song(@songbook.songs[at].title, song.title) }
   @songbook.put_song(replacing, song)
+}
+
+// The request at `index` has stopped waiting, and is on the song at the row `at`. No request is
+// lost or doubled, though any for the same song now spell it as `title` does.
+pub spec fn is_answered(
+  earlier: Lineup,
+  later: Lineup,
+  index: Size,
+  title: Name,
+  at: Size,
+) -> Bool {
+  asked = earlier.waiting.get(index) else return false
+  row = later.rows.get(at) else return false
+  times_placed(row, Request { ..asked, song: title }) > 0
+    and later.waiting
+      == earlier.waiting.map(request => retitled_request(request, asked.song, title)).without(index)
+    and carries_requests(earlier, later, asked.song, title)
 }
 
 // Answers a waiting request with the song that has this title in the songbook. It's added at a row,
 // unless `is_new` is false because it's there already.
 pub fn Gig.answer(edit self, index: Size, title: Name, at: Size, is_new: Bool) {
+  require index < @lineup.waiting.size
+
+  // Or else respelling the request would turn a song of the set list into another.
+  require @lineup.waiting[index].song == title or not @lineup.plays(@lineup.waiting[index].song)
+
+  claim is_answered(old @lineup, @lineup, index, title, at)
+
+  // The songs that were there stay in order, with their pins.
+  claim if is_new {
+    @lineup.rows.without(at) == (old @lineup).rows
+      and @lineup.rows[at] is :song(slot)
+      and slot.pin is none
+  } else {
+    changes_only_guests((old @lineup).rows, @lineup.rows, at)
+  }
+
+  claim identical(self, Gig { ..old self, lineup: @lineup })
+
   @lineup.rename_song(copy @lineup.waiting[index].song, title)
   if is_new { @lineup.add_song(at, title) }
   @lineup.place(index, at)

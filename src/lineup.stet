@@ -2,6 +2,8 @@
 // that it holds, and an end. So a song joins or leaves a medley just by moving past one of those.
 //
 // A guest's request is kept in one of two places: on the song that answers it, or in `waiting`.
+part proofs/lineup
+
 import json { Json }
 import ./music { Key }
 import ./refusal { Refusal }
@@ -39,12 +41,6 @@ pub spec fn keeps_requests(earlier: Lineup, later: Lineup) -> Bool {
 // The songs in playing order, each with its pin and its guests.
 pub spec fn songs_of(rows: [Row]) -> [Row] { rows.filter(row => row is :song(_)) }
 
-proof fn songs_stay_without(rows: [Row], at: Size) {
-  require at < rows.size and rows[at] is not :song(_)
-
-  claim songs_of(rows.without(at)) == songs_of(rows)
-}
-
 // The song at this row has the new pin, and nothing else is different.
 pub spec fn changes_one_pin(earlier: [Row], later: [Row], at: Size, pin: Key?) -> Bool {
   earlier.get(at) is some(:song(slot))
@@ -58,6 +54,39 @@ pub spec fn changes_only_guests(earlier: [Row], later: [Row], at: Size) -> Bool 
     and now.song == was.song
     and now.pin == was.pin
     and later == earlier.with_item_at(at, :song(now))
+}
+
+pub spec fn retitled(row: Row, from: Name, to: Name) -> Row {
+  if row is :song(slot) and slot.song == from { :song(Slot { ..slot, song: to }) } else { row }
+}
+
+pub spec fn retitled_request(request: Request, from: Name, to: Name) -> Request {
+  if request.song == from { Request { ..request, song: to } } else { request }
+}
+
+// Whatever had one title has the other, and nothing else is different.
+pub spec fn follows_title(earlier: Lineup, later: Lineup, from: Name, to: Name) -> Bool {
+  later.rows == earlier.rows.map(row => retitled(row, from, to))
+    and later.waiting == earlier.waiting.map(request => retitled_request(request, from, to))
+}
+
+// How often a request should be in the lineup, once those for the title `from` are for `to`.
+pub spec fn times_carried(earlier: Lineup, from: Name, to: Name, request: Request) -> Int {
+  stayed = if request.song == from { 0 } else { times_asked(earlier, request) }
+  came = if request.song == to {
+    times_asked(earlier, Request { ..request, song: from })
+  } else {
+    0
+  }
+
+  stayed + came
+}
+
+// No request is lost or doubled by a change of title.
+pub spec fn carries_requests(earlier: Lineup, later: Lineup, from: Name, to: Name) -> Bool {
+  every request: Request {
+    times_asked(later, request) == times_carried(earlier, from, to, request)
+  }
 }
 
 pub type Direction = up | down
@@ -131,6 +160,10 @@ pub fn Lineup.span(self, at: Size) -> (Size, Size) {
   }
 
   (first, last + 1)
+}
+
+pub fn Lineup.plays(self, title: Str) -> Bool {
+  @rows.any(row => row is :song(slot) and slot.song == title)
 }
 
 fn Lineup.slot(self, at: Size) -> edit Slot {
@@ -285,7 +318,10 @@ pub fn Lineup.unplace(edit self, at: Size, guest_index: Size) {
 }
 
 // Follows a change of title in the songbook.
-pub fn Lineup.rename_song(edit self, from: Str, to: Name) {
+pub fn Lineup.rename_song(edit self, from: Name, to: Name) {
+  claim follows_title(old self, self, from, to)
+  claim carries_requests(old self, self, from, to)
+
   for edit row in @rows {
     if edit row is :song(slot) and slot.song == from { slot.song = to }
   }
@@ -293,6 +329,8 @@ pub fn Lineup.rename_song(edit self, from: Str, to: Name) {
   for edit request in @waiting {
     if request.song == from { request.song = to }
   }
+
+  proof retitling_carries_requests(old self, self, from, to)
 }
 
 pub type Status = waiting(index: Size) | placed(row: Size, guest_index: Size)

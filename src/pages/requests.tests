@@ -1,4 +1,4 @@
-import /src/samples { gig_of }
+import /src/samples { gig_of, kolo }
 import /src/screens { Screen, clear_line, down }
 
 fn dance() -> Screen {
@@ -42,6 +42,14 @@ test "a request is matched to a song that's added later with other accents" {
   var screen = dance()
   screen.press("rcacak\rKum\r2aČačak\rD\r2/4\r150\r\r\r4\r")
   expect screen.selection.contains("♥ Čačak")
+}
+
+test "a request never gets a song that differs by accents, if the band has the very one" {
+  var gig = gig_of(["Cacak", "Čačak"])
+  for title in ["Cacak", "Čačak"] { gig.put_song(none, kolo(title, "D", 150)) }
+  var screen = Screen.of(gig)
+  screen.press("rČačak{down}\rKum\r\r")
+  expect screen.songs() == "Cacak D, Čačak D, Čačak D" and screen.shows("For Kum.")
 }
 
 test "only a waiting request can be deleted" {
