@@ -105,10 +105,22 @@ pub fn Row.nesting(self) -> Int {
   }
 }
 
+// No medley ends before it has begun, and each one ends.
+pub spec fn are_paired(rows: [Row]) -> Bool {
+  rows.sum(row => row.nesting()) == 0
+    and every count in 0..=rows.size { rows[..count].sum(row => row.nesting()) >= 0 }
+}
+
 // Fails unless the headings and ends pair up. The other methods rely on that, and keep it so.
 pub fn Lineup.check(self) {
+  claim succeeds == are_paired(@rows)
+  claim if fails { fails Refusal.unpaired_medley }
+
   var depth = 0
-  for row in @rows {
+  for at, row in @rows {
+    invariant depth == @rows[..at].sum(done => done.nesting())
+    invariant every count in 0..=at { @rows[..count].sum(done => done.nesting()) >= 0 }
+
     depth += row.nesting()
     if depth < 0 { fail Refusal.unpaired_medley }
   }

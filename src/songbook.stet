@@ -20,12 +20,18 @@ pub fn Song.pulse(self) -> Pulse { Pulse { meter: @meter, tempo: @tempo } }
 
 pub fn Songbook.singer(self, name: Str) -> Singer? {
   claim if result is some(singer) { singer.name == name and @singers.has(singer) }
+  claim if result is none {
+    every singer in @singers { singer.name != name }
+  }
 
   @singers.first_where(singer => singer.name == name)
 }
 
 pub fn Songbook.song(self, title: Str) -> Song? {
   claim if result is some(song) { song.title == title and @songs.has(song) }
+  claim if result is none {
+    every song in @songs { song.title != title }
+  }
 
   @songs.first_where(song => song.title == title)
 }
@@ -36,14 +42,54 @@ pub fn Songbook.song_like(self, title: Str) -> Song? {
   @song(title) else @songs.first_where(song => plain_spelling(song.title) == wanted)
 }
 
-// Fails unless each name means one singer or song, and every song's singer is listed.
+// Each name means one singer or song, whatever its case, and every song's singer is listed.
+pub spec fn is_consistent(book: Songbook) -> Bool {
+  has_distinct_singers(book, book.singers.size)
+    and has_distinct_songs(book, book.songs.size)
+    and every song in book.songs { has_singer_of(book, song) }
+}
+
+pub spec fn has_distinct_singers(book: Songbook, count: Int) -> Bool {
+  every i in 0..min(count, book.singers.size) {
+    every j in 0..i {
+      unicode.name_key(book.singers[i].name) != unicode.name_key(book.singers[j].name)
+    }
+  }
+}
+
+pub spec fn has_distinct_songs(book: Songbook, count: Int) -> Bool {
+  every i in 0..min(count, book.songs.size) {
+    every j in 0..i {
+      unicode.name_key(book.songs[i].title) != unicode.name_key(book.songs[j].title)
+    }
+  }
+}
+
+pub spec fn has_singer_of(book: Songbook, song: Song) -> Bool {
+  if song.singing is some(singing) { book.singer(singing.singer) is not none } else { true }
+}
+
 pub fn Songbook.check(self) {
+  claim succeeds == is_consistent(self)
+
   var names = Set<Text>(), titles = Set<Text>()
-  for singer in @singers {
+  for at, singer in @singers {
+    invariant has_distinct_singers(self, at)
+    invariant every name: Text {
+      names.has(name) == any i in 0..at { unicode.name_key(@singers[i].name) == name }
+    }
+
     if not names.add(unicode.name_key(singer.name)) { fail Refusal.repeated_singer(singer.name) }
   }
 
-  for song in @songs {
+  for at, song in @songs {
+    invariant has_distinct_songs(self, at)
+    invariant every title: Text {
+      titles.has(title) == any i in 0..at { unicode.name_key(@songs[i].title) == title }
+    }
+
+    invariant every i in 0..at { has_singer_of(self, @songs[i]) }
+
     if not titles.add(unicode.name_key(song.title)) { fail Refusal.repeated_song(song.title) }
     if song.singing is some(singing) and @singer(singing.singer) is none {
       fail Refusal.missing_singer(song.title, singing.singer)
