@@ -247,6 +247,10 @@ pub fn choose(parts: [Part], costs: Costs) -> List<Shift> {
     every shifts: List<Shift> { not are_allowed(parts, shifts) }
   }
 
+  claim if fails NoKey { at } {
+    at < parts.size and every shift: Shift { not is_allowed(parts[at], shift) }
+  }
+
   if parts.is_empty() { return [] }
   routes = all_routes(parts, costs)
   ending = best_ending(routes[parts.size - 1]) else {

@@ -1,13 +1,15 @@
 // A gig that has been checked, with a key for every song in its lineup. The screen and the cue
 // sheet show nothing but Plans, so the claims here hold for whatever the players see.
-import ./chooser { Part, Shift, Vocal, are_allowed, are_cheapest }
+part proofs/plan
+
+import ./chooser { Part, Shift, Vocal, are_allowed, are_cheapest, is_allowed }
 import ./costs { Cost }
 import ./gig { Gig }
 import ./jolts { Jolts }
-import ./lineup { Row, Slot }
+import ./lineup { Row, Slot, are_paired }
 import ./music { Key, Range }
-import ./refusal { Refusal }
-import ./songbook { Song, Songbook }
+import ./refusal { Refusal, blamed_song }
+import ./songbook { Song, Songbook, has_singer_of, is_consistent }
 
 // The song at one row of the lineup, and how far it's transposed.
 pub data Cue { row: Size, slot: Slot, song: Song, part: Part, shift: Shift = 0 }
@@ -76,9 +78,37 @@ pub proof fn spares_singers_and_keeps_pins(plan: Plan, at: Size) {
     and if slot.pin is some(pin) { cue.key() == pin }
 }
 
+// Transposed this far, the song is in its pinned key if it has one, and its singer can reach it.
+pub spec fn fits(book: Songbook, slot: Slot, shift: Shift) -> Bool {
+  song = book.song(slot.song) else return false
+  if slot.pin is some(pin) and song.key.shifted(shift) != pin { return false }
+  singing = song.singing else return true
+  book.singer(singing.singer) is some(singer)
+    and singer.range.low <= singing.melody.low + shift
+    and singing.melody.high + shift <= singer.range.high
+}
+
+// This row is a song that can't be in any key.
+pub spec fn is_stuck(book: Songbook, row: Row) -> Bool {
+  row is :song(slot) and every shift: Shift { not fits(book, slot, shift) }
+}
+
+pub spec fn is_playable(gig: Gig) -> Bool {
+  is_consistent(gig.songbook)
+    and are_paired(gig.lineup.rows)
+    and every row in gig.lineup.rows { not is_stuck(gig.songbook, row) }
+}
+
+pub spec fn has_stuck_song(gig: Gig, title: Text) -> Bool {
+  any row in gig.lineup.rows {
+    row is :song(slot) and slot.song == title and is_stuck(gig.songbook, row)
+  }
+}
+
 // The limits on a song's key, if it's played by itself.
 pub fn part_for(book: Songbook, song: Song, pin: Key?) -> Part {
   claim if succeeds { is_part(book, song, pin, result) }
+  claim succeeds == has_singer_of(book, song)
 
   singing = song.singing else return Part { written: song.key, pin, is_joined: false }
   singer = book.singer(singing.singer) else fail Refusal.missing_singer(song.title, singing.singer)
@@ -88,6 +118,13 @@ pub fn part_for(book: Songbook, song: Song, pin: Key?) -> Part {
 
 fn untransposed_cues(gig: Gig) -> List<Cue> {
   claim if succeeds { are_cues(gig, result, gig.lineup.rows.size) }
+  claim if fails {
+    any row in gig.lineup.rows { is_stuck(gig.songbook, row) }
+  }
+
+  claim if fails Refusal(refusal) and blamed_song(refusal) is some(title) {
+    has_stuck_song(gig, title)
+  }
 
   rows = gig.lineup.rows
   var cues = List<Cue>(), depth = 0, is_playing = false
@@ -111,20 +148,32 @@ fn untransposed_cues(gig: Gig) -> List<Cue> {
 // Fails with a Refusal if the gig is inconsistent, or if one of its songs can't be in any key.
 pub fn Plan.of(take gig: Gig) -> Plan {
   claim if succeeds { result.gig == gig }
+  claim succeeds == is_playable(gig)
+  claim if fails Refusal(refusal) and blamed_song(refusal) is some(title) {
+    has_stuck_song(gig, title)
+  }
 
   gig.songbook.check()
   gig.lineup.check()
   cues = untransposed_cues(gig)
   parts = cues.map(cue => cue.part)
-  shifts = chooser.choose(parts, gig.costs) catch stuck { fail cues[stuck.at].why_no_key() }
+  shifts = chooser.choose(parts, gig.costs) catch stuck {
+    proof cue_is_stuck(gig, cues, stuck.at)
+    fail cues[stuck.at].why_no_key()
+  }
+
   shifted = List.filled_by(cues.size, at => Cue { ..cues[at], shift: shifts[at] })
   prove shifted.map(cue => cue.part) == parts and shifted.map(cue => cue.shift) == shifts
-  Plan { gig, cues: shifted }
+  plan = Plan { gig, cues: shifted }
+  proof no_row_is_stuck(plan)
+  plan
 }
 
 pub fn Plan.empty() -> Plan { Plan { gig: Gig {}, cues: [] } }
 
 fn Cue.why_no_key(self) -> Refusal {
+  claim blamed_song(result) == @song.title
+
   if @slot.pin is some(pin) and pin.mode != @song.key.mode {
     return :pinned_in_other_mode(@song.title, pin)
   }

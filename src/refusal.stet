@@ -11,6 +11,15 @@ pub type Refusal =
   | pinned_out_of_range(title: Text, pin: Key, singer: Text)
   | pinned_in_other_mode(title: Text, pin: Key)
 
+// The song that a refusal says can't be played.
+pub spec fn blamed_song(refusal: Refusal) -> Text? {
+  match refusal {
+    :missing_song(title) | :too_wide(title, _) => title
+    :pinned_out_of_range(title, _, _) | :pinned_in_other_mode(title, _) => title
+    else => none
+  }
+}
+
 pub fn Refusal.message(self) -> Text {
   match self {
     :repeated_singer(name) => "There's already a singer called {name}."

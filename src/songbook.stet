@@ -2,7 +2,7 @@
 import unicode
 import ./jolts { Pulse }
 import ./music { Key, Meter, Range, Tempo }
-import ./refusal { Refusal }
+import ./refusal { Refusal, blamed_song }
 
 pub type Name = Text where not it.is_blank(), "can't be blank"
 
@@ -71,6 +71,7 @@ pub spec fn has_singer_of(book: Songbook, song: Song) -> Bool {
 
 pub fn Songbook.check(self) {
   claim succeeds == is_consistent(self)
+  claim if fails Refusal(refusal) { blamed_song(refusal) is none }
 
   var names = Set<Text>(), titles = Set<Text>()
   for at, singer in @singers {
