@@ -278,8 +278,11 @@ fn Slot.requests(self) -> List<Request> {
     result.count_of(request) == times_placed(:song(self), request)
   }
 
+  claim result == @guests.map(guest => Request { guest, song: @song })
+
   var requests = List<Request>()
   for at, guest in @guests {
+    invariant requests == @guests[..at].map(done => Request { guest: done, song: @song })
     invariant every request: Request {
       requests.count_of(request)
         == if @song == request.song { @guests[..at].count_of(request.guest) } else { 0 }
@@ -351,9 +354,11 @@ pub data Listed { request: Request, status: Status }
 // Every request. Those that are waiting come first, and then the rest in playing order.
 pub fn Lineup.requests(self) -> List<Listed> {
   claim every request: Request { times_listed(result, request) == times_asked(self, request) }
+  claim every entry in result { is_where_listed(self, entry) }
 
   var listed = List<Listed>()
   for index, asked in @waiting {
+    invariant every entry in listed { is_where_listed(self, entry) }
     invariant every request: Request {
       times_listed(listed, request) == @waiting[..index].count_of(request)
     }
@@ -362,6 +367,7 @@ pub fn Lineup.requests(self) -> List<Listed> {
   }
 
   for at, row in @rows {
+    invariant every entry in listed { is_where_listed(self, entry) }
     invariant every request: Request {
       times_listed(listed, request)
         == @waiting.count_of(request) + @rows[..at].sum(done => times_placed(done, request))
@@ -371,6 +377,7 @@ pub fn Lineup.requests(self) -> List<Listed> {
     spec earlier = listed
     placed = slot.requests()
     for index, asked in placed {
+      invariant every entry in listed { is_where_listed(self, entry) }
       invariant every request: Request {
         times_listed(listed, request)
           == times_listed(earlier, request) + placed[..index].count_of(request)
@@ -385,4 +392,14 @@ pub fn Lineup.requests(self) -> List<Listed> {
 
 pub spec fn times_listed(listed: [Listed], request: Request) -> Int {
   listed.count(entry => entry.request == request)
+}
+
+// The entry's status leads to that very request, so a key that acts on it won't hit another.
+pub spec fn is_where_listed(lineup: Lineup, entry: Listed) -> Bool {
+  match entry.status {
+    :waiting(index) => lineup.waiting.get(index) == some(entry.request)
+    :placed(row, guest_index) => lineup.rows.get(row) is some(:song(slot))
+      and slot.song == entry.request.song
+      and slot.guests.get(guest_index) == some(entry.request.guest)
+  }
 }

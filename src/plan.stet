@@ -190,6 +190,14 @@ pub fn Cue.key(self) -> Key { @song.key.shifted(@shift) }
 
 // The melody's lowest and highest notes in the chosen key. An instrumental has none.
 pub fn Cue.sung_range(self) -> Range? {
+  claim if @song.singing is some(singing) {
+    result is some(sung)
+      and sung.low == singing.melody.low + @shift
+      and sung.high == singing.melody.high + @shift
+  } else {
+    result is none
+  }
+
   melody = (try @song.singing).melody
   Range { low: melody.low + @shift, high: melody.high + @shift }
 }
@@ -199,12 +207,29 @@ pub fn Cue.keys_in_range(self) -> List<Key> { Part { ..@part, pin: none }.allowe
 
 // The position in `cues` of the song at a row, or none if that row isn't a song.
 pub fn Plan.cue_index(self, row: Size) -> Size? {
+  claim if result is some(index) {
+    index < @cues.size and @cues[index].row == row
+  } else {
+    @gig.lineup.rows.get(row) is not some(:song(_))
+  }
+
   index = @cues_before(row)
+  proof if @gig.lineup.rows.get(row) is some(:song(_)) {
+    song_has_cue(@gig, @cues, row, @cues.size - 1)
+  }
+
+  proof cues_are_in_order(self)
   if @cues.get(index)?.row == row { index } else { none }
 }
 
 // How many songs come before a row.
-pub fn Plan.cues_before(self, row: Size) -> Size { @cues.partition_point(cue => cue.row < row) }
+pub fn Plan.cues_before(self, row: Size) -> Size {
+  claim result <= @cues.size
+    and every at in 0..@cues.size { (at < result) == (@cues[at].row < row) }
+
+  proof cues_are_in_order(self)
+  @cues.partition_point(cue => cue.row < row)
+}
 
 // Where one song runs into the next.
 pub data Join { before: Cue, after: Cue, cost: Cost, jolts: Jolts }
@@ -218,6 +243,17 @@ pub fn Plan.join_into(self, index: Size) -> Join? {
     join.cost == @gig.costs.between(@cues[index - 1].key(), @cues[index].key())
       and join.jolts
         == jolts.between(@cues[index - 1].song.pulse(), @cues[index].song.pulse(), @gig.tempo_limit)
+  }
+
+  // The same, in the terms that the leader entered.
+  claim if result is some(join) {
+    from = @cues[index - 1].song
+    to = @cues[index].song
+    join.before == @cues[index - 1]
+      and join.after == @cues[index]
+      and join.jolts.in_meter == (from.meter != to.meter)
+      and join.jolts.in_tempo
+        == (100 * max(from.tempo, to.tempo) > (100 + @gig.tempo_limit) * min(from.tempo, to.tempo))
   }
 
   after = @cues[index]

@@ -46,3 +46,24 @@ proof fn cue_is_stuck(gig: Gig, cues: [Cue], at: Size) {
 
   prove is_stuck(gig.songbook, gig.lineup.rows[cues[at].row])
 }
+
+proof fn cue_is_later(plan: Plan, first: Size, last: Size) {
+  require first < last < plan.cues.size
+  decreases last
+
+  claim plan.cues[first].row < plan.cues[last].row
+
+  if first < last - 1 { cue_is_later(plan, first, last - 1) }
+}
+
+proof fn cues_are_in_order(plan: Plan) {
+  claim every last in 0..plan.cues.size {
+    every first in 0..last { plan.cues[first].row < plan.cues[last].row }
+  }
+
+  prove every last in 0..plan.cues.size {
+    every first in 0..last { plan.cues[first].row < plan.cues[last].row }
+  } by {
+    cue_is_later(plan, first, last)
+  }
+}
