@@ -2,8 +2,8 @@
 // or a file.
 import ./costs { KeyIndex }
 import ./form { Form }
-import ./gig { Gig }
-import ./lineup { Request }
+import ./gig { Gig, adds_one_song, is_answered }
+import ./lineup { Request, changes_only_guests }
 import ./placement
 import ./plan { Plan }
 import ./songbook { Name, Singer, Song }
@@ -138,8 +138,21 @@ pub fn App.ask(edit self, request: Request) -> Bool {
   true
 }
 
+// The request is on the row that's now selected, and the other songs and pins are as they were. Or
+// else nothing has changed, and the leader is told why.
+pub spec fn is_placed_or_refused(earlier: App, later: App, index: Size, title: Name) -> Bool {
+  was = earlier.plan.gig.lineup
+  now = later.plan.gig.lineup
+  if now == was { return later.notice is some(:refused(_)) }
+  is_answered(was, now, index, title, later.row)
+    and (adds_one_song(was.rows, now.rows, later.row)
+      or changes_only_guests(was.rows, now.rows, later.row))
+}
+
 // Answers a waiting request with the selected row if that's its song, or else with a new one below.
 pub fn App.slot_in(edit self, index: Size, title: Name) {
+  claim is_placed_or_refused(old self, self, index, title)
+
   is_selected = @plan.gig.lineup.rows.get(@row) is some(:song(slot)) and slot.song == title
   at = if is_selected { @row } else { @next_row() }
   if @change(gig => gig.answer(index, title, at, not is_selected)) { @show_row(at) }
@@ -148,6 +161,8 @@ pub fn App.slot_in(edit self, index: Size, title: Name) {
 // Answers a waiting request wherever in the rest of the selected medley it fits best. If there's no
 // choice to make, this is the same as `slot_in`.
 pub fn App.slot_in_smoothly(edit self, index: Size, song: Song) {
+  claim is_placed_or_refused(old self, self, index, song.title)
+
   at = placement.smoothest_row(@plan.value, song, @row) else return @slot_in(index, song.title)
   if @change(gig => gig.answer(index, song.title, at, true)) { @show_row(at) }
 }

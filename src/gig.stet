@@ -3,7 +3,7 @@ import json { Json }
 import ./costs { Costs }
 import ./jolts { TempoLimit, usual_tempo_limit }
 import ./lineup {
-  Lineup, Request, carries_requests, changes_only_guests, follows_title, retitled_request,
+  Lineup, Request, Row, carries_requests, changes_only_guests, follows_title, retitled_request,
   times_placed,
 }
 import ./songbook { Name, Song, Songbook }
@@ -53,6 +53,11 @@ pub spec fn is_answered(
     and carries_requests(earlier, later, asked.song, title)
 }
 
+// The row `at` is a new song with no pin, and the rest are as they were.
+pub spec fn adds_one_song(earlier: [Row], later: [Row], at: Size) -> Bool {
+  later.get(at) is some(:song(slot)) and slot.pin is none and later.without(at) == earlier
+}
+
 // Answers a waiting request with the song that has this title in the songbook. It's added at a row,
 // unless `is_new` is false because it's there already.
 pub fn Gig.answer(edit self, index: Size, title: Name, at: Size, is_new: Bool) {
@@ -65,9 +70,7 @@ pub fn Gig.answer(edit self, index: Size, title: Name, at: Size, is_new: Bool) {
 
   // The songs that were there stay in order, with their pins.
   claim if is_new {
-    @lineup.rows.without(at) == (old @lineup).rows
-      and @lineup.rows[at] is :song(slot)
-      and slot.pin is none
+    adds_one_song((old @lineup).rows, @lineup.rows, at)
   } else {
     changes_only_guests((old @lineup).rows, @lineup.rows, at)
   }
