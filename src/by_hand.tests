@@ -1,0 +1,76 @@
+// The spec's rules, worked out slowly from what the leader entered. Tests compare the program with
+// these, so they call none of its logic.
+import ./gig { Gig }
+import ./lineup { Slot }
+import ./music { Key }
+import ./songbook { Song, Songbook }
+
+// A song of the set list. `after` is the one that runs into it, or none if the band stops first.
+pub data Playing { slot: Slot, song: Song, after: Song? }
+
+pub fn playings(gig: Gig) -> List<Playing> {
+  var found = List<Playing>(), open = 0, after: Song? = none
+  for row in gig.lineup.rows {
+    match row {
+      :medley(_) => open += 1
+      :end => open -= 1
+      :song(slot) => {
+        song = gig.songbook.songs.first_where(listed => listed.title == slot.song)
+          else panic("{slot.song} isn't in the songbook")
+        found.push(Playing { slot, song, after })
+        after = song
+      }
+    }
+
+    if open == 0 { after = none }
+  }
+
+  found
+}
+
+// The keys in which the singer can reach the whole melody, in some octave.
+pub fn singable_keys(book: Songbook, song: Song) -> List<Key> {
+  var keys = List<Key>()
+  singing = song.singing else return List.filled_by(12, tonic => Key { ..song.key, tonic })
+  voice = book.singers.first_where(singer => singer.name == singing.singer)?.range
+    else panic("{singing.singer} isn't a singer")
+  for shift in voice.low - singing.melody.low..=voice.high - singing.melody.high {
+    keys.push_unique(Key { ..song.key, tonic: (song.key.tonic + shift + 120) % 12 })
+  }
+
+  keys
+}
+
+pub fn Playing.keys(self, book: Songbook) -> List<Key> {
+  singable_keys(book, @song).filter(key => @slot.pin is none or @slot.pin == key)
+}
+
+pub fn Playing.jolts_in_meter(self) -> Bool { @after is some(last) and last.meter != @song.meter }
+
+pub fn Playing.jolts_in_tempo(self, limit: Int) -> Bool {
+  last = @after else return false
+  100 * max(last.tempo, @song.tempo) > (100 + limit) * min(last.tempo, @song.tempo)
+}
+
+pub fn jolt_count(gig: Gig) -> Int {
+  songs = playings(gig)
+  songs.count(playing => playing.jolts_in_meter())
+    + songs.count(playing => playing.jolts_in_tempo(gig.tempo_limit))
+}
+
+// The least that the whole evening's key changes can cost.
+pub fn lowest_cost(gig: Gig) -> Int {
+  // For each key that the latest song can be in, the cheapest way to get there.
+  var cheapest: List<(Key, Int)> = [(Key { tonic: 0, mode: :major }, 0)]
+  for playing in playings(gig) {
+    cheapest = playing.keys(gig.songbook).map(to => {
+      totals = cheapest.map(((from, so_far)) => {
+        so_far + if playing.after is none { 0 } else { gig.costs.between(from, to) }
+      })
+
+      (to, totals.min() else panic("the song before has no key"))
+    })
+  }
+
+  cheapest.map(((_, cost)) => cost).min() else panic("the last song has no key")
+}
