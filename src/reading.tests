@@ -37,7 +37,29 @@ pub fn screen_row(text: Str) -> ScreenRow {
   }
 }
 
-// Each request is the guest, the title, and "placed" or "waiting".
+// The set list's rows that are on the screen.
+pub fn screen_rows(text: Str) -> List<ScreenRow> {
+  if text.contains("The set list is empty.") { return [] }
+  table_lines(text).map(line => screen_row(line))
+}
+
+// The requests page's rows, each as the guest, the title, and "placed" or "waiting".
+pub fn screen_requests(text: Str) -> List<Text> {
+  if text.contains("No requests yet.") { return [] }
+  table_lines(text).map(line => {
+    words = line.replace(",", "").words().map(word => "{word}")
+    "{words[1]} {words[0]} {words[2]}"
+  })
+}
+
+// The lines of a page's table, below the tabs and the columns' titles.
+fn table_lines(text: Str) -> List<Text> {
+  below = text.lines()[3..].map(line => "{line}")
+  end = below.find_where(line => line.starts_with("──") or line.is_blank()) else panic("no end")
+  copy below[..end]
+}
+
+// The requests are worded as in `screen_requests`.
 pub data Sheet { lines: List<Line> = [], requests: List<Text> = [] }
 
 pub fn sheet(text: Str) -> Sheet {

@@ -1,11 +1,12 @@
 // Checks the rules in NOTES.md on drawn gigs, by what's on the screen and the cue sheet.
 import ./by_hand
+import ./costs
 import ./cue_sheet
 import ./drawn
 import ./gig { Gig }
 import ./music { Key }
 import ./reading { ScreenRow, SongLine }
-import ./screens { Screen }
+import ./screens { Screen, clear_line, escape }
 
 // These are all of the set list's rows, as the screen showed them.
 fn check_set_list(screen: Screen, rows: [ScreenRow]) {
@@ -53,4 +54,236 @@ test "the screen and the sheet agree on songs, order, keys and jolts" (seed: u64
   }
 
   check_set_list(screen, rows)
+}
+
+type Action =
+  | add
+  | remove
+  | group
+  | rename_medley
+  | step_up
+  | step_down
+  | hop_up
+  | hop_down
+  | toggle_pin
+  | pin_higher
+  | pin_lower
+  | ask
+  | slot_in
+  | slot_in_best
+  | unplace
+  | withdraw
+  | rename_song
+  | rewrite_song
+  | change_voice
+  | change_cost
+  | change_limit
+  | undo_and_redo
+
+// `row` chooses the set list's selected row, and `pick` any other choice that the action has.
+data Step { action: Action, row: u8, pick: u8 }
+
+// What the leader would expect of the gig, going by the keys that were pressed.
+data Expected {
+  // The title and pin of each song, in order.
+  songs: List<(Text, Key?)>,
+  // The guest and title of each request, in any order.
+  requests: List<(Text, Text)>,
+}
+
+fn Expected.of(gig: Gig) -> Expected {
+  slots = by_hand.playings(gig).map(playing => playing.slot)
+  var requests: List<(Text, Text)> =
+    gig.lineup.waiting.map(request => (request.guest, request.song))
+  for slot in slots {
+    for guest in slot.guests { requests.push((guest, slot.song)) }
+  }
+
+  Expected { songs: slots.map(slot => (slot.song, slot.pin)), requests: requests.sorted() }
+}
+
+fn songs_above(gig: Gig, row: Size) -> Size {
+  gig.lineup.rows.first_items(row).count(above => above is :song(_))
+}
+
+// Whole songs, with their guests, so that two playings of one title can be told apart.
+fn sorted_slots(gig: Gig) -> List<Text> {
+  by_hand.playings(gig).map(playing => "{playing.slot}").sorted()
+}
+
+fn edit_set_list(edit screen: Screen, edit expected: Expected, step: Step) {
+  before = copy screen.state.gig()
+  row = screen.state.row
+  selected = before.lineup.rows.get(row)
+  match step.action {
+    :add => {
+      song = before.songbook.songs[step.pick % before.songbook.songs.size]
+      screen.press("a{song.title}\r")
+      if not by_hand.singable_keys(before.songbook, song).is_empty() {
+        expected.songs.insert(songs_above(before, row + 1), (song.title, none))
+      }
+    }
+    :remove => {
+      screen.press("d")
+      if selected is some(:song(_)) { expected.songs.remove(songs_above(before, row)) }
+    }
+    :group => screen.press("mGroup\r")
+    :rename_medley => if selected is some(:medley(_)) { screen.press("e{clear_line}Other\r") }
+    else => {
+      screen.press(match step.action {
+        :step_up => "K"
+        :step_down => "J"
+        :hop_up => "["
+        else => "]"
+      })
+
+      expect sorted_slots(screen.state.gig()) == sorted_slots(before)
+      expected.songs = Expected.of(screen.state.gig()).songs
+    }
+  }
+}
+
+fn edit_pin(edit screen: Screen, edit expected: Expected, action: Action) {
+  before = copy screen.state.gig()
+  at = songs_above(before, screen.state.row)
+  shown = reading.screen_rows(screen.text).get(screen.state.row)?.line
+  (typed, shift) = match action {
+    :pin_higher => ("+", 1)
+    :pin_lower => ("-", 11)
+    else => ("p", 0)
+  }
+
+  screen.press(typed)
+  some(:song(line)) = shown else return
+  playing = by_hand.playings(before)[at]
+  wanted = Key { ..line.key, tonic: (line.key.tonic + shift) % 12 }
+  if action is :toggle_pin and playing.slot.pin is not none {
+    expected.songs[at].1 = none
+  } else if by_hand.singable_keys(before.songbook, playing.song).has(wanted) {
+    expected.songs[at].1 = wanted
+  } else {
+    expect screen.shows("Not changed. {line.title}, pinned to {wanted}, would leave")
+  }
+}
+
+fn edit_request(edit screen: Screen, edit expected: Expected, step: Step) {
+  before = copy screen.state.gig()
+  waiting = before.lineup.waiting
+  if expected.requests.is_empty() { return }
+  index = step.pick
+    % if step.action is :unplace or waiting.is_empty() {
+      expected.requests.size
+    } else {
+      waiting.size
+    }
+
+  screen.state.request = index
+  screen.press(match step.action {
+    :slot_in => "4\r"
+    :slot_in_best => "4b"
+    :unplace => "4w"
+    else => "4d"
+  })
+
+  after = screen.state.gig()
+  request = waiting.get(index) else {
+    expect after.lineup.waiting.size == waiting.size + if step.action is :unplace { 1 } else { 0 }
+    return
+  }
+
+  song = before.songbook.song(request.song) else panic("drawn requests are for known songs")
+  if step.action is :withdraw {
+    expected.requests.remove(
+      expected.requests.find((request.guest, request.song)) else panic("no such request")
+    )
+  } else if step.action is :unplace or by_hand.singable_keys(before.songbook, song).is_empty() {
+    expect after == before
+  } else {
+    row = screen.state.row
+    expect after.lineup.waiting == waiting[..index] + waiting[index + 1..]
+    expect after.lineup.rows[row] is :song(slot)
+      and slot.song == request.song
+      and slot.guests.has(request.guest)
+    if after.lineup.rows.size > before.lineup.rows.size {
+      expected.songs.insert(songs_above(before, row), (request.song, none))
+    }
+  }
+}
+
+fn rename_song(edit screen: Screen, edit expected: Expected, index: Size, to: Text) {
+  from = copy screen.state.gig().songbook.songs[index].title
+  screen.press("2e{clear_line}{to}\t\t\t\t\t\r")
+  for edit song in expected.songs {
+    if song.0 == from { song.0 = to }
+  }
+
+  for edit request in expected.requests {
+    if request.1 == from { request.1 = to }
+  }
+}
+
+// The changes to songs and voices may be refused, which leaves their form open.
+fn take_step(edit screen: Screen, edit expected: Expected, step: Step, number: Size) {
+  before = copy screen.state.gig()
+  pick = Int(step.pick)
+  song = pick % before.songbook.songs.size
+  screen.state.row = step.row % max(before.lineup.rows.size, 1)
+  (screen.state.song, screen.state.singer) = (song, pick % 2)
+  match step.action {
+    :toggle_pin | :pin_higher | :pin_lower => edit_pin(edit screen, edit expected, step.action)
+    :slot_in | :slot_in_best | :unplace | :withdraw =>
+      edit_request(edit screen, edit expected, step)
+    :ask => {
+      (guest, title) = (drawn.guests[pick % 3], before.songbook.songs[song].title)
+      screen.press("r{title}\r{guest}\r")
+      expected.requests.push((guest, title))
+    }
+    :rename_song => rename_song(edit screen, edit expected, song, "Nova{number}")
+    :rewrite_song => screen.press(
+      "2e\t{clear_line}{costs.key_at(step.row % 24)}\t\t{clear_line}{100 + pick % 20}\t\t\r{escape}"
+    )
+    :change_voice =>
+      screen.press("3e\t{clear_line}{["A3-D5", "F3-C5", "C3-G4"][pick % 3]}\r{escape}")
+    :change_cost => screen.press("5{"l".repeat(pick % 3)}e{clear_line}{pick % 100}\ra")
+    :change_limit => screen.press("5t{clear_line}{pick % 20}\r")
+    :undo_and_redo => if screen.state.past.size > 0 {
+      screen.press("u")
+      check_pages(edit screen)
+      screen.press("U")
+    }
+    else => edit_set_list(edit screen, edit expected, step)
+  }
+}
+
+// Reads the requests and then the set list, which is left on the screen.
+fn check_pages(edit screen: Screen) {
+  gig = copy screen.state.gig()
+  var requests = gig.lineup.waiting.map(request => "{request.guest} {request.song} waiting")
+  for playing in by_hand.playings(gig) {
+    for guest in playing.slot.guests { requests.push("{guest} {playing.song.title} placed") }
+  }
+
+  screen.press("4")
+  expect reading.screen_requests(screen.text) == requests
+  expect reading.sheet(cue_sheet.text(screen.state.plan.value)).requests.sorted()
+    == requests.sorted()
+
+  screen.press("1")
+  expect screen.shows("♥ {gig.lineup.waiting.size} waiting") == not gig.lineup.waiting.is_empty()
+  check_set_list(screen, reading.screen_rows(screen.text))
+}
+
+test "through any run of keys, pins and requests change only as asked" (
+  seed: u64,
+  steps: [Step; 12],
+) {
+  set_time_limit(120s)
+  var screen = Screen.of(drawn.gig(seed), (80, 60))
+  for number, step in steps {
+    var expected = Expected.of(screen.state.gig())
+    take_step(edit screen, edit expected, step, number)
+    expected.requests.sort()
+    expect Expected.of(screen.state.gig()) == expected
+    check_pages(edit screen)
+  }
 }
