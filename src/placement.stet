@@ -8,6 +8,8 @@ import ./songbook { Song }
 // and in the same outermost medley. The fewest jolts win, then the lowest cost, and then the
 // soonest. Returns none if there's no medley just below `selected`, or if the song has no key.
 pub fn smoothest_row(current: Plan, song: Song, selected: Size) -> Size? {
+  claim if result is some(row) { selected < row < current.gig.lineup.rows.size }
+
   lineup = current.gig.lineup
   if lineup.rows.is_empty() { return none }
   depths = lineup.depths()

@@ -1,4 +1,7 @@
+import ./by_hand
+import ./drawn
 import ./gig { Gig }
+import ./lineup { Row }
 import ./samples { demo_file, gig_of }
 
 fn best(words: [Str], title: Str, selected: Size) -> Size? {
@@ -35,4 +38,39 @@ fn totals_with(take gig: Gig, song: Song, row: Size) -> (Int, Int) {
   gig.lineup.add_song(row, song.title)
   totals = Plan.of(gig).totals(5)
   (totals.jolts, totals.cost)
+}
+
+// How many medleys a song would be inside, if it were put at this row.
+fn depth_at(rows: [Row], row: Size) -> Int {
+  rows[..row].count(above => above is :medley(_)) - rows[..row].count(above => above is :end)
+}
+
+// The whole evening's jolts and cost with the song at a row, then how soon and how deep it is.
+fn score_by_hand(take gig: Gig, song: Song, row: Size) -> (Int, Int, Int, Int) {
+  songs_above = gig.lineup.rows[..row].count(above => above is :song(_))
+  depth = depth_at(gig.lineup.rows, row)
+  gig.lineup.add_song(row, song.title)
+  (by_hand.jolt_count(gig), by_hand.lowest_cost(gig), songs_above, depth)
+}
+
+test "no row in the rest of any medley is smoother, or as smooth and sooner" (seed: u64, pick: u8) {
+  set_time_limit(120s)
+  gig = drawn.gig(seed, most_rows: 16)
+  current = Plan.of(gig)
+  rows = gig.lineup.rows
+  song = gig.songbook.songs[pick % gig.songbook.songs.size]
+  is_singable = not by_hand.singable_keys(gig.songbook, song).is_empty()
+
+  // The scores of the rows from just below the selected one to the band's next stop.
+  var places = List<(Size, (Int, Int, Int, Int))>()
+  for selected in reverse 0..rows.size {
+    row = selected + 1
+    if is_singable and depth_at(rows, row) > 0 {
+      places.insert(0, (row, score_by_hand(gig, song, row)))
+    } else {
+      places.clear()
+    }
+
+    expect smoothest_row(current, song, selected) == places.min_by(((_, score)) => score)?.0
+  }
 }
