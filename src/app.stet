@@ -149,20 +149,25 @@ pub spec fn is_placed_or_refused(earlier: App, later: App, index: Size, title: N
       or changes_only_guests(was.rows, now.rows, later.row))
 }
 
+fn App.is_song_selected(self, title: Str) -> Bool {
+  @plan.gig.lineup.rows.get(@row) is some(:song(slot)) and slot.song == title
+}
+
 // Answers a waiting request with the selected row if that's its song, or else with a new one below.
 pub fn App.slot_in(edit self, index: Size, title: Name) {
   claim is_placed_or_refused(old self, self, index, title)
 
-  is_selected = @plan.gig.lineup.rows.get(@row) is some(:song(slot)) and slot.song == title
+  is_selected = @is_song_selected(title)
   at = if is_selected { @row } else { @next_row() }
   if @change(gig => gig.answer(index, title, at, not is_selected)) { @show_row(at) }
 }
 
-// Answers a waiting request wherever in the rest of the selected medley it fits best. If there's no
-// choice to make, this is the same as `slot_in`.
+// Answers a waiting request wherever in the rest of the selected medley it fits best. If its song
+// is the selected one, or there's no choice to make, this is the same as `slot_in`.
 pub fn App.slot_in_smoothly(edit self, index: Size, song: Song) {
   claim is_placed_or_refused(old self, self, index, song.title)
 
+  if @is_song_selected(song.title) { return @slot_in(index, song.title) }
   at = placement.smoothest_row(@plan.value, song, @row) else return @slot_in(index, song.title)
   if @change(gig => gig.answer(index, song.title, at, true)) { @show_row(at) }
 }

@@ -169,6 +169,7 @@ fn edit_pin(edit screen: Screen, edit expected: Expected, action: Action) {
 fn edit_request(edit screen: Screen, edit expected: Expected, step: Step) {
   before = copy screen.state.gig()
   waiting = before.lineup.waiting
+  selected = before.lineup.rows.get(screen.state.row)
   if expected.requests.is_empty() { return }
   index = step.pick
     % if step.action is :unplace or waiting.is_empty() {
@@ -204,9 +205,8 @@ fn edit_request(edit screen: Screen, edit expected: Expected, step: Step) {
     expect after.lineup.rows[row] is :song(slot)
       and slot.song == request.song
       and slot.guests.has(request.guest)
-    if after.lineup.rows.size > before.lineup.rows.size {
-      expected.songs.insert(songs_above(before, row), (request.song, none))
-    }
+    if selected is some(:song(playing)) and playing.song == request.song { return }
+    expected.songs.insert(songs_above(before, row), (request.song, none))
   }
 }
 

@@ -18,7 +18,8 @@ test "a request waits until it's slotted in below the selected song" {
 
 test "a request for the selected song is answered by it" {
   var screen = dance()
-  screen.press("jrjano\rKum\r\rrjano\rBaba\r\r")
+  slot_in = each("\r", "b")
+  screen.press("jrjano\rKum\r{slot_in}rjano\rBaba\r{slot_in}")
   expect screen.state.plan.cues.size == 2 and screen.shows("For Kum, Baba.")
 }
 
