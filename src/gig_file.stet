@@ -46,6 +46,10 @@ pub fn GigFile.has(self, plan: Frozen<Plan>) -> Bool {
 
 // Saves the plan if the file doesn't have it yet. It won't overwrite another program's changes.
 pub fn GigFile.save(edit self, path: Path, plan: Frozen<Plan>) {
+  // A plan counts as saved only once a write has succeeded, so a failed one is tried again.
+  claim succeeds == @has(plan)
+  claim if succeeds and not (old self).has(plan) { io.update returned _ }
+
   if @has(plan) { return }
   contents = plan.gig.to_json().into_bytes()
   @saved = none

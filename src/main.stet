@@ -5,6 +5,7 @@ import cli
 import io
 import json
 import screen_io { ScreenIo }
+import sockets
 import system
 import terminal
 import extra/term_ui as ui
@@ -79,7 +80,19 @@ fn edit_gig(paths: Paths, plan: Frozen<Plan>, file: GigFile) -> u8 {
     complain("can't use the terminal: {e}")
   }
 
-  state.file.save(paths.gig, state.app.plan) catch e {
+  // The program is ending anyway, and a second Ctrl-C would take the last changes with it.
+  sockets.ignore_signals(
+    [:term, :int, :hup, :quit],
+    () => save_at_exit(paths.gig, edit state, exit_code),
+  )
+}
+
+// Returns the code to exit with.
+fn save_at_exit(path: Path, edit state: State, exit_code: u8) -> u8 {
+  // The gig is saved, or else it's printed and the exit code says so.
+  claim state.file.has(state.app.plan) or (result == 1 and Console.print called)
+
+  state.file.save(path, state.app.plan) catch e {
     Console.print(json.encode(state.app.gig()))
     return complain("can't save the gig, so it's printed above: {e.reason}")
   }

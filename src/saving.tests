@@ -1,6 +1,8 @@
 // Runs the real main on a simulated machine, to see what happens to its files.
+import json
 import extra/tui
 import server/scenarios { HostProcess, becomes_true, run_command, start_command }
+import ./gig { Gig }
 import ./main
 import ./samples { demo_file }
 
@@ -29,6 +31,64 @@ test "a change survives a kill or a power cut a second later" with scenarios {
     scenarios.wait(1s)
     if each(true, false) { app.signal(:kill) } else { scenarios.power_loss() }
     expect saved_sheet().contains("Đurđevdan") and not saved_sheet().contains("Zapevala")
+  })
+}
+
+test "a change is saved even while a dialog is open" with scenarios {
+  with_demo(() => {
+    app = start_editor()
+    app.type_text("jd{each("a", "m", "?")}")
+    scenarios.wait(300ms)
+    app.signal(:kill)
+    expect saved_sheet().contains(" 1  Đurđevdan")
+  })
+}
+
+test "whatever fails, the file is whole, and a change isn't lost silently" with scenarios {
+  before = Gig.from_json(demo_file)
+  var after = copy before
+  after.lineup.remove(1)
+  with_demo(() => {
+    app = start_editor()
+
+    // The change has been made, but not saved yet.
+    app.type_text("jd")
+    scenarios.wait(50ms)
+    expect not shows(app, "Zapevala") and scenarios.read_file_bytes("gig.json") == demo_file
+    simulate(() => {
+      scenarios.wait(each(0s, 1s))
+      app.type_text("q")
+      _ = app.wait_for_exit(30s)
+    })
+
+    scenarios.power_loss()
+    saved = Gig.from_json(scenarios.read_file_bytes("gig.json") else panic("the file is gone"))
+    expect saved == before or saved == after
+    is_printed = app.terminal_output().contains(json.encode(after))
+    match app.exit_code() {
+      some(0) => expect saved == after
+      some(1) => expect is_printed
+      some(143) => expect saved == after or is_printed  // It ends by SIGTERM, saved or not.
+      else => expect app.exit_code() == 137             // It was killed, or the power failed.
+    }
+  })
+}
+
+test "a signal can't cut the last save short" with scenarios {
+  with_demo(() => {
+    app = start_editor()
+    scenarios.set_disk_fault(:slow(700ms))
+    app.type_text("jd")
+    scenarios.wait(50ms)
+    match each("q", "\x03", "signal") {
+      "signal" => app.signal(:term)
+      key => app.type_text(key)
+    }
+
+    scenarios.wait(300ms)
+    app.signal(each(:int, :term, :hup))
+    expect app.wait_for_exit(5s) is not none
+    expect saved_sheet().contains(" 1  Đurđevdan")
   })
 }
 

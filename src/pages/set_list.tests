@@ -58,6 +58,14 @@ test "changes can be undone and redone, until there's a new one" {
   expect screen.songs() == "Moravac Ab" and screen.shows("nothing to redo")
 }
 
+test "undo goes back 500 changes, and no further" {
+  var screen = Screen.of(gig_of([]))
+  for limit in 100..=600 { _ = screen.state.change(gig => gig.tempo_limit = limit) }
+  for _ in 0..500 { screen.state.undo() }
+  screen.press("u")
+  expect screen.state.gig().tempo_limit == 100 and screen.shows("nothing to undo")
+}
+
 test "a medley is built from songs that are found by a few letters" {
   var screen = Screen.of(gig_of([]))
   screen.press("mDance\rajano\radjur\r")
