@@ -4,9 +4,11 @@ import ./costs
 import ./cue_sheet
 import ./drawn
 import ./gig { Gig }
+import ./lineup { Request }
 import ./music { Key }
 import ./reading { ScreenRow, SongLine }
 import ./screens { Screen, clear_line, escape }
+import ./songbook { Name }
 
 // These are all of the set list's rows, as the screen showed them.
 fn check_set_list(screen: Screen, rows: [ScreenRow]) {
@@ -86,20 +88,26 @@ data Step { action: Action, row: u8, pick: u8 }
 // What the leader would expect of the gig, going by the keys that were pressed.
 data Expected {
   // The title and pin of each song, in order.
-  songs: List<(Text, Key?)>,
+  songs: List<(Name, Key?)>,
   // The guest and title of each request, in any order.
-  requests: List<(Text, Text)>,
+  requests: List<(Name, Name)>,
 }
 
 fn Expected.of(gig: Gig) -> Expected {
-  slots = by_hand.playings(gig).map(playing => playing.slot)
-  var requests: List<(Text, Text)> =
-    gig.lineup.waiting.map(request => (request.guest, request.song))
-  for slot in slots {
-    for guest in slot.guests { requests.push((guest, slot.song)) }
+  Expected {
+    songs: by_hand.playings(gig).map(playing => (playing.slot.song, playing.slot.pin)),
+    requests: all_requests(gig).map(request => (request.guest, request.song)).sorted(),
+  }
+}
+
+// Those that are waiting come first.
+fn all_requests(gig: Gig) -> List<Request> {
+  var requests = copy gig.lineup.waiting
+  for playing in by_hand.playings(gig) {
+    for guest in playing.slot.guests { requests.push(Request { guest, song: playing.slot.song }) }
   }
 
-  Expected { songs: slots.map(slot => (slot.song, slot.pin)), requests: requests.sorted() }
+  requests
 }
 
 fn songs_above(gig: Gig, row: Size) -> Size {
@@ -169,7 +177,8 @@ fn edit_pin(edit screen: Screen, edit expected: Expected, action: Action) {
 fn edit_request(edit screen: Screen, edit expected: Expected, step: Step) {
   before = copy screen.state.gig()
   waiting = before.lineup.waiting
-  selected = before.lineup.rows.get(screen.state.row)
+  selected_row = screen.state.row
+  selected = before.lineup.rows.get(selected_row)
   if expected.requests.is_empty() { return }
   index = step.pick
     % if step.action is :unplace or waiting.is_empty() {
@@ -188,7 +197,9 @@ fn edit_request(edit screen: Screen, edit expected: Expected, step: Step) {
 
   after = screen.state.gig()
   request = waiting.get(index) else {
-    expect after.lineup.waiting.size == waiting.size + if step.action is :unplace { 1 } else { 0 }
+    sent_back = all_requests(before)[index]
+    expect after.lineup.waiting
+      == if step.action is :unplace { waiting + [sent_back] } else { waiting }
     return
   }
 
@@ -206,11 +217,12 @@ fn edit_request(edit screen: Screen, edit expected: Expected, step: Step) {
       and slot.song == request.song
       and slot.guests.has(request.guest)
     if selected is some(:song(playing)) and playing.song == request.song { return }
+    if step.action is :slot_in { expect row == min(selected_row + 1, before.lineup.rows.size) }
     expected.songs.insert(songs_above(before, row), (request.song, none))
   }
 }
 
-fn rename_song(edit screen: Screen, edit expected: Expected, index: Size, to: Text) {
+fn rename_song(edit screen: Screen, edit expected: Expected, index: Size, to: Name) {
   from = copy screen.state.gig().songbook.songs[index].title
   screen.press("2e{clear_line}{to}\t\t\t\t\t\r")
   for edit song in expected.songs {
@@ -258,9 +270,10 @@ fn take_step(edit screen: Screen, edit expected: Expected, step: Step, number: S
 // Reads the requests and then the set list, which is left on the screen.
 fn check_pages(edit screen: Screen) {
   gig = copy screen.state.gig()
-  var requests = gig.lineup.waiting.map(request => "{request.guest} {request.song} waiting")
-  for playing in by_hand.playings(gig) {
-    for guest in playing.slot.guests { requests.push("{guest} {playing.song.title} placed") }
+  var requests = List<Text>()
+  for at, request in all_requests(gig) {
+    status = if at < gig.lineup.waiting.size { "waiting" } else { "placed" }
+    requests.push("{request.guest} {request.song} {status}")
   }
 
   screen.press("4")
