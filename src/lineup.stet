@@ -197,7 +197,6 @@ pub fn Lineup.add_medley(edit self, first: Size, end: Size, name: Name) {
   @rows.insert(end, :end)
   proof songs_stay_without(@rows, end)
   @rows.insert(first, :medley(name))
-  proof songs_stay_without(@rows, first)
 }
 
 pub fn Lineup.rename_medley(edit self, at: Size, name: Name) {
@@ -226,7 +225,6 @@ pub fn Lineup.remove(edit self, at: Size) {
     (first, end) = @span(at)
     proof songs_stay_without(@rows, end - 1)
     @rows.remove(end - 1)
-    proof songs_stay_without(@rows, first)
     @rows.remove(first)
   }
 }
@@ -283,10 +281,6 @@ fn Slot.requests(self) -> List<Request> {
   var requests = List<Request>()
   for at, guest in @guests {
     invariant requests == @guests[..at].map(done => Request { guest: done, song: @song })
-    invariant every request: Request {
-      requests.count_of(request)
-        == if @song == request.song { @guests[..at].count_of(request.guest) } else { 0 }
-    }
 
     requests.push(Request { guest, song: @song })
   }
@@ -368,6 +362,8 @@ pub fn Lineup.requests(self) -> List<Listed> {
 
   for at, row in @rows {
     invariant every entry in listed { is_where_listed(self, entry) }
+
+    // The list has the waiting requests, and those on the rows so far.
     invariant every request: Request {
       times_listed(listed, request)
         == @waiting.count_of(request) + @rows[..at].sum(done => times_placed(done, request))
@@ -377,7 +373,6 @@ pub fn Lineup.requests(self) -> List<Listed> {
     spec earlier = listed
     placed = slot.requests()
     for index, asked in placed {
-      invariant every entry in listed { is_where_listed(self, entry) }
       invariant every request: Request {
         times_listed(listed, request)
           == times_listed(earlier, request) + placed[..index].count_of(request)

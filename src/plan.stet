@@ -214,11 +214,6 @@ pub fn Plan.cue_index(self, row: Size) -> Size? {
   }
 
   index = @cues_before(row)
-  proof if @gig.lineup.rows.get(row) is some(:song(_)) {
-    song_has_cue(@gig, @cues, row, @cues.size - 1)
-  }
-
-  proof cues_are_in_order(self)
   if @cues.get(index)?.row == row { index } else { none }
 }
 

@@ -12,12 +12,6 @@ proof fn song_has_cue(gig: Gig, cues: [Cue], row: Size, last: Size) {
   if last > 0 and row <= cues[last - 1].row { song_has_cue(gig, cues, row, last - 1) }
 }
 
-proof fn cue_fits(plan: Plan, at: Size) {
-  require at < plan.cues.size
-
-  claim fits(plan.gig.songbook, plan.cues[at].slot, plan.cues[at].shift)
-}
-
 proof fn row_is_not_stuck(plan: Plan, row: Size) {
   require row < plan.gig.lineup.rows.size
 
@@ -25,7 +19,6 @@ proof fn row_is_not_stuck(plan: Plan, row: Size) {
 
   if plan.gig.lineup.rows[row] is not :song(_) { return }
   song_has_cue(plan.gig, plan.cues, row, plan.cues.size - 1)
-  if plan.cues.find_where(cue => cue.row == row) is some(at) { cue_fits(plan, at) }
 }
 
 proof fn no_row_is_stuck(plan: Plan) {
@@ -47,23 +40,8 @@ proof fn cue_is_stuck(gig: Gig, cues: [Cue], at: Size) {
   prove is_stuck(gig.songbook, gig.lineup.rows[cues[at].row])
 }
 
-proof fn cue_is_later(plan: Plan, first: Size, last: Size) {
-  require first < last < plan.cues.size
-  decreases last
-
-  claim plan.cues[first].row < plan.cues[last].row
-
-  if first < last - 1 { cue_is_later(plan, first, last - 1) }
-}
-
 proof fn cues_are_in_order(plan: Plan) {
   claim every last in 0..plan.cues.size {
     every first in 0..last { plan.cues[first].row < plan.cues[last].row }
-  }
-
-  prove every last in 0..plan.cues.size {
-    every first in 0..last { plan.cues[first].row < plan.cues[last].row }
-  } by {
-    cue_is_later(plan, first, last)
   }
 }
