@@ -35,9 +35,11 @@
   to B9. A new table favors the same key, fourths, fifths, and relative and parallel keys.
 - A key is shown in its usual spelling, so Gb becomes F#.
 - A guest may ask for a song that isn't in the songbook. It waits until that's added.
-- A request for the selected song is answered by it, so several guests can share one playing. When a
-  song is taken out, its requests wait again. Only a waiting request can be deleted.
+- A request for the selected song is answered by it, with Enter or `b`, so several guests can share
+  one playing. When a song is taken out, its requests wait again. Only a waiting one can be deleted.
+- Requests follow a song's new title, and take the songbook's spelling when one is slotted in.
 - The smoothest place for a request has the fewest jolts, then the lowest cost, and then is soonest.
+  Between the same two songs, it stays out of an inner medley.
 - The program doesn't know what's been played, so a move may change the keys of earlier songs.
 - Undo goes back 500 changes, within one run.
 - A change is saved within a quarter of a second. If that fails, the screen says NOT SAVED and it's

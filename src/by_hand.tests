@@ -1,5 +1,5 @@
 // The spec's rules, worked out slowly from what the leader entered. Tests compare the program with
-// these, so they call none of its logic.
+// these, so they use none of its logic, apart from looking up a cost.
 import ./gig { Gig }
 import ./lineup { Slot }
 import ./music { Key }
