@@ -60,6 +60,7 @@ pub spec fn adds_one_song(earlier: [Row], later: [Row], at: Size) -> Bool {
 
 // Answers a waiting request with the song that has this title in the songbook. It's added at a row,
 // unless `is_new` is false because it's there already.
+// allow(slow-guard): respelling the request goes through the same rows anyway.
 pub fn Gig.answer(edit self, index: Size, title: Name, at: Size, is_new: Bool) {
   require index < @lineup.waiting.size
 
