@@ -90,3 +90,11 @@ test "a file that isn't a gig is left alone" {
   Fs.files["gig.json"] = copy "shopping list".bytes
   expect main() == 1 and Fs.files["gig.json"] == "shopping list"
 }
+
+test "the cue sheet doesn't take the place of a gig that hasn't been saved yet" {
+  run_as_written()
+  Env.arguments.append(["--cues", "gig.json"])
+  Stdin.after(1s, "cmDance\r")
+  Stdin.after(2s, "q")
+  expect main() == 0 and saved_row_count() == 2
+}
