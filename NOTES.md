@@ -47,3 +47,4 @@
   unless a signal ended the program. Once that last save has begun, signals don't interrupt it.
 - A file that another program has changed meanwhile, or that isn't a valid gig, is never overwritten.
 - The cue sheet's file is replaced each time that it's written, and lists the waiting requests too.
+  It can't be the gig's own file. If that one is missing, `c` saves the gig first.

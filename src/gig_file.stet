@@ -9,7 +9,7 @@ pub data Unusable { reason: Text }
 
 // What this run knows about the file.
 pub type GigFile {
-  // The plan that the file has, or none after a failed save, which may or may not have replaced it.
+  // The plan that the file has, or none if that's in doubt, as it is after a failed save.
   saved: Frozen<Plan>?,
   // What the file may hold if nobody else has changed it.
   expected: List<List<u8>>,
@@ -34,7 +34,7 @@ pub fn load(path: Path) -> (Frozen<Plan>, GigFile)? {
   (plan, GigFile { saved: plan, expected: [contents] })
 }
 
-// A new gig, whose file isn't made until there's something in it.
+// A new gig, whose file isn't made until it's needed.
 pub fn blank() -> (Frozen<Plan>, GigFile) {
   plan = Frozen.of(Plan.empty())
   (plan, GigFile { saved: plan, expected: [] })
@@ -43,6 +43,9 @@ pub fn blank() -> (Frozen<Plan>, GigFile) {
 pub fn GigFile.has(self, plan: Frozen<Plan>) -> Bool {
   @saved is some(saved) and saved.gig == plan.gig
 }
+
+// Has the next save write the file, even if the gig hasn't changed.
+pub fn GigFile.forget_save(edit self) { @saved = none }
 
 // Saves the plan if the file doesn't have it yet. It won't overwrite another program's changes.
 pub fn GigFile.save(edit self, path: Path, plan: Frozen<Plan>) {

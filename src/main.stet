@@ -33,27 +33,40 @@ const retry_delay = 2s
 type Paths { gig: Path, cues: Path }
 type State { app: App, file: GigFile }
 
-// The dance won't wait for a full disk, so editing goes on after a failure, and it's tried again.
+// The dance won't wait for a full disk, so a failure is only shown, and editing goes on.
+fn save(path: Path, edit state: State) {
+  state.app.save_problem = none
+  state.file.save(path, state.app.plan) catch e { state.app.save_problem = e.reason }
+}
+
+// Saves soon after a change, and keeps trying after a failure.
 fn autosave(path: Path, edit state: State) {
   if state.file.has(state.app.plan) { return }
   if ui.every("save", if state.app.save_problem is none { save_delay } else { retry_delay }) {
-    state.app.save_problem = none
-    state.file.save(path, state.app.plan) catch e { state.app.save_problem = e.reason }
+    save(path, edit state)
   }
 }
 
-fn write_cue_sheet(paths: Paths, edit state: App) {
+fn write_cue_sheet(paths: Paths, edit state: State) {
   {
-    if io.is_same_file(paths.cues, paths.gig) {
-      return state.refuse("The cue sheet can't go in the gig's own file. Start with --cues SHEET.")
+    // Two names can only be told to mean one file if that file exists.
+    if io.stat(paths.gig) is none {
+      state.file.forget_save()
+      save(paths.gig, edit state)
     }
 
-    io.save(paths.cues, cue_sheet.text(state.plan.value))
+    if io.is_same_file(paths.cues, paths.gig) {
+      return state.app.refuse(
+        "The cue sheet can't go in the gig's own file. Start with --cues SHEET."
+      )
+    }
+
+    io.save(paths.cues, cue_sheet.text(state.app.plan.value))
   } catch e {
-    return state.refuse("The cue sheet wasn't written: {e}")
+    return state.app.refuse("The cue sheet wasn't written: {e}")
   }
 
-  state.notice = :done("The cue sheet is in {paths.cues.display()}, ready to print.")
+  state.app.notice = :done("The cue sheet is in {paths.cues.display()}, ready to print.")
 }
 
 // Takes over the terminal, runs the view until it ends, and then puts the terminal back.
@@ -61,7 +74,7 @@ fn run_on_screen(paths: Paths, edit state: State) -> ui.Ending {
   (ending, received) = terminal.full_screen(time_to_stop, screen => with ScreenIo = screen.io() {
     ui.run(edit state, (edit draft, edit provider) => with ui.View = edit provider {
       view.show(edit draft.app)
-      if ui.is_pressed(:char('c')) { write_cue_sheet(paths, edit draft.app) }
+      if ui.is_pressed(:char('c')) { write_cue_sheet(paths, edit draft) }
       autosave(paths.gig, edit draft)
     })
   })
