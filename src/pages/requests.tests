@@ -53,6 +53,12 @@ test "a request never gets a song that differs by accents, if the band has the v
   expect screen.songs() == "Cacak D, Čačak D, Čačak D" and screen.shows("For Kum.")
 }
 
+test "nor does it if it was typed in another case, before the band had either song" {
+  var screen = dance()
+  screen.press("rkuća\rKum\r2aKuca\rG\r2/4\r100\r\r\raKuća\rAm\r3/4\r80\r\r\r4\r")
+  expect screen.selection.contains("♥ Kuća")
+}
+
 test "only a waiting request can be deleted" {
   var screen = dance()
   screen.press("rmor\rKum\r\r4d")

@@ -1,5 +1,5 @@
 import /src/gig { Gig }
-import /src/samples { gig_of }
+import /src/samples { gig_of, kolo }
 import /src/screens { Screen, clear_line, down, escape }
 
 test "each song is shown with its key, and each jolt is flagged" {
@@ -79,6 +79,14 @@ test "typing more of a title selects the first match again" {
   var screen = Screen.of(gig_of([]))
   screen.press("a{down.repeat(4)}an\r")
   expect screen.songs() == "Ajde Jano Dm"
+}
+
+test "a title that's typed in full adds that song, and not one that differs by accents" {
+  var gig = gig_of([])
+  for title in ["Kuca", "Kuća"] { gig.put_song(none, kolo(title, "D", 150)) }
+  var screen = Screen.of(gig)
+  screen.press("aKuća\r")
+  expect screen.songs() == "Kuća D"
 }
 
 test "a song that's unknown or too wide isn't added" {
