@@ -36,8 +36,21 @@ pub fn Songbook.song(self, title: Str) -> Song? {
   @songs.first_where(song => song.title == title)
 }
 
-// The song with this title, or else one whose title differs only in case or accents.
+// The song with this title in any case, or else one whose title differs in accents too.
 pub fn Songbook.song_like(self, title: Str) -> Song? {
+  claim if result is some(found) {
+    @songs.has(found) and are_alike(found.title, title)
+  } else {
+    every song in @songs { not are_alike(song.title, title) }
+  }
+
+  // A song that only looks like it is never taken in place of the very one.
+  claim every song in @songs {
+    if unicode.name_key(song.title) == unicode.name_key(title) {
+      result is some(found) and unicode.name_key(found.title) == unicode.name_key(title)
+    }
+  }
+
   wanted = plain_spelling(title)
   @song(title) else @songs.first_where(song => plain_spelling(song.title) == wanted)
 }
@@ -127,10 +140,15 @@ pub fn Songbook.search(self, typed: Str) -> List<Size> {
   exact + partial
 }
 
+// The names differ in nothing but case and accents.
+pub fn are_alike(one: Str, other: Str) -> Bool { plain_spelling(one) == plain_spelling(other) }
+
 // A name as it would be typed in a hurry, in lower case and without accents.
-pub fn plain_spelling(name: Str) -> Text {
+pub fn plain_spelling(name: Str) -> Text { without_accents(unicode.name_key(name)) }
+
+fn without_accents(name: Str) -> Text {
   var plain = ""
-  for char in unicode.nfd(unicode.name_key(name)).chars {
+  for char in unicode.nfd(name).chars {
     match char {
       'đ' => plain.add("dj")
       '\u{300}'..='\u{36f}' => {}  // These are the accents.

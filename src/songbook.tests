@@ -35,3 +35,19 @@ test "a whole title is found before one that only contains it" {
   book = Songbook { songs: [kolo("Brzo kolo", "D", 150), kolo("Kolo", "D", 150)] }
   expect book.search("kolo") == [1, 0]
 }
+
+test "a whole title finds its own song first, whatever else the songbook has" (picks: List<u8>) {
+  titles = ["Kuca", "Kuća", "Kuča", "Kuća moja", "Ah, kuća", "Djurdja", "Đurđa", "Djurđa"]
+  var book = Songbook {}
+  for pick in picks {
+    title = titles[pick % titles.size]
+    if book.song(title) is none { book.put_song(none, kolo(title, "D", 150)) }
+  }
+
+  for at, song in book.songs {
+    for typed in [song.title, unicode.lower(song.title), unicode.nfd(song.title)] {
+      expect book.search(typed).first() == at and book.song_like(typed) == song
+      expect book.search(typed).sorted() == book.search(plain_spelling(typed)).sorted()
+    }
+  }
+}
