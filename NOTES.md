@@ -23,7 +23,8 @@
 - A song with no singer is an instrumental, and may go into any key. To limit it, pin it, or list
   the instrument as a singer.
 - A song has one singer. For two, list it under two titles. Titles and singers' names are unique,
-  whatever their case, and a search ignores accents too.
+  whatever their case, and a search ignores accents too. If two titles differ only in accents, the
+  one that's typed comes first, and answers a request.
 - A song that's too wide for its singer may be in the songbook, but not in the set list.
 - A song that's in the set list, or a singer who has songs, can't be deleted.
 - Of equally cheap choices, the one whose keys are nearest to the written ones is taken.

@@ -3,7 +3,7 @@ import unicode
 import ./costs { Cost, max_cost }
 import ./jolts { TempoLimit, max_tempo_limit }
 import ./music { Key, Meter, Range, max_tempo }
-import ./songbook { Name, Singer, Singing, Song, Songbook, plain_spelling }
+import ./songbook { Name, Singer, Singing, Song, Songbook, are_alike, is_same_name }
 
 pub table Field | label: Str | hint: Str {
   singer_name   | "Name"     | ""
@@ -119,10 +119,8 @@ fn Form.read_singing(self, book: Songbook) -> Singing? {
     fail Mistake { field: :singer, reason: "is needed, or else leave the melody blank too" }
   }
 
-  singer = book.singers.first_where(
-    listed => unicode.name_key(listed.name) == unicode.name_key(name)
-  )
-    else book.singers.first_where(listed => plain_spelling(listed.name) == plain_spelling(name))
+  singer = book.singers.first_where(listed => is_same_name(listed.name, name))
+    else book.singers.first_where(listed => are_alike(listed.name, name))
     else fail Mistake { field: :singer, reason: "isn't on the Singers page" }
   Singing { singer: singer.name, melody: @parsed<Range>(:melody) }
 }

@@ -51,8 +51,10 @@ pub fn Songbook.song_like(self, title: Str) -> Song? {
     }
   }
 
+  if @song(title) is some(exact) { return exact }
   wanted = plain_spelling(title)
-  @song(title) else @songs.first_where(song => plain_spelling(song.title) == wanted)
+  alike = @songs.filter(song => plain_spelling(song.title) == wanted)
+  alike.first_where(song => is_same_name(song.title, title)) else alike.first()
 }
 
 // Each name means one singer or song, whatever its case, and every song's singer is listed.
@@ -128,16 +130,22 @@ pub fn Songbook.put_song(edit self, replacing: Size?, song: Song) {
   @songs.sort_by(listed => plain_spelling(listed.title))
 }
 
-// The positions of the songs whose titles contain this text. A title that's all of it comes first.
+// The positions of the songs whose titles contain this text. A title that's all of it comes first,
+// and of those, the one that has its accents.
 pub fn Songbook.search(self, typed: Str) -> List<Size> {
   wanted = plain_spelling(typed)
-  var exact = List<Size>(), partial = List<Size>()
+  var whole = List<Size>(), partial = List<Size>()
   for at, song in @songs {
     title = plain_spelling(song.title)
-    if title == wanted { exact.push(at) } else if title.contains(wanted) { partial.push(at) }
+    if title == wanted { whole.push(at) } else if title.contains(wanted) { partial.push(at) }
   }
 
-  exact + partial
+  whole.sorted_by(at => not is_same_name(@songs[at].title, typed)) + partial
+}
+
+// The names differ in nothing but case.
+pub fn is_same_name(one: Str, other: Str) -> Bool {
+  unicode.name_key(one) == unicode.name_key(other)
 }
 
 // The names differ in nothing but case and accents.

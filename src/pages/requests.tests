@@ -49,7 +49,7 @@ test "a request never gets a song that differs by accents, if the band has the v
   var gig = gig_of(["Cacak", "Čačak"])
   for title in ["Cacak", "Čačak"] { gig.put_song(none, kolo(title, "D", 150)) }
   var screen = Screen.of(gig)
-  screen.press("rČačak{down}\rKum\r\r")
+  screen.press("rČačak\rKum\r\r")
   expect screen.songs() == "Cacak D, Čačak D, Čačak D" and screen.shows("For Kum.")
 }
 
