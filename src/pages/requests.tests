@@ -45,6 +45,18 @@ test "a request is matched to a song that's added later with other accents" {
   expect screen.selection.contains("♥ Čačak")
 }
 
+test "a request that was typed in a hurry follows its song's new title" {
+  var screen = dance()
+  screen.press("rzikino\rKum\r2aŽikino\rG\r3/8\r140\r\r\re kolo\t\t\t\t\t\r4")
+  expect screen.selection == "Žikino kolo Kum waiting"
+}
+
+test "every request for an unknown song follows the title that it's added under" {
+  var screen = dance()
+  screen.press("rzikino\rKum\rrŽikino\rBaba\r\r kolo\rG\r3/8\r140\r\r\r")
+  expect screen.shows("2 waiting: Žikino kolo (Kum), Žikino kolo (Baba)")
+}
+
 test "a request never gets a song that differs by accents, if the band has the very one" {
   var gig = gig_of(["Cacak", "Čačak"])
   for title in ["Cacak", "Čačak"] { gig.put_song(none, kolo(title, "D", 150)) }
