@@ -3,7 +3,7 @@ import json { Json }
 import ./costs { Costs }
 import ./jolts { TempoLimit, usual_tempo_limit }
 import ./lineup {
-  Lineup, Request, Row, carries_requests, changes_only_guests, follows_title, retitled_request,
+  Lineup, Request, Row, carries_requests, changes_only_guests, retitled, retitled_request,
   times_placed,
 }
 import ./songbook { Name, Song, Songbook }
@@ -22,12 +22,19 @@ pub fn Gig.to_json(self) -> Text { json.pretty(json.encode(self)) + "\n" }
 // A field that's unknown is refused, because the next save would drop it.
 pub fn Gig.from_json(bytes: [u8]) -> Gig { json.decode_saved<Gig>(bytes) }
 
+// A request for the song `from`, however it's spelled, is now for `to`. Any other is as it was.
+pub spec fn redirected(request: Request, book: Songbook, from: Name, to: Name) -> Request {
+  is_for_song = book.song_like(request.song) is some(song) and song.title == from
+  if is_for_song { Request { ..request, song: to } } else { request }
+}
+
 // Adds a song to the songbook, or replaces one. The lineup follows any change of title.
 pub fn Gig.put_song(edit self, replacing: Size?, song: Song) {
-  claim if replacing is some(at) {
+  claim if replacing is some(at) and (old @songbook).songs[at].title != song.title {
     was = (old @songbook).songs[at].title
-    follows_title(old @lineup, @lineup, was, song.title)
-      and carries_requests(old @lineup, @lineup, was, song.title)
+    @lineup.rows == (old @lineup).rows.map(row => retitled(row, was, song.title))
+      and @lineup.waiting
+        == (old @lineup).waiting.map(request => redirected(request, old @songbook, was, song.title))
   } else {
     @lineup == old @lineup
   }
