@@ -38,7 +38,8 @@
 - A guest may ask for a song that isn't in the songbook. It waits until that's added.
 - A request for the selected song is answered by it, with Enter or `b`, so several guests can share
   one playing. When a song is taken out, its requests wait again. Only a waiting one can be deleted.
-- Requests follow a song's new title, and take the songbook's spelling when one is slotted in.
+- Requests follow a song's new title, whatever case and accents they were typed in, and take the
+  songbook's spelling when one is slotted in.
 - The smoothest place for a request has the fewest jolts, then the lowest cost, and then is soonest.
   Between the same two songs, it stays out of an inner medley.
 - The program doesn't know what's been played, so a move may change the keys of earlier songs.

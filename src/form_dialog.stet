@@ -58,10 +58,7 @@ fn apply(edit state: App, filled: Form) -> Bool {
     :request(song) => state.ask(Request { guest: filled.name(:guest), song })
     :requested_song(asked_for) => {
       song = filled.read_song(state.gig().songbook)
-      state.change(gig => {
-        gig.put_song(none, song)
-        gig.lineup.rename_song(asked_for, song.title)
-      })
+      state.change(gig => gig.add_requested_song(asked_for, song))
     }
     :cost(from, to) => {
       cost = filled.read_cost()

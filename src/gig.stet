@@ -3,8 +3,8 @@ import json { Json }
 import ./costs { Costs }
 import ./jolts { TempoLimit, usual_tempo_limit }
 import ./lineup {
-  Lineup, Request, Row, carries_requests, changes_only_guests, retitled, retitled_request,
-  times_placed,
+  Lineup, Request, Row, carries_requests, changes_only_guests, redirected, retitled,
+  retitled_request, times_placed,
 }
 import ./songbook { Name, Song, Songbook }
 
@@ -22,12 +22,6 @@ pub fn Gig.to_json(self) -> Text { json.pretty(json.encode(self)) + "\n" }
 // A field that's unknown is refused, because the next save would drop it.
 pub fn Gig.from_json(bytes: [u8]) -> Gig { json.decode_saved<Gig>(bytes) }
 
-// A request for the song `from`, however it's spelled, is now for `to`. Any other is as it was.
-pub spec fn redirected(request: Request, book: Songbook, from: Name, to: Name) -> Request {
-  is_for_song = book.song_like(request.song) is some(song) and song.title == from
-  if is_for_song { Request { ..request, song: to } } else { request }
-}
-
 // Adds a song to the songbook, or replaces one. The lineup follows any change of title.
 pub fn Gig.put_song(edit self, replacing: Size?, song: Song) {
   claim if replacing is some(at) and (old @songbook).songs[at].title != song.title {
@@ -39,8 +33,20 @@ pub fn Gig.put_song(edit self, replacing: Size?, song: Song) {
     @lineup == old @lineup
   }
 
-  if replacing is some(at) { @lineup.rename_song(@songbook.songs[at].title, song.title) }
+  if replacing is some(at) and @songbook.songs[at].title != song.title {
+    old_title = @songbook.songs[at].title
+    @lineup.respell_requests(@songbook, old_title)
+    @lineup.rename_song(old_title, song.title)
+  }
+
   @songbook.put_song(replacing, song)
+}
+
+// Adds a song that a guest asked for, perhaps by another title. It goes in under the guest's title
+// and is then renamed, so that every request for it follows.
+pub fn Gig.add_requested_song(edit self, asked_for: Name, song: Song) {
+  @songbook.songs.push(Song { ..song, title: asked_for })
+  @put_song(@songbook.songs.size - 1, song)
 }
 
 // The request at `index` has stopped waiting, and is on the song at the row `at`. No request is

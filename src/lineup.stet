@@ -7,7 +7,7 @@ part proofs/lineup
 import json { Json }
 import ./music { Key }
 import ./refusal { Refusal }
-import ./songbook { Name }
+import ./songbook { Name, Songbook }
 
 // One playing of a song, by its title. `guests` are those who asked for it.
 pub data Slot { song: Name, pin: Key? = none, guests: List<Name> = [] }
@@ -62,6 +62,12 @@ pub spec fn retitled(row: Row, from: Name, to: Name) -> Row {
 
 pub spec fn retitled_request(request: Request, from: Name, to: Name) -> Request {
   if request.song == from { Request { ..request, song: to } } else { request }
+}
+
+// A request for the song `from`, however it's spelled, is now for `to`. Any other is as it was.
+pub spec fn redirected(request: Request, book: Songbook, from: Name, to: Name) -> Request {
+  is_for_song = book.song_like(request.song) is some(song) and song.title == from
+  if is_for_song { Request { ..request, song: to } } else { request }
 }
 
 // Whatever had one title has the other, and nothing else is different.
@@ -324,6 +330,16 @@ pub fn Lineup.unplace(edit self, at: Size, guest_index: Size) {
   edit slot = @slot(at)
   request = Request { guest: slot.guests.remove(guest_index), song: slot.song }
   @waiting.push(request)
+}
+
+// Gives the songbook's spelling to the waiting requests for one of its songs.
+pub fn Lineup.respell_requests(edit self, book: Songbook, title: Name) {
+  claim @rows == old @rows
+  claim @waiting == (old @waiting).map(request => redirected(request, book, title, title))
+
+  for edit request in @waiting {
+    if book.song_like(request.song)?.title == title { request.song = title }
+  }
 }
 
 // Follows a change of title in the songbook.
