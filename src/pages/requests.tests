@@ -23,6 +23,18 @@ test "a request for the selected song is answered by it" {
   expect screen.state.plan.cues.size == 2 and screen.shows("For Kum, Baba.")
 }
 
+test "the page doesn't promise a second playing of the selected song" {
+  var screen = dance()
+  screen.press("jrjano\rKum\r")
+  expect screen.shows("Enter or b answers it with Ajde Jano") and not screen.shows("slots it in")
+}
+
+test "the page doesn't promise a place in a medley that has ended" {
+  var screen = dance()
+  screen.press("jjjrmor\rKum\r")
+  expect screen.shows("b does the same") and not screen.shows("smoothest")
+}
+
 test "a request that can't be sung stays waiting" {
   var screen = dance()
   screen.press("raria\rKum\r\r")
