@@ -1,3 +1,5 @@
+import /src/by_hand
+import /src/drawn
 import /src/samples { gig_of, kolo }
 import /src/screens { Screen, clear_line, down }
 
@@ -104,4 +106,27 @@ test "b is the same as Enter outside a medley" {
   var screen = Screen.of(gig_of([]))
   screen.press("rmor\rKum\rb")
   expect screen.songs() == "Moravac G"
+}
+
+test "Enter and b do what the page says, whichever row is selected" (seed: u64, pick: u8) {
+  set_time_limit(120s)
+  gig = drawn.gig(seed)
+  request = gig.lineup.waiting.first() else return
+  song = gig.songbook.song(request.song) else panic("drawn requests are for known songs")
+  if by_hand.singable_keys(gig.songbook, song).is_empty() { return }
+  var screen = Screen.of(gig)
+  selected = pick % max(gig.lineup.rows.size, 1)
+  screen.state.row = selected
+  screen.press("4")
+  says_shared = screen.shows("Enter or b answers it")
+  says_smoothest = screen.shows("b finds the smoothest place")
+
+  screen.press("\r")
+  by_enter = copy screen.state.gig().lineup
+  expect says_shared == (by_enter.rows.size == gig.lineup.rows.size)
+
+  screen.press("u4b")
+  by_b = screen.state.gig().lineup
+  expect says_smoothest == (not says_shared and by_b.depths()[screen.state.row] > 0)
+  if not says_smoothest { expect by_b == by_enter }
 }
