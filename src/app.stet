@@ -149,7 +149,7 @@ pub spec fn is_placed_or_refused(earlier: App, later: App, index: Size, title: N
       or changes_only_guests(was.rows, now.rows, later.row))
 }
 
-fn App.is_song_selected(self, title: Str) -> Bool {
+pub fn App.is_song_selected(self, title: Str) -> Bool {
   @plan.gig.lineup.rows.get(@row) is some(:song(slot)) and slot.song == title
 }
 

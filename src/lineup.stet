@@ -145,6 +145,9 @@ pub fn Lineup.depths(self) -> List<Size> {
   depths
 }
 
+// Whether a song that's added at this row would be in a medley.
+pub fn Lineup.is_inside_medley(self, at: Size) -> Bool { @rows[..at].sum(row => row.nesting()) > 0 }
+
 // The rows of the song or medley at a row, as the first and the one after the last.
 pub fn Lineup.span(self, at: Size) -> (Size, Size) {
   require at < @rows.size

@@ -50,8 +50,7 @@ fn status(plan: Plan, entry: Listed) -> Text {
 
 fn waiting_keys(edit state: App, index: Size, request: Request) {
   if state.gig().songbook.song_like(request.song) is some(song) {
-    ui.label("Enter slots it in {place_below(state.plan, state.row)}.")
-    ui.label("b finds the smoothest place for it in the rest of that medley.")
+    slot_in_hints(state, song.title)
     if ui.is_pressed(:char('b'), help: "best place") { state.slot_in_smoothly(index, song) }
     if ui.is_pressed(:enter, help: "slot in") { state.slot_in(index, song.title) }
   } else {
@@ -63,6 +62,19 @@ fn waiting_keys(edit state: App, index: Size, request: Request) {
 
   if ui.is_pressed(:char('d'), help: "delete") {
     _ = state.change(gig => gig.lineup.withdraw(index))
+  }
+}
+
+fn slot_in_hints(state: App, title: Str) {
+  if state.is_song_selected(title) {
+    return ui.label("Enter or b answers it with {title}, which is selected in the set list.")
+  }
+
+  ui.label("Enter slots it in {place_below(state.plan, state.row)}.")
+  if state.gig().lineup.is_inside_medley(state.next_row()) {
+    ui.label("b finds the smoothest place for it in the rest of that medley.")
+  } else {
+    ui.label("b does the same, since that place isn't in a medley.")
   }
 }
 
