@@ -44,6 +44,16 @@ test "a change is saved even while a dialog is open" with scenarios {
   })
 }
 
+test "a change is saved before Ctrl-Z suspends the program" with scenarios {
+  with_demo(() => {
+    app = start_editor()
+    app.type_text("jd\x1a")
+    scenarios.wait(300ms)
+    app.signal(:kill)
+    expect saved_sheet().contains(" 1  Đurđevdan")
+  })
+}
+
 test "whatever fails, the file is whole, and a change isn't lost silently" with scenarios {
   before = Gig.from_json(demo_file)
   var after = copy before
