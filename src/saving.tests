@@ -54,6 +54,18 @@ test "a change is saved before Ctrl-Z suspends the program" with scenarios {
   })
 }
 
+test "a change is saved on time, whichever control key comes next" with scenarios {
+  with_demo(() => {
+    app = start_editor()
+    app.type_text("jd")
+    scenarios.wait(50ms)
+    app.type_bytes([u8(each(0..32))])
+    scenarios.wait(250ms)
+    scenarios.power_loss()
+    expect saved_sheet().contains(" 1  Đurđevdan")
+  })
+}
+
 test "whatever fails, the file is whole, and a change isn't lost silently" with scenarios {
   before = Gig.from_json(demo_file)
   var after = copy before
