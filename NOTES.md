@@ -44,9 +44,10 @@
   Between the same two songs, it stays out of an inner medley.
 - The program doesn't know what's been played, so a move may change the keys of earlier songs.
 - Undo goes back 500 changes, within one run.
-- A change is saved within a quarter of a second. If that fails, the screen says NOT SAVED and it's
-  tried again. If it still fails at the end, the gig is printed as JSON, and the exit code is 1
-  unless a signal ended the program. Once that last save has begun, signals don't interrupt it.
+- A change is saved within a quarter of a second, or at once if Ctrl-Z suspends the program. If that
+  fails, the screen says NOT SAVED and it's tried again. If it still fails at the end, the gig is
+  printed as JSON, and the exit code is 1 unless a signal ended the program. Once that last save has
+  begun, signals don't interrupt it.
 - A file that another program has changed meanwhile, or that isn't a valid gig, is never overwritten.
 - The cue sheet's file is replaced each time that it's written, and lists the waiting requests too.
   It can't be the gig's own file. If that one is missing, `c` saves the gig first.

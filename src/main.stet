@@ -45,6 +45,12 @@ fn autosave(path: Path, edit state: State) {
   if ui.every("save", if state.app.save_problem is none { save_delay } else { retry_delay }) {
     save(path, edit state)
   }
+
+  // Ctrl-Z goes on to suspend the program, and that timer with it.
+  ui.intercept_keys(event => {
+    if event is :key(:char('z'), :ctrl) { save(path, edit state) }
+    false
+  })
 }
 
 fn write_cue_sheet(paths: Paths, edit state: State) {
