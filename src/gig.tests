@@ -1,3 +1,5 @@
+import sim
+import tasks
 import ./plan { Plan }
 import ./samples { demo_file, key }
 
@@ -24,4 +26,17 @@ test "a misspelled field or a value that's out of range is refused" {
   )
 
   expect Gig.from_json(file) fails json.Error { .. }
+}
+
+// Returns how many requests are still waiting.
+fn answer_for_mesecina(title: Name) -> Size {
+  var gig = Gig.from_json(demo_file)
+  gig.answer(0, title, 0, true)
+  gig.lineup.waiting.size
+}
+
+test "a request can't be answered with another song" {
+  sim.allow_panics(1)
+  expect tasks.isolated(() => answer_for_mesecina("Mesečina")) == 1
+  expect tasks.isolated(() => answer_for_mesecina("Moravac")) fails tasks.StopReport { .. }
 }
