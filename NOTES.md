@@ -7,7 +7,17 @@
   it is refused, and the message names the song.
 - **What is a jolt?** Here, any change of meter, or a change of tempo beyond the band's limit.
 - **Should notes have their Serbian names?** They have English ones, so B is B natural and H is
-  refused. Keys are major or minor, so a song in another scale goes under the nearer of those.
+  refused, and a small `a` is A major, not A minor. Keys are major or minor, so a song in another
+  scale goes under the nearer of those.
+- **Should a request share a playing that's already planned?** Here, only if that song is selected.
+  Otherwise `b` adds it again, often right beside the other playing, as that join is the smoothest.
+- **Should the songs that have been played keep their keys?** The program doesn't know what's been
+  played, so a move may change the key of any song that isn't pinned, even the one being sung.
+  Nothing says that a cue sheet which was written earlier is now out of date.
+- **Should the gig have a spare copy?** It has only its file. If another program replaces or deletes
+  that after the last change, quitting doesn't notice. If its disk hangs, the screen freezes, and
+  stopping the program then may lose the last change with nothing printed.
+- **Should a search match Cyrillic with Latin?** Here it doesn't, so "kolo" won't find "Коло".
 
 ## Rules that must always hold
 1. No song is put in a key that takes its melody outside its singer's range.
@@ -42,8 +52,7 @@
   songbook's spelling when one is slotted in.
 - The smoothest place for a request has the fewest jolts, then the lowest cost, and then is soonest.
   Between the same two songs, it stays out of an inner medley.
-- The program doesn't know what's been played, so a move may change the keys of earlier songs.
-- Undo goes back 500 changes, within one run.
+- Undo goes back 500 changes, within one run. Taking a request or pinning a key is such a change.
 - A change is saved within a quarter of a second, or at once if Ctrl-Z suspends the program. If that
   fails, the screen says NOT SAVED and it's tried again. If it still fails at the end, the gig is
   printed as JSON, and the exit code is 1 unless a signal ended the program. Once that last save has
