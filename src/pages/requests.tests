@@ -108,6 +108,55 @@ test "b is the same as Enter outside a medley" {
   expect screen.songs() == "Moravac G"
 }
 
+// The demo, with a row of the set list selected and Ana's request just taken.
+fn asked_for_moravac(row: Size) -> Screen {
+  var screen = Screen.demo()
+  screen.press("{"j".repeat(row)}rMoravac\rAna\r")
+  screen
+}
+
+// Rows of the demo's set list.
+const durdevdan = 2
+const ajde_jano = 7
+const cacak = 12
+
+test "b shares a playing that's still to come in the medley" {
+  var screen = asked_for_moravac(ajde_jano)
+  songs = screen.songs()
+  screen.press("b")
+  expect screen.songs() == songs and screen.state.plan.cues.size == 9
+  expect screen.selection.contains("♥ Moravac") and screen.shows("For Ana.")
+  screen.press("4")
+  expect screen.shows("Moravac Ana placed, as song 7")
+  screen.press("u")
+  expect screen.shows("Moravac Ana waiting") and screen.shows("b will share song 7")
+}
+
+test "Enter adds a second playing, and the page says where the other one is" {
+  var screen = asked_for_moravac(ajde_jano)
+  expect screen.shows("Moravac is already song 7") and screen.shows("slots it in after Ajde Jano")
+  screen.press("\r4")
+  cues = screen.state.plan.cues
+  expect cues.size == 10 and screen.shows("Moravac Ana placed, as song 6")
+  expect cues[7].song.title == "Moravac" and cues[7].slot.guests.is_empty()
+}
+
+test "b doesn't share a playing in another medley, but the page names it" {
+  var screen = asked_for_moravac(durdevdan)
+  expect screen.shows("Moravac is already song 7") and not screen.shows("share")
+  screen.press("b4")
+  expect screen.shows("Moravac Ana placed, as song 4") and screen.state.plan.totals(0).songs == 4
+}
+
+test "a playing above the selection is neither shared nor named" {
+  var screen = asked_for_moravac(cacak)
+  expect not screen.shows("already") and not screen.shows("share")
+  screen.press("b4")
+  expect screen.shows("Moravac Ana placed, as song 10")
+  (first_dance, kolos) = (screen.state.plan.totals(5), screen.state.plan.totals(9))
+  expect first_dance.songs == 7 and kolos.songs == 3
+}
+
 test "Enter and b do what the page says, whichever row is selected" (seed: u64, pick: u8) {
   set_time_limit(120s)
   gig = drawn.gig(seed)
