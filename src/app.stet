@@ -3,9 +3,9 @@
 import ./costs { KeyIndex }
 import ./form { Form }
 import ./gig { Gig, adds_one_song, is_answered }
-import ./lineup { Request, changes_only_guests }
+import ./lineup { Request, Row, changes_only_guests }
 import ./placement
-import ./plan { Plan }
+import ./plan { Plan, is_unbroken }
 import ./songbook { Name, Singer, Song }
 
 const max_undo_steps = 500
@@ -149,6 +149,27 @@ pub spec fn is_placed_or_refused(earlier: App, later: App, index: Size, title: N
       or changes_only_guests(was.rows, now.rows, later.row))
 }
 
+// The song is at this row, which is the selected one or comes after it with no stop on the way.
+pub spec fn is_to_come(rows: [Row], title: Str, selected: Size, at: Size) -> Bool {
+  selected <= at
+    and rows.get(at) is some(:song(slot))
+    and slot.song == title
+    and is_unbroken(rows, selected + 1, at)
+}
+
+// A song is added only if none of its playings is to come. Otherwise the first of them is shared.
+pub spec fn shares_what_is_to_come(earlier: App, later: App, title: Name) -> Bool {
+  was = earlier.plan.gig.lineup
+  now = later.plan.gig.lineup
+  if now == was { return true }
+  if now.rows.size > was.rows.size {
+    every at in 0..was.rows.size { not is_to_come(was.rows, title, earlier.row, at) }
+  } else {
+    is_to_come(was.rows, title, earlier.row, later.row)
+      and every at in 0..later.row { not is_to_come(was.rows, title, earlier.row, at) }
+  }
+}
+
 pub fn App.is_song_selected(self, title: Str) -> Bool {
   @plan.gig.lineup.rows.get(@row) is some(:song(slot)) and slot.song == title
 }
@@ -166,6 +187,7 @@ pub fn App.slot_in(edit self, index: Size, title: Name) {
 // is the selected one, or there's no choice to make, this is the same as `slot_in`.
 pub fn App.slot_in_smoothly(edit self, index: Size, song: Song) {
   claim is_placed_or_refused(old self, self, index, song.title)
+  claim shares_what_is_to_come(old self, self, song.title)
 
   if @is_song_selected(song.title) { return @slot_in(index, song.title) }
   at = placement.smoothest_row(@plan.value, song, @row) else return @slot_in(index, song.title)

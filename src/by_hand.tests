@@ -28,6 +28,22 @@ pub fn playings(gig: Gig) -> List<Playing> {
   found
 }
 
+// The first row from `selected` on that has this song, unless the band stops before it.
+pub fn playing_to_come(gig: Gig, title: Str, selected: Size) -> Size? {
+  var open = 0
+  for at, row in gig.lineup.rows {
+    match row {
+      :medley(_) => open += 1
+      :end => open -= 1
+      :song(slot) => if at >= selected and slot.song == title { return at }
+    }
+
+    if at >= selected and open == 0 { break }
+  }
+
+  none
+}
+
 // The keys in which the singer can reach the whole melody, in some octave.
 pub fn singable_keys(book: Songbook, song: Song) -> List<Key> {
   var keys = List<Key>()

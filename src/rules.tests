@@ -217,6 +217,12 @@ fn edit_request(edit screen: Screen, edit expected: Expected, step: Step) {
       and slot.song == request.song
       and slot.guests.has(request.guest)
     if selected is some(:song(playing)) and playing.song == request.song { return }
+    if step.action is :slot_in_best
+        and by_hand.playing_to_come(before, request.song, selected_row) is some(shared) {
+      expect row == shared
+      return
+    }
+
     if step.action is :slot_in { expect row == min(selected_row + 1, before.lineup.rows.size) }
     expected.songs.insert(songs_above(before, row), (request.song, none))
   }

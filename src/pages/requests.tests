@@ -1,5 +1,6 @@
 import /src/by_hand
 import /src/drawn
+import /src/gig { Gig }
 import /src/samples { gig_of, kolo }
 import /src/screens { Screen, clear_line, down }
 
@@ -157,25 +158,44 @@ test "a playing above the selection is neither shared nor named" {
   expect first_dance.songs == 7 and kolos.songs == 3
 }
 
+// The number that follows these words on the screen.
+fn number_after(screen: Screen, words: Str) -> Int? {
+  rest = try screen.text.cut_text(words).1
+  (try rest.words().first()).trim_chars(ascii_set(",.")).to_int()
+}
+
+fn song_number(gig: Gig, row: Size) -> Int {
+  gig.lineup.rows[..=row].count(above => above is :song(_))
+}
+
 test "Enter and b do what the page says, whichever row is selected" (seed: u64, pick: u8) {
   set_time_limit(120s)
   gig = drawn.gig(seed)
+  rows = gig.lineup.rows
   request = gig.lineup.waiting.first() else return
   song = gig.songbook.song(request.song) else panic("drawn requests are for known songs")
   if by_hand.singable_keys(gig.songbook, song).is_empty() { return }
   var screen = Screen.of(gig)
-  selected = pick % max(gig.lineup.rows.size, 1)
+  selected = pick % max(rows.size, 1)
   screen.state.row = selected
+  cues = copy screen.state.plan.cues
   screen.press("4")
   says_shared = screen.shows("Enter or b answers it")
   says_smoothest = screen.shows("b finds the smoothest place")
+  says_b_shares = number_after(screen, "b will share song")
+  says_already = number_after(screen, "{song.title} is already song")
 
   screen.press("\r")
   by_enter = copy screen.state.gig().lineup
-  expect says_shared == (by_enter.rows.size == gig.lineup.rows.size)
+  expect says_shared == (by_enter.rows.size == rows.size)
+  below = cues.first_where(cue => cue.row > selected and cue.song.title == song.title)?.row
+  expect says_already == if says_shared { none } else { below.map(at => song_number(gig, at)) }
 
   screen.press("u4b")
   by_b = screen.state.gig().lineup
-  expect says_smoothest == (not says_shared and by_b.depths()[screen.state.row] > 0)
-  if not says_smoothest { expect by_b == by_enter }
+  shared = if by_b.rows.size == rows.size { some(screen.state.row) } else { none }
+  expect shared == by_hand.playing_to_come(gig, song.title, selected)
+  expect says_b_shares == if says_shared { none } else { shared.map(at => song_number(gig, at)) }
+  expect says_smoothest == (shared is none and by_b.depths()[screen.state.row] > 0)
+  if not says_smoothest and says_b_shares is none { expect by_b == by_enter }
 }
