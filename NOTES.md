@@ -9,8 +9,6 @@
 - **Should notes have their Serbian names?** They have English ones, so B is B natural and H is
   refused, and a small `a` is A major, not A minor. Keys are major or minor, so a song in another
   scale goes under the nearer of those.
-- **Should a request share a playing that's already planned?** Here, only if that song is selected.
-  Otherwise `b` adds it again, often right beside the other playing, as that join is the smoothest.
 - **Should the songs that have been played keep their keys?** The program doesn't know what's been
   played, so a move may change the key of any song that isn't pinned, even the one being sung.
   Nothing says that a cue sheet which was written earlier is now out of date.
@@ -27,6 +25,7 @@
 5. Every jolt in tempo or meter inside a medley is flagged.
 6. The cue sheet gives the players the same songs, order and keys as the screen.
 7. My work is never lost without my being told.
+8. `b` never adds a song that's still to come in the same medley.
 
 ## Other rules
 - A melody may be sung in any octave that fits. The smallest move is taken, and the notes are shown.
@@ -47,7 +46,10 @@
 - A key is shown in its usual spelling, so Gb becomes F#.
 - A guest may ask for a song that isn't in the songbook. It waits until that's added.
 - A request for the selected song is answered by it, with Enter or `b`, so several guests can share
-  one playing. When a song is taken out, its requests wait again. Only a waiting one can be deleted.
+  one playing. Failing that, `b` shares the song's first playing below the selected row in the same
+  outermost medley, but Enter adds another. Page 4 says beforehand which playing `b` will share, and
+  numbers the first one anywhere below the selection if either key would add the song.
+- When a song is taken out, its requests wait again. Only a waiting one can be deleted.
 - Requests follow a song's new title, whatever case and accents they were typed in, and take the
   songbook's spelling when one is slotted in.
 - The smoothest place for a request has the fewest jolts, then the lowest cost, and then is soonest.

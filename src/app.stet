@@ -3,9 +3,9 @@
 import ./costs { KeyIndex }
 import ./form { Form }
 import ./gig { Gig, adds_one_song, is_answered }
-import ./lineup { Request, Row, changes_only_guests }
+import ./lineup { Request, Row, changes_only_guests, is_playing_at, is_unbroken }
 import ./placement
-import ./plan { Plan, is_unbroken }
+import ./plan { Plan }
 import ./songbook { Name, Singer, Song }
 
 const max_undo_steps = 500
@@ -151,10 +151,7 @@ pub spec fn is_placed_or_refused(earlier: App, later: App, index: Size, title: N
 
 // The song is at this row, which is the selected one or comes after it with no stop on the way.
 pub spec fn is_to_come(rows: [Row], title: Str, selected: Size, at: Size) -> Bool {
-  selected <= at
-    and rows.get(at) is some(:song(slot))
-    and slot.song == title
-    and is_unbroken(rows, selected + 1, at)
+  selected <= at and is_playing_at(rows, at, title) and is_unbroken(rows, selected + 1, at)
 }
 
 // A song is added only if none of its playings is to come. Otherwise the first of them is shared.
@@ -174,6 +171,17 @@ pub fn App.is_song_selected(self, title: Str) -> Bool {
   @plan.gig.lineup.rows.get(@row) is some(:song(slot)) and slot.song == title
 }
 
+// The row of the song's first playing in the rest of the selected medley.
+pub fn App.later_playing(self, title: Str) -> Size? {
+  spec rows = @plan.gig.lineup.rows
+  claim if result is some(at) { @row < at and is_to_come(rows, title, @row, at) }
+  claim every at in @row + 1..(result else rows.size) { not is_to_come(rows, title, @row, at) }
+
+  lineup = @plan.gig.lineup
+  at = try lineup.playing_below(@row, title)
+  if lineup.plays_on(@row, at) { at } else { none }
+}
+
 // Answers a waiting request with the selected row if that's its song, or else with a new one below.
 pub fn App.slot_in(edit self, index: Size, title: Name) {
   claim is_placed_or_refused(old self, self, index, title)
@@ -183,13 +191,17 @@ pub fn App.slot_in(edit self, index: Size, title: Name) {
   if @change(gig => gig.answer(index, title, at, not is_selected)) { @show_row(at) }
 }
 
-// Answers a waiting request wherever in the rest of the selected medley it fits best. If its song
-// is the selected one, or there's no choice to make, this is the same as `slot_in`.
+// Answers a waiting request in the rest of the selected medley: with the song's first playing
+// there, or else with a new one wherever it fits best. If its song is the selected one, or there's
+// no choice to make, this is the same as `slot_in`.
 pub fn App.slot_in_smoothly(edit self, index: Size, song: Song) {
   claim is_placed_or_refused(old self, self, index, song.title)
   claim shares_what_is_to_come(old self, self, song.title)
 
   if @is_song_selected(song.title) { return @slot_in(index, song.title) }
-  at = placement.smoothest_row(@plan.value, song, @row) else return @slot_in(index, song.title)
-  if @change(gig => gig.answer(index, song.title, at, true)) { @show_row(at) }
+  shared = @later_playing(song.title)
+  at = shared
+    else placement.smoothest_row(@plan.value, song, @row)
+    else return @slot_in(index, song.title)
+  if @change(gig => gig.answer(index, song.title, at, shared is none)) { @show_row(at) }
 }

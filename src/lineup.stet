@@ -117,6 +117,13 @@ pub spec fn are_paired(rows: [Row]) -> Bool {
     and every count in 0..=rows.size { rows[..count].sum(row => row.nesting()) >= 0 }
 }
 
+// Some medley is open just before each of these rows.
+pub spec fn is_unbroken(rows: [Row], first: Int, last: Int) -> Bool {
+  every at in 0..rows.size {
+    if first <= at <= last { rows[..at].sum(row => row.nesting()) > 0 }
+  }
+}
+
 // Fails unless the headings and ends pair up. The other methods rely on that, and keep it so.
 pub fn Lineup.check(self) {
   claim succeeds == are_paired(@rows)
@@ -185,6 +192,39 @@ pub fn Lineup.span(self, at: Size) -> (Size, Size) {
 
 pub fn Lineup.plays(self, title: Str) -> Bool {
   @rows.any(row => row is :song(slot) and slot.song == title)
+}
+
+pub spec fn is_playing_at(rows: [Row], at: Int, title: Str) -> Bool {
+  rows.get(at) is some(:song(slot)) and slot.song == title
+}
+
+// The first row below `selected` that has this song.
+pub fn Lineup.playing_below(self, selected: Size, title: Str) -> Size? {
+  claim if result is some(at) { selected < at and is_playing_at(@rows, at, title) }
+  claim every at in selected + 1..(result else @rows.size) { not is_playing_at(@rows, at, title) }
+
+  for at in selected + 1..@rows.size {
+    if @rows[at] is :song(slot) and slot.song == title { return at }
+  }
+
+  none
+}
+
+// Whether the band plays on from one row to a later one, as it does within an outermost medley.
+pub fn Lineup.plays_on(self, from: Size, to: Size) -> Bool {
+  require from < to < @rows.size
+
+  claim result == is_unbroken(@rows, from + 1, to)
+
+  var depth = @rows[..from].sum(row => row.nesting())
+  for at in from..to {
+    invariant depth == @rows[..at].sum(row => row.nesting()) and is_unbroken(@rows, from + 1, at)
+
+    depth += @rows[at].nesting()
+    if depth <= 0 { return false }
+  }
+
+  true
 }
 
 fn Lineup.slot(self, at: Size) -> edit Slot {

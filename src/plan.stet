@@ -6,7 +6,7 @@ import ./chooser { Part, Shift, Vocal, are_allowed, are_cheapest, is_allowed }
 import ./costs { Cost }
 import ./gig { Gig }
 import ./jolts { Jolts }
-import ./lineup { Row, Slot, are_paired }
+import ./lineup { Row, Slot, are_paired, is_unbroken }
 import ./music { Key, Range }
 import ./refusal { Refusal, blamed_song }
 import ./songbook { Song, Songbook, has_singer_of, is_consistent }
@@ -54,13 +54,6 @@ pub spec fn is_part(book: Songbook, song: Song, pin: Key?, part: Part) -> Bool {
 
 pub spec fn has_no_songs(rows: [Row], first: Int, end: Int) -> Bool {
   every at in 0..rows.size { not (first <= at < end and rows[at] is :song(_)) }
-}
-
-// Some medley is open just before each of these rows.
-pub spec fn is_unbroken(rows: [Row], first: Int, last: Int) -> Bool {
-  every at in 0..rows.size {
-    if first <= at <= last { rows[..at].sum(row => row.nesting()) > 0 }
-  }
 }
 
 // The harm that must never happen, in the terms that the leader entered.

@@ -1,4 +1,5 @@
 // The page with every guest's request, and where it stands.
+import unicode
 import extra/term_ui as ui
 import extra/tui { Style }
 import /src/app { App }
@@ -12,6 +13,9 @@ const columns = [
   ui.TableColumn { title: "For", width: :percent(25) },
   ui.TableColumn { title: "Status", width: :fixed(28) },
 ]
+
+// In columns. This leaves room for the song's number after it.
+const longest_title_in_hint = 50
 
 pub fn show(edit state: App) {
   plan = copy state.plan
@@ -41,12 +45,15 @@ pub fn show(edit state: App) {
 
 fn status(plan: Plan, entry: Listed) -> Text {
   match entry.status {
-    :placed(row, _) => "placed, as song {plan.cues_before(row) + 1}"
+    :placed(row, _) => "placed, as song {song_number(plan, row)}"
     :waiting(_) if plan.gig.songbook.song_like(entry.request.song) is none =>
       "waiting, not in the songbook"
     :waiting(_) => "waiting"
   }
 }
+
+// As it's numbered on the cue sheet.
+fn song_number(plan: Plan, row: Size) -> Int { plan.cues_before(row) + 1 }
 
 fn waiting_keys(edit state: App, index: Size, request: Request) {
   if state.gig().songbook.song_like(request.song) is some(song) {
@@ -70,8 +77,15 @@ fn slot_in_hints(state: App, title: Str) {
     return ui.label("Enter or b answers it with {title}, which is selected in the set list.")
   }
 
+  if state.gig().lineup.playing_below(state.row, title) is some(row) {
+    short_title = unicode.truncate(title, longest_title_in_hint)
+    ui.label("{short_title} is already song {song_number(state.plan, row)}.", style: attention)
+  }
+
   ui.label("Enter slots it in {place_below(state.plan, state.row)}.")
-  if state.gig().lineup.is_inside_medley(state.next_row()) {
+  if state.later_playing(title) is some(row) {
+    ui.label("b will share song {song_number(state.plan, row)}, and add nothing.")
+  } else if state.gig().lineup.is_inside_medley(state.next_row()) {
     ui.label("b finds the smoothest place for it in the rest of that medley.")
   } else {
     ui.label("b does the same, since that place isn't in a medley.")

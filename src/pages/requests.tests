@@ -158,13 +158,30 @@ test "a playing above the selection is neither shared nor named" {
   expect first_dance.songs == 7 and kolos.songs == 3
 }
 
+test "the selected song comes before a later playing of it" {
+  var screen = Screen.of(gig_of(["[Dance", "Moravac", "Ajde Jano", "Moravac", "]"]))
+  screen.press("jrmor\rKum\r")
+  expect screen.shows("Enter or b answers it") and not screen.shows("song 3")
+  screen.press("b4")
+  expect screen.selection == "Moravac Kum placed, as song 1"
+}
+
+test "a long title doesn't hide the number of its playing" {
+  title = "Kolo".repeat(30)
+  var gig = gig_of(["Moravac", title])
+  gig.put_song(none, kolo(title, "D", 150))
+  var screen = Screen.of(gig)
+  screen.press("rkolokolo\rKum\r")
+  expect screen.shows("… is already song 2.")
+}
+
 // The number that follows these words on the screen.
 fn number_after(screen: Screen, words: Str) -> Int? {
   rest = try screen.text.cut_text(words).1
   (try rest.words().first()).trim_chars(ascii_set(",.")).to_int()
 }
 
-fn song_number(gig: Gig, row: Size) -> Int {
+fn songs_up_to(gig: Gig, row: Size) -> Int {
   gig.lineup.rows[..=row].count(above => above is :song(_))
 }
 
@@ -189,13 +206,13 @@ test "Enter and b do what the page says, whichever row is selected" (seed: u64, 
   by_enter = copy screen.state.gig().lineup
   expect says_shared == (by_enter.rows.size == rows.size)
   below = cues.first_where(cue => cue.row > selected and cue.song.title == song.title)?.row
-  expect says_already == if says_shared { none } else { below.map(at => song_number(gig, at)) }
+  expect says_already == if says_shared { none } else { below.map(at => songs_up_to(gig, at)) }
 
   screen.press("u4b")
   by_b = screen.state.gig().lineup
   shared = if by_b.rows.size == rows.size { some(screen.state.row) } else { none }
   expect shared == by_hand.playing_to_come(gig, song.title, selected)
-  expect says_b_shares == if says_shared { none } else { shared.map(at => song_number(gig, at)) }
+  expect says_b_shares == if says_shared { none } else { shared.map(at => songs_up_to(gig, at)) }
   expect says_smoothest == (shared is none and by_b.depths()[screen.state.row] > 0)
   if not says_smoothest and says_b_shares is none { expect by_b == by_enter }
 }
