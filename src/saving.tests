@@ -4,7 +4,7 @@ import extra/tui
 import server/scenarios { HostProcess, becomes_true, run_command, start_command }
 import ./gig { Gig }
 import ./main
-import ./samples { demo_file }
+import ./samples { demo_file, key }
 
 fn with_demo(scene: fn()) {
   scenarios.run(main.main, autostart: false, files: [("gig.json", demo_file)], scene)
@@ -96,6 +96,55 @@ test "whatever fails, the file is whole, and a change isn't lost silently" with 
   })
 }
 
+// The demo with Zapevala sojka ptica pinned, which is what "jp" makes of it.
+fn pinned_demo() -> Gig {
+  var gig = Gig.from_json(demo_file)
+  gig.lineup.set_pin(1, key("Dm"))
+  gig
+}
+
+fn saved_gig() -> Gig? { Gig.from_json(try scenarios.read_file_bytes("gig.json")) }
+
+test "a file that's deleted after the last change is written again at the end" with scenarios {
+  with_demo(() => {
+    app = start_editor()
+    app.type_text("jp")
+    scenarios.wait(1s)
+    scenarios.remove_file("gig.json")
+    app.type_text("q")
+    expect app.wait_for_exit(5s) == 0 and saved_gig() == pinned_demo()
+  })
+}
+
+test "a file that's replaced after the last change is kept, and the gig is printed" with scenarios {
+  with_demo(() => {
+    app = start_editor()
+    app.type_text("jp")
+    scenarios.wait(1s)
+    scenarios.write_file("gig.json", demo_file)
+    app.type_text("q")
+    expect app.wait_for_exit(5s) == 1 and app.terminal_output().contains(json.encode(pinned_demo()))
+    expect scenarios.read_file_bytes("gig.json") == demo_file
+  })
+}
+
+test "a run that changed nothing ends quietly, whatever became of the file" with scenarios {
+  with_demo(() => {
+    app = start_editor()
+    app.type_text("jj")
+    if each(true, false) {
+      scenarios.write_file("gig.json", "\{}")
+    } else {
+      scenarios.remove_file("gig.json")
+    }
+
+    left = scenarios.read_file("gig.json")
+    app.type_text("q")
+    expect app.wait_for_exit(5s) == 0 and not app.terminal_output().contains("songbook")
+    expect scenarios.read_file("gig.json") == left
+  })
+}
+
 test "a signal can't cut the last save short" with scenarios {
   with_demo(() => {
     app = start_editor()
@@ -104,7 +153,7 @@ test "a signal can't cut the last save short" with scenarios {
     scenarios.wait(50ms)
     match each("q", "\x03", "signal") {
       "signal" => app.signal(:term)
-      key => app.type_text(key)
+      typed => app.type_text(typed)
     }
 
     scenarios.wait(300ms)
