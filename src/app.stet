@@ -86,6 +86,9 @@ pub fn App.redo(edit self) {
   @notice = :done("Redone.")
 }
 
+// Whether this run has changed the gig, even if that was then undone.
+pub fn App.has_changed(self) -> Bool { @past.size > 0 or @undone.size > 0 }
+
 pub fn App.refuse(edit self, reason: Str) { @notice = :refused(reason) }
 
 // Returns the version that it replaces.

@@ -111,6 +111,15 @@ fn save_at_exit(path: Path, edit state: State, exit_code: u8) -> u8 {
   // The gig is saved, or else it's printed and the exit code says so.
   claim state.file.has(state.app.plan) or (result == 1 and Console.print called)
 
+  // After a change, an earlier save won't do. The file is written now, or is seen to hold the gig.
+  claim if state.app.has_changed() {
+    (result == 1 and Console.print called)
+      or io.update returned _
+      or any gig_file.load(from) returned loaded {
+        from == path and loaded is some((found, _)) and found.gig == state.app.plan.gig
+      }
+  }
+
   state.file.save(path, state.app.plan) catch e {
     Console.print(json.encode(state.app.gig()))
     return complain("can't save the gig, so it's printed above: {e.reason}")

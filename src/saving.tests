@@ -128,6 +128,50 @@ test "a file that's replaced after the last change is kept, and the gig is print
   })
 }
 
+// What becomes of the gig's file while the program is running.
+type Fate = kept | deleted | emptied | damaged | older_copy | other_gig | reformatted
+
+fn meet(fate: Fate) {
+  found = scenarios.read_file_bytes("gig.json") else panic("the file is gone")
+  match fate {
+    :kept => {}
+    :deleted => scenarios.remove_file("gig.json")
+    :emptied => scenarios.write_file("gig.json", "")
+    :damaged => scenarios.write_file("gig.json", found[..found.size / 2])
+    :older_copy => scenarios.write_file("gig.json", demo_file)
+    :other_gig => scenarios.write_file("gig.json", "\{}")
+    :reformatted => scenarios.write_file("gig.json", json.encode(Gig.from_json(found)))
+  }
+}
+
+test "after any change, the gig ends up in its file or printed, whatever became of the file"
+    with scenarios {
+  set_time_limit(120s)
+  with_demo(() => {
+    app = start_editor()
+    app.type_text("jp")
+    scenarios.wait(1s)
+    (typed, gig) = each(("", pinned_demo()), ("u", Gig.from_json(demo_file)))
+    app.type_text(typed)
+    scenarios.wait(1s)
+    meet(each(Fate.all))
+    left = scenarios.read_file_bytes("gig.json")
+    (ending, usual_code) = each(("q", 0), ("\x03", 130), ("signal", 143))
+    if ending == "signal" { app.signal(:term) } else { app.type_text(ending) }
+
+    code = app.wait_for_exit(5s)
+    is_printed = app.terminal_output().contains(json.encode(gig))
+    is_in_file = (saved_gig() catch _ { none }) == gig
+    expect is_in_file != is_printed
+    expect code == if is_printed and ending != "signal" { 1 } else { usual_code }
+    if left is none {
+      expect is_in_file
+    } else {
+      expect scenarios.read_file_bytes("gig.json") == left
+    }
+  })
+}
+
 test "a run that changed nothing ends quietly, whatever became of the file" with scenarios {
   with_demo(() => {
     app = start_editor()
