@@ -12,9 +12,8 @@
 - **Should the songs that have been played keep their keys?** The program doesn't know what's been
   played, so a move may change the key of any song that isn't pinned, even the one being sung.
   Nothing says that a cue sheet which was written earlier is now out of date.
-- **Should the gig have a spare copy?** It has only its file. If another program replaces or deletes
-  that after the last change, quitting doesn't notice. If its disk hangs, the screen freezes, and
-  stopping the program then may lose the last change with nothing printed.
+- **Should the gig have a spare copy?** It has only its file. If its disk hangs, the screen freezes,
+  and stopping the program then may lose the last change with nothing printed.
 - **Should a search match Cyrillic with Latin?** Here it doesn't, so "kolo" won't find "Коло".
 
 ## Rules that must always hold
@@ -24,7 +23,8 @@
 4. Every guest's request is in the set list or shown waiting, until I delete it.
 5. Every jolt in tempo or meter inside a medley is flagged.
 6. The cue sheet gives the players the same songs, order and keys as the screen.
-7. My work is never lost without my being told.
+7. My work is never lost without my being told. When I quit after changing the gig, either its file
+   holds it or it's printed.
 8. `b` never adds a song that's still to come in the same medley.
 
 ## Other rules
@@ -59,6 +59,9 @@
   fails, the screen says NOT SAVED and it's tried again. If it still fails at the end, the gig is
   printed as JSON, and the exit code is 1 unless a signal ended the program. Once that last save has
   begun, signals don't interrupt it.
+- If a run changed the gig, even by a change that was undone, its last save reads the file again. A
+  missing one is written again. One that holds anything but this gig is left alone, and that save
+  fails. The same gig in another layout will do. A run that changed nothing doesn't look.
 - A file that another program has changed meanwhile, or that isn't a valid gig, is never overwritten.
 - The cue sheet's file is replaced each time that it's written, and lists the waiting requests too.
   It can't be the gig's own file. If that one is missing, `c` saves the gig first.

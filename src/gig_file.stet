@@ -47,6 +47,15 @@ pub fn GigFile.has(self, plan: Frozen<Plan>) -> Bool {
 // Has the next save write the file, even if the gig hasn't changed.
 pub fn GigFile.forget_save(edit self) { @saved = none }
 
+// Forgets the last save unless the file still holds that gig, as it may have been deleted or
+// replaced since. If it can't be read, the next save will say why.
+pub fn GigFile.recheck(edit self, path: Path) {
+  saved = @saved else return
+  loaded = load(path) catch _ { none }
+  is_held = loaded is some((found, _)) and found.gig == saved.gig
+  if not is_held { @forget_save() }
+}
+
 // Saves the plan if the file doesn't have it yet. It won't overwrite another program's changes.
 pub fn GigFile.save(edit self, path: Path, plan: Frozen<Plan>) {
   // A plan counts as saved only once a write has succeeded, so a failed one is tried again.
