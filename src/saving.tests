@@ -6,23 +6,23 @@ import ./gig { Gig }
 import ./main
 import ./samples { demo_file, key }
 
-fn with_demo(scene: fn()) {
+pub fn with_demo(scene: fn()) {
   scenarios.run(main.main, autostart: false, files: [("gig.json", demo_file)], scene)
 }
 
-fn shows(app: HostProcess, text: Str) -> Bool {
+pub fn shows(app: HostProcess, text: Str) -> Bool {
   var pane = tui.Pane.new(80, 24, 0)
   _ = pane.push(app.terminal_output().bytes)
   pane.frame(0).text().contains(text)
 }
 
-fn start_editor(options: Str = "") -> HostProcess {
+pub fn start_editor(options: Str = "") -> HostProcess {
   app = start_command("gig.json {options}", has_terminal: true)
   expect becomes_true(1s, () => shows(app, "First dance"))
   app
 }
 
-fn saved_sheet() -> Text { run_command("gig.json --print").stdout }
+pub fn saved_sheet() -> Text { run_command("gig.json --print").stdout }
 
 test "a change survives a kill or a power cut a second later" with scenarios {
   with_demo(() => {
