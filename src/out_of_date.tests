@@ -1,6 +1,6 @@
 // Runs the real main on a simulated machine, to see when it says that the cue sheet is out of date.
 import server/scenarios { HostProcess }
-import ./saving { shows, start_editor, with_demo }
+import ./saving { saved_sheet, shows, start_editor, with_demo }
 
 const select_ajde_jano = "jjjjjjj"
 
@@ -48,6 +48,94 @@ test "the warning hides neither NOT SAVED nor the waiting requests" with scenari
     press(app, "{select_ajde_jano}+")
     for page in 1..=6 {
       expect warns_after(app, "{page}") and shows(app, "NOT SAVED") and shows(app, "2 waiting")
+    }
+  })
+}
+
+// Whole things that a leader might do. Some change the sheet, and some only seem to.
+table Action    | keys: Str {
+  write_sheet   | "c"
+  select_down   | "1jj"
+  move_down     | "1J"
+  remove        | "1d"
+  group         | "1mMore\r"
+  add_song      | "1aniska\r"
+  toggle_pin    | "1p"
+  pin_higher    | "1+"
+  ask           | "rmoravac\rAna\r"
+  slot_in_best  | "4b"
+  unplace       | "4\x1b[Fw"
+  withdraw      | "4d"
+  rename_song   | "2e!\t\t\t\t\t\r"
+  hoarse_singer | "3e\t\x15A3-D5\r\x1b"
+  dearer_change | "5+++a"
+  undo          | "u"
+  redo          | "U"
+}
+
+fn above_waiting(sheet: Str) -> Str { sheet.cut_text("REQUESTS STILL WAITING").0.trim_end() }
+
+test "through any run of keys, it warns just when --print differs from the written sheet" (
+  actions: [Action; 8],
+) with scenarios {
+  set_time_limit(120s)
+  with_demo(() => {
+    app = start_editor()
+    press(app, "c")
+    var written = saved_sheet()
+    for action in actions {
+      press(app, action.keys)
+      now = saved_sheet()
+      if action is :write_sheet { written = now }
+      expect scenarios.read_file("cue-sheet.txt") == written
+      expect warns(app) == (above_waiting(written) != above_waiting(now))
+    }
+  })
+}
+
+test "a sheet that's found at the start is out of date unless just its waiting requests differ"
+    with scenarios {
+  with_demo(() => {
+    sheet = saved_sheet()
+    (found, is_stale) = each(
+      (sheet, false),
+      (above_waiting(sheet) + "\n", false),
+      (sheet + "    Tamo daleko, for Ana\n", false),
+      (sheet.replace("Baba Rada", "Ana"), false),
+      (sheet.replace("Kum Pera", "Ana"), true),
+      (sheet.replace("F#m", "Gm "), true),
+      (sheet + "10  Tamo daleko  Am\n", true),
+      (copy sheet.first_bytes(200), true),
+      (Text(), true),
+    )
+
+    (options, name) = each(("", "cue-sheet.txt"), ("--cues stand.txt", "stand.txt"))
+    scenarios.write_file(name, found)
+    expect warns(start_editor(options)) == is_stale
+  })
+}
+
+test "with no readable sheet there, nothing is said" with scenarios {
+  with_demo(() => {
+    scenarios.write_file("picture", [0xff, 0xd8])
+    scenarios.write_file("folder/notes.txt", "")
+    app = start_editor("--cues {each("missing", "picture", "folder", "gig.json")}")
+    expect not warns(app) and not warns_after(app, "{select_ajde_jano}+")
+  })
+}
+
+test "after a c that fails, the warning goes by what's in the file" with scenarios {
+  with_demo(() => {
+    app = start_editor()
+    press(app, "c{select_ajde_jano}+")
+
+    // A save has two syncs, and the second comes after the new file is in place.
+    scenarios.set_disk_fault(each(:full, :error, :error_after(0), :error_after(1)))
+    press(app, "c")
+    expect shows(app, "wasn't written")
+    scenarios.set_disk_fault(:ok)
+    for keys in ["", "u"] {
+      expect warns_after(app, keys) == (scenarios.read_file("cue-sheet.txt") != saved_sheet())
     }
   })
 }
