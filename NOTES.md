@@ -11,7 +11,6 @@
   scale goes under the nearer of those.
 - **Should the songs that have been played keep their keys?** The program doesn't know what's been
   played, so a move may change the key of any song that isn't pinned, even the one being sung.
-  Nothing says that a cue sheet which was written earlier is now out of date.
 - **Should the gig have a spare copy?** It has only its file. If its disk hangs, the screen freezes,
   and stopping the program then may lose the last change with nothing printed.
 - **Should a search match Cyrillic with Latin?** Here it doesn't, so "kolo" won't find "Коло".
@@ -22,7 +21,8 @@
 3. No other choice of keys costs less under the band's table of key changes.
 4. Every guest's request is in the set list or shown waiting, until I delete it.
 5. Every jolt in tempo or meter inside a medley is flagged.
-6. The cue sheet gives the players the same songs, order and keys as the screen.
+6. The cue sheet gives the players the same songs, order and keys as the screen. The screen never
+   differs in those from the sheet that I last wrote without saying so.
 7. My work is never lost without my being told. When I quit after changing the gig, either its file
    holds it or it's printed.
 8. `b` never adds a song that's still to come in the same medley.
@@ -65,3 +65,7 @@
 - A file that another program has changed meanwhile, or that isn't a valid gig, is never overwritten.
 - The cue sheet's file is replaced each time that it's written, and lists the waiting requests too.
   It can't be the gig's own file. If that one is missing, `c` saves the gig first.
+- Every page says "Cue sheet out of date" while the sheet's file, as it was found at the start or
+  last written by `c`, differs from what `c` would write now in more than the waiting requests. Only
+  `c` writes it, and what other programs do to it meanwhile isn't noticed. Nothing is said of a file
+  that's missing, can't be read as UTF-8 text, or is the gig's own.

@@ -1,6 +1,7 @@
 // The state of the interface, and the one way that it changes the gig. Nothing here uses the screen
 // or a file.
 import ./costs { KeyIndex }
+import ./cue_sheet
 import ./form { Form }
 import ./gig { Gig, adds_one_song, is_answered }
 import ./lineup { Request, Row, changes_only_guests, is_playing_at, is_unbroken }
@@ -32,25 +33,34 @@ pub data Picker { purpose: PickerPurpose, typed: Text = "", selected: Size = 0 }
 // What undo goes back to.
 pub data Version { plan: Frozen<Plan>, row: Size }
 
-pub data App {
-  plan: Frozen<Plan>,
-  past: Deque<Version> = Deque(),
-  undone: List<Version> = [],
-  page: Page = :set_list,
+pub type App {
+  pub readonly plan: Frozen<Plan>,
+  // What's in the cue sheet's file, as it was found at the start or last written.
+  pub readonly sheet: Frozen<Text>? = none,
+  // This is kept, since making a long sheet for every frame would slow the screen.
+  pub readonly is_sheet_out_of_date: Bool = false,
+  pub readonly past: Deque<Version> = Deque(),
+  pub readonly undone: List<Version> = [],
+  pub page: Page = :set_list,
   // What's selected on each page. `row` is in the lineup.
-  row: Size = 0,
-  song: Size = 0,
-  singer: Size = 0,
-  request: Size = 0,
-  from_key: KeyIndex = 0,
-  to_key: KeyIndex = 0,
-  form: Form? = none,
-  picker: Picker? = none,
-  is_help_open: Bool = false,
+  pub row: Size = 0,
+  pub song: Size = 0,
+  pub singer: Size = 0,
+  pub request: Size = 0,
+  pub from_key: KeyIndex = 0,
+  pub to_key: KeyIndex = 0,
+  pub form: Form? = none,
+  pub picker: Picker? = none,
+  pub is_help_open: Bool = false,
   // This is shown until the next key.
-  notice: Notice? = none,
+  pub notice: Notice? = none,
   // Why the last save failed. This is shown until one succeeds.
-  save_problem: Text? = none,
+  pub save_problem: Text? = none,
+}
+  claim @is_sheet_out_of_date == is_out_of_date(@sheet, @plan)
+
+fn is_out_of_date(sheet: Frozen<Text>?, plan: Frozen<Plan>) -> Bool {
+  sheet is some(written) and cue_sheet.is_out_of_date(written.value, plan.value)
 }
 
 pub fn App.new(plan: Frozen<Plan>) -> App { App { plan } }
@@ -91,8 +101,14 @@ pub fn App.has_changed(self) -> Bool { @past.size > 0 or @undone.size > 0 }
 
 pub fn App.refuse(edit self, reason: Str) { @notice = :refused(reason) }
 
+pub fn App.remember_sheet(edit self, take text: Text) {
+  @sheet = Frozen.of(text)
+  @is_sheet_out_of_date = is_out_of_date(@sheet, @plan)
+}
+
 // Returns the version that it replaces.
 fn App.switch_to(edit self, version: Version) -> Version {
+  @is_sheet_out_of_date = is_out_of_date(@sheet, version.plan)
   Version { plan: replace(edit @plan, version.plan), row: replace(edit @row, version.row) }
 }
 

@@ -5,6 +5,8 @@ import ./plan { Cue, Plan }
 import ./wording
 
 const margin = "      "
+const waiting_heading = "REQUESTS STILL WAITING"
+const waiting_margin = "    "
 
 pub fn lines(plan: Plan) -> List<Text> {
   rows = plan.gig.lineup.rows
@@ -33,13 +35,28 @@ pub fn lines(plan: Plan) -> List<Text> {
   }
 
   waiting = plan.gig.lineup.waiting
-  if not waiting.is_empty() { sheet.append(["", "REQUESTS STILL WAITING"]) }
-  for request in waiting { sheet.push("    {request.song}, for {request.guest}") }
+  if not waiting.is_empty() { sheet.append(["", waiting_heading]) }
+  for request in waiting {
+    sheet.push("{waiting_margin}{request.song}, for {request.guest}")
+  }
 
   sheet.map(line => printf.replace_control_chars(line))
 }
 
 pub fn text(plan: Plan) -> Text { lines(plan).join("\n") + "\n" }
+
+// Whether a sheet differs from this plan's in more than the waiting requests.
+pub fn is_out_of_date(sheet: Str, plan: Plan) -> Bool {
+  without_waiting(sheet) != without_waiting(text(plan))
+}
+
+// A sheet that has anything but requests under that heading is returned whole.
+fn without_waiting(sheet: Str) -> Str {
+  (above, some(below)) = sheet.cut_text("\n{waiting_heading}\n") else return sheet
+  are_requests =
+    below.lines().all(line => line.starts_with(waiting_margin) and line.contains(", for "))
+  if are_requests { above } else { sheet }
+}
 
 // A heading, and then a line for each cue, with the columns lined up.
 fn song_table(cues: [Cue]) -> List<Text> {

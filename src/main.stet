@@ -53,7 +53,20 @@ fn autosave(path: Path, edit state: State) {
   })
 }
 
+// Returns none if there's no sheet that can be read. A printer or a pipe isn't opened, as reading
+// one could wait forever.
+fn read_cue_sheet(paths: Paths) -> Text? {
+  {
+    is_file = io.stat(paths.cues)?.kind == :file
+    if not is_file or io.is_same_file(paths.cues, paths.gig) { return none }
+    io.read_text(paths.cues)
+  } catch _ {
+    none
+  }
+}
+
 fn write_cue_sheet(paths: Paths, edit state: State) {
+  sheet = cue_sheet.text(state.app.plan.value)
   {
     // Two names can only be told to mean one file if that file exists.
     if io.stat(paths.gig) is none {
@@ -67,11 +80,14 @@ fn write_cue_sheet(paths: Paths, edit state: State) {
       )
     }
 
-    io.save(paths.cues, cue_sheet.text(state.app.plan.value))
+    io.save(paths.cues, sheet)
   } catch e {
+    // A save can fail after the new file is in place.
+    if read_cue_sheet(paths) == sheet { state.app.remember_sheet(sheet) }
     return state.app.refuse("The cue sheet wasn't written: {e}")
   }
 
+  state.app.remember_sheet(sheet)
   state.app.notice = :done("The cue sheet is in {paths.cues.display()}, ready to print.")
 }
 
@@ -92,6 +108,7 @@ fn run_on_screen(paths: Paths, edit state: State) -> ui.Ending {
 
 fn edit_gig(paths: Paths, plan: Frozen<Plan>, file: GigFile) -> u8 {
   var state = State { app: App.new(plan), file }
+  if read_cue_sheet(paths) is some(sheet) { state.app.remember_sheet(sheet) }
   exit_code: u8 = match run_on_screen(paths, edit state) {
     :quit => 0
     :interrupted => 130  // as a shell reports Ctrl-C

@@ -32,6 +32,10 @@ pub fn show(edit state: App) {
 
   notice_line(state)
   if state.save_problem is some(problem) { ui.label("NOT SAVED: {problem}", style: alarm) }
+  if state.is_sheet_out_of_date {
+    ui.label("Cue sheet out of date. Press c to write it again.", style: alarm)
+  }
+
   waiting_line(state)
   if ui.is_pressed(:char('r')) { state.picker = Picker { purpose: :request } }
   if ui.is_pressed(:char('u')) { state.undo() }
