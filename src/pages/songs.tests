@@ -27,6 +27,19 @@ test "each mistake is explained" {
   expect after_typing("amoravac\rC\r2/4\r100\r\r\r").shows("There's already a song called")
 }
 
+test "a key with a small letter and no m is refused, with both spellings" {
+  (typed, major, minor) = each(("a", "A", "Am"), ("f#", "F#", "F#m"))
+  screen = after_typing("aKolo\r{typed}\r2/4\r100\r\r\r")
+  expect screen.shows("type {major} for major or {minor} for minor")
+  expect screen.shows("Title Kolo") and screen.shows("Key {typed} ") and screen.shows("Tempo 100")
+  expect screen.state.gig() == gig_of(["Moravac"])
+}
+
+test "a capital letter or an m leaves no doubt" {
+  (typed, meant) = each(("A", "A"), ("Am", "Am"), ("am", "Am"))
+  expect after_typing("aKolo\r{typed}\r2/4\r100\r\r\r").selection == "Kolo - {meant} 2/4 100"
+}
+
 test "a song that's too wide for its singer is marked" {
   expect after_typing("j").shows("Too wide for Mira in any key")
 }
