@@ -15,6 +15,11 @@ test "a file may give just some of the costs" {
     and read_costs.between(key("C"), key("F#")) == 9
 }
 
+test "in a file, a key with a small letter and no m is major" {
+  file = `{"songbook": {"songs": [{"title": "Kolo", "key": "a", "meter": "2/4", "tempo": 100}]}}`
+  expect Gig.from_json(file).songbook.songs[0].key == key("A")
+}
+
 test "a misspelled field or a value that's out of range is refused" {
   file = each(
     `{"tempo_limt": 10}`,

@@ -1,5 +1,5 @@
-import /src/samples { gig_of }
-import /src/screens { Screen, clear_line }
+import /src/samples { gig_of, key }
+import /src/screens { Screen, clear_line, down }
 
 fn after_typing(keys: Str) -> Screen {
   var screen = Screen.of(gig_of(["Moravac"]))
@@ -18,7 +18,7 @@ test "a song with no singer and no melody is an instrumental" {
 }
 
 test "each mistake is explained" {
-  expect after_typing("aX\rH\r2/4\r100\r\r\r").shows("Key must be A to G")
+  expect after_typing("aX\r{each("H", "h")}\r2/4\r100\r\r\r").shows("Key must be A to G")
   expect after_typing("aX\rC\r7\r100\r\r\r").shows("Meter must be a time signature")
   expect after_typing("aX\rC\r2/4\r{each("0", "1000", "fast")}\r\r\r").shows("Tempo must be")
   expect after_typing("aX\rC\r2/4\r100\rCeca\rC4-C5\r").shows("Singer isn't on the Singers page")
@@ -38,6 +38,27 @@ test "a key with a small letter and no m is refused, with both spellings" {
 test "a capital letter or an m leaves no doubt" {
   (typed, meant) = each(("A", "A"), ("Am", "Am"), ("am", "Am"))
   expect after_typing("aKolo\r{typed}\r2/4\r100\r\r\r").selection == "Kolo - {meant} 2/4 100"
+}
+
+test "in every song's form, a key is taken only if its spelling says whether it's minor" {
+  set_time_limit(120s)
+  note = each("A", "B", "C", "D", "E", "F", "G") + each("", "#", "b")
+  (is_small, suffix) = (each(true, false), each("", "m"))
+  typed = "{if is_small { note.lower_ascii() } else { copy note }}{suffix}"
+  screen = after_typing(
+    each(
+      "aKolo\r{typed}\r2/4\r100\r\r\r",
+      "jjje{clear_line}Kolo\t{clear_line} {typed} \t\t\t\t\r",
+      "rKolo{down}\rKum\r\r\r{typed}\r2/4\r100\r\r\r",
+    )
+  )
+
+  entered = screen.state.gig().songbook.song("Kolo")?.key
+  if is_small and suffix == "" {
+    expect entered is none and screen.shows("type {note} for major or {note}m for minor")
+  } else {
+    expect entered == key("{note}{suffix}")
+  }
 }
 
 test "a song that's too wide for its singer is marked" {
