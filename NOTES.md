@@ -7,8 +7,7 @@
   it is refused, and the message names the song.
 - **What is a jolt?** Here, any change of meter, or a change of tempo beyond the band's limit.
 - **Should notes have their Serbian names?** They have English ones, so B is B natural and H is
-  refused, and a small `a` is A major, not A minor. Keys are major or minor, so a song in another
-  scale goes under the nearer of those.
+  refused. Keys are major or minor, so a song in another scale goes under the nearer of those.
 - **Should the songs that have been played keep their keys?** The program doesn't know what's been
   played, so a move may change the key of any song that isn't pinned, even the one being sung.
 - **Should the gig have a spare copy?** It has only its file. If its disk hangs, the screen freezes,
@@ -44,6 +43,8 @@
 - A cost is from 0 to 99, a tempo from 1 to 999, the tempo limit from 0 to 999%, and a note from C0
   to B9. A new table favors the same key, fourths, fifths, and relative and parallel keys.
 - A key is shown in its usual spelling, so Gb becomes F#.
+- In a form, a key with a small first letter and no `m` is refused, and both spellings are offered.
+  `am` is Am. A range may have small letters, and in a gig's file `a` is A major.
 - A guest may ask for a song that isn't in the songbook. It waits until that's added.
 - A request for the selected song is answered by it, with Enter or `b`, so several guests can share
   one playing. Failing that, `b` shares the song's first playing below the selected row in the same

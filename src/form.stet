@@ -104,11 +104,21 @@ pub fn Form.read_singer(self) -> Singer {
 pub fn Form.read_song(self, book: Songbook) -> Song {
   Song {
     title: @name(:title),
-    key: @parsed<Key>(:key),
+    key: @read_key(),
     meter: @parsed<Meter>(:meter),
     tempo: @number(:tempo, 1, max_tempo),
     singing: @read_singing(book),
   }
+}
+
+// Some players write A minor as a small a, and others just don't bother with capitals.
+fn Form.read_key(self) -> Key {
+  key = @parsed<Key>(:key)
+  typed = @typed(:key)
+  if key.mode is :minor or typed[0] is 'A'..='G' { return key }
+  major = typed[..1].upper_ascii() + typed[1..]
+  reason = "could be major or minor, so type {major} for major or {major}m for minor"
+  fail Mistake { field: :key, reason }
 }
 
 // A melody with no singer is a mistake, since no range would limit that song's key.
