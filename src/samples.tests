@@ -6,6 +6,8 @@ import ./songbook { Singer, Singing, Song, Songbook }
 
 pub const demo_file: [u8] = embed "../demo/wedding.json"
 
+pub const long_title = "Kad sam bio mlađan lovac ja, lovio sam lova razna svakojakog (duga verzija)"
+
 pub fn key(name: Str) -> Key { Key.read(name) else panic("{name} isn't a key") }
 pub fn range(text: Str) -> Range { Range.read(text) else panic("{text} isn't a range") }
 pub fn meter(text: Str) -> Meter { Meter.read(text) else panic("{text} isn't a meter") }

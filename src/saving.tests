@@ -4,7 +4,7 @@ import extra/tui
 import server/scenarios { HostProcess, becomes_true, run_command, start_command }
 import ./gig { Gig }
 import ./main
-import ./samples { demo_file, key }
+import ./samples { demo_file, key, long_title }
 
 pub fn with_demo(scene: fn()) {
   scenarios.run(main.main, autostart: false, files: [("gig.json", demo_file)], scene)
@@ -245,6 +245,16 @@ test "c writes the cue sheet for the set as it is now" with scenarios {
     expect becomes_true(1s, () => shows(app, "The cue sheet is in {sheet}"))
     scenarios.wait(1s)
     expect scenarios.read_file(sheet) == saved_sheet() and saved_sheet().contains(" 1  Đurđevdan")
+  })
+}
+
+test "c and --print give a long title whole, even from page 6" with scenarios {
+  with_demo(() => {
+    app = start_editor()
+    app.type_text("2je\x15{long_title}\t\t\t\t\t\r6c")
+    scenarios.wait(1s)
+    expect saved_sheet().contains(" 9  {long_title}  A ")
+    expect scenarios.read_file("cue-sheet.txt") == saved_sheet() and not shows(app, "out of date")
   })
 }
 

@@ -1,6 +1,7 @@
 import ./gig { Gig }
-import ./samples { demo_file }
+import ./samples { demo_file, long_title }
 import ./screens { Screen, escape }
+import ./songbook { Name, Song }
 
 test "the cue sheet can be read on the screen" {
   var screen = Screen.demo()
@@ -8,6 +9,20 @@ test "the cue sheet can be read on the screen" {
   expect screen.shows("== Welcome ==") and not screen.shows("REQUESTS STILL WAITING")
   screen.press("j".repeat(30))
   expect screen.shows("REQUESTS STILL WAITING")
+}
+
+fn demo_with_cacak_as(title: Name) -> Gig {
+  var gig = Gig.from_json(demo_file)
+  gig.put_song(1, Song { ..gig.songbook.songs[1], title })
+  gig
+}
+
+test "a long title doesn't hide the keys on page 6" {
+  var screen = Screen.of(demo_with_cacak_as(long_title))
+  screen.press("6")
+  expect screen.shows("1 Zapevala sojka ptica Dm 4/4 88")
+  screen.press("j".repeat(30))
+  expect screen.shows("9 Kad sam bio mlađan lovac ja") and screen.shows("… A 2/4 152")
 }
 
 test "? lists the keys, until it's closed" {
