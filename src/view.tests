@@ -1,4 +1,7 @@
+import ./drawn
 import ./gig { Gig }
+import ./music { Meter }
+import ./plan { Plan }
 import ./samples { demo_file, long_title }
 import ./screens { Screen, escape }
 import ./songbook { Name, Song }
@@ -23,6 +26,45 @@ test "a long title doesn't hide the keys on page 6" {
   expect screen.shows("1 Zapevala sojka ptica Dm 4/4 88")
   screen.press("j".repeat(30))
   expect screen.shows("9 Kad sam bio mlađan lovac ja") and screen.shows("… A 2/4 152")
+}
+
+// Pieces of a title, whose widths on the screen don't go by their sizes.
+table Piece | text: Str {
+  words     | "kolo kolo "
+  accented  | "žč"
+  combining | "e\u{301}"
+  wide      | "婚礼"
+  emoji     | "❤\u{fe0f}👍🏽"
+  control   | "\t\n"
+  direction | "\u{200e}\u{202e}"
+}
+
+test "page 6 shows each song's key, meter and tempo, whatever its title and the screen's width" (
+  seed: u64,
+  pieces: [Piece; 3],
+  repeats: u8,
+  width: u8,
+  beats: u16,
+) {
+  set_time_limit(120s)
+  var gig = drawn.gig(seed)
+  first = Plan.of(gig).cues.first()?.song else return
+  title = "Z" + pieces.map(piece => piece.text).join("").repeat(repeats % 20)
+  meter = Meter { beats: Int(beats) + 1, unit: 16 }
+  gig.put_song(gig.songbook.songs.find(first), Song { ..first, title, meter })
+
+  // Most sheets need a scroll bar at this height.
+  var screen = Screen.of(gig, (each(80, 40 + width % 100), 18))
+  screen.press("6")
+  for index, cue in copy screen.state.plan.cues {
+    wanted = [" {cue.key()} ", " {cue.song.meter} ", " {cue.song.tempo} "]
+    number = "{index + 1}".pad_start(2)
+    while not screen.text.contains("\n{number}  ") { screen.press("j") }
+    line =
+      screen.text.lines().first_where(line => line.starts_with("{number}  ")) else panic("no line")
+    expect wanted.all(cell => line.contains(cell))
+    if cue.song.title != title { expect line.contains(cue.song.title) }
+  }
 }
 
 test "? lists the keys, until it's closed" {
