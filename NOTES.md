@@ -70,3 +70,5 @@
   last written by `c`, differs from what `c` would write now in more than the waiting requests. Only
   `c` writes it, and what other programs do to it meanwhile isn't noticed. Nothing is said of a file
   that's missing, can't be read as UTF-8 text, or is the gig's own.
+- Page 6 shortens a title only as far as it must for each song's key, meter and tempo to show. The
+  singer may then be cut off. The written and printed sheets keep whole titles.

@@ -8,9 +8,13 @@ const margin = "      "
 const waiting_heading = "REQUESTS STILL WAITING"
 const waiting_margin = "    "
 
-pub fn lines(plan: Plan) -> List<Text> {
+// The spaces that `unicode.format_table` puts between columns.
+const column_gap = 2
+
+// Given a `width`, titles are shortened so that each song's line fits in it as far as the tempo.
+pub fn lines(plan: Plan, width: Int? = none) -> List<Text> {
   rows = plan.gig.lineup.rows
-  songs = song_table(plan.cues)
+  songs = song_table(plan.cues, width)
   var sheet: List<Text> = ["CUE SHEET", "", songs[0]], open_medleys = List<Text>()
   for at, row in rows {
     if open_medleys.is_empty() { sheet.push("") }
@@ -59,7 +63,7 @@ fn without_waiting(sheet: Str) -> Str {
 }
 
 // A heading, and then a line for each cue, with the columns lined up.
-fn song_table(cues: [Cue]) -> List<Text> {
+fn song_table(cues: [Cue], width: Int?) -> List<Text> {
   var cells: List<List<Text>> = [["No", "Song", "Key", "Meter", "Tempo", "Singer", "Written in"]]
   for index, cue in cues {
     singer = if cue.song.singing is some(singing) and cue.sung_range() is some(range) {
@@ -81,8 +85,23 @@ fn song_table(cues: [Cue]) -> List<Text> {
     ])
   }
 
+  if width is some(columns) { shorten_titles(edit cells, columns) }
   table_text = unicode.format_table(cells, [:right, :left, :left, :left, :right])
   table_text.lines().map(line => "{line.trim_end()}")
+}
+
+fn shorten_titles(edit cells: List<List<Text>>, width: Int) {
+  (number, title, key, meter, tempo) = (0, 1, 2, 3, 4)
+  others = [number, key, meter, tempo].sum(column => {
+    column_gap + (cells.map(row => row[column].size).max() else panic("there's always a heading"))
+  })
+
+  // The heading stays whole, so the column can't be narrower than that.
+  room = max(width - others, cells[0][title].size)
+  for edit row in cells {
+    shown = printf.replace_control_chars(row[title])
+    if unicode.display_width(shown) > room { row[title] = unicode.truncate(shown, room) }
+  }
 }
 
 // The lines that tell the players how to get into a song from the one before.

@@ -63,8 +63,12 @@ fn page_tabs(edit state: App) {
 }
 
 fn cue_sheet_preview(state: App) {
-  lines = cue_sheet.lines(state.plan.value)
-  ui.scroll_list("sheet", lines.size, index => ui.label(lines[index]))
+  ui.with_size((columns, _) => {
+    // After the tempo come a space, the ellipsis of a line that's cut, and the scroll bar.
+    lines = cue_sheet.lines(state.plan.value, width: columns - 3)
+    ui.scroll_list("sheet", lines.size, index => ui.label(lines[index]))
+  })
+
   ui.label("Press c to write this to a file, for printing.", style: muted)
   if ui.is_pressed(:char('j')) { ui.scroll_by("sheet", 1) }
   if ui.is_pressed(:char('k')) { ui.scroll_by("sheet", -1) }
