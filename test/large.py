@@ -40,11 +40,12 @@ for number in range(COUNT):
 
 with open("gig.json", "w") as file:
     songbook = {"singers": [{"name": "Mira", "range": span(*VOICE)}], "songs": songs}
-    waiting = [{"guest": "Kum", "song": "Song0007"}]
+    waiting = [{"guest": "Kum", "song": "Song0001"}, {"guest": "Baba", "song": "Song1999"}]
     lineup = {"rows": [{"medley": "All night"}] + rows + ["end"], "waiting": waiting}
     json.dump({"songbook": songbook, "lineup": lineup, "costs": costs}, file)
 
-# Move the first song down, slot the request in at its best place, write the sheet and quit.
+# Move the first song down past Kum's, so that b has to find the best place for that one again. Let
+# Baba share the last song. Then write the sheet, make it stale, undo that and quit.
 started = time.monotonic()
 keyboard, terminal = pty.openpty()
 fcntl.ioctl(terminal, termios.TIOCSWINSZ, struct.pack("4H", 24, 80, 0, 0))
@@ -53,7 +54,7 @@ os.close(terminal)
 screen = b""
 while b"night" not in screen:
     screen += os.read(keyboard, 4096)
-os.write(keyboard, b"jJJJ4b6cq")
+os.write(keyboard, b"jJJJ4b4b6c1d6uq")
 try:
     while os.read(keyboard, 4096):
         pass
@@ -65,7 +66,7 @@ print(f"the session took {time.monotonic() - started:.2f} s")
 sheet = subprocess.run([PROGRAM, "gig.json", "--print"], capture_output=True, check=True).stdout
 with open("cue-sheet.txt", "rb") as file:
     assert file.read() == sheet
-assert sheet.count(b"for Kum") == 1 and b"WAITING" not in sheet
+assert sheet.count(b"for Kum") == sheet.count(b"for Baba") == 1 and b"WAITING" not in sheet
 
 played = [line.split()[1:3] for line in sheet.decode().splitlines() if " 2/4 " in line]
 assert len(played) == COUNT + 1 and played[3][0] == "Song0000"
