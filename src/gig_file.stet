@@ -51,7 +51,14 @@ pub fn GigFile.forget_save(edit self) { @saved = none }
 // replaced since. If it can't be read, the next save will say why.
 pub fn GigFile.recheck(edit self, path: Path) {
   saved = @saved else return
-  loaded = load(path) catch _ { none }
+
+  // Reading a pipe that has taken its place would wait forever.
+  loaded = {
+    if io.stat(path)?.kind == :file { load(path) } else { none }
+  } catch _ {
+    none
+  }
+
   is_held = loaded is some((found, _)) and found.gig == saved.gig
   if not is_held { @forget_save() }
 }
