@@ -1,18 +1,9 @@
 # Notes
 
 ## Open questions about the spec
-- **Can a medley hold another medley?** "Nests them into medleys" may mean that. Here it can, and
-  keys are chosen across the whole of the outermost one.
-- **What if a pin and a singer's range disagree?** Neither gives way. The change that would cause
-  it is refused, and the message names the song.
-- **What is a jolt?** Here, any change of meter, or a change of tempo beyond the band's limit.
-- **Should notes have their Serbian names?** They have English ones, so B is B natural and H is
-  refused. Keys are major or minor, so a song in another scale goes under the nearer of those.
-- **Should the songs that have been played keep their keys?** The program doesn't know what's been
-  played, so a move may change the key of any song that isn't pinned, even the one being sung.
-- **Should the gig have a spare copy?** It has only its file. If its disk hangs, the screen freezes,
-  and stopping the program then may lose the last change with nothing printed.
-- **Should a search match Cyrillic with Latin?** Here it doesn't, so "kolo" won't find "Коло".
+- **Should the songs that have been played keep their keys?** That's left for a later ticket. The
+  program doesn't know what's been played, so a move may change the key of any song that isn't
+  pinned, even the one being sung.
 
 ## Rules that must always hold
 1. No song is put in a key that takes its melody outside its singer's range.
@@ -27,6 +18,11 @@
 8. `b` never adds a song that's still to come in the same medley.
 
 ## Other rules
+- A medley can hold another, and keys are chosen across the whole of the outermost one.
+- If a pin and a singer's range disagree, neither gives way. The change that would cause it is
+  refused, and the message names the song.
+- A jolt is any change of meter, or a change of tempo beyond the band's limit.
+- Keys are major or minor, so a song in another scale goes under the nearer of those.
 - A melody may be sung in any octave that fits. The smallest move is taken, and the notes are shown.
 - A song with no singer is an instrumental, and may go into any key. To limit it, pin it, or list
   the instrument as a singer.
