@@ -420,6 +420,7 @@ pub fn Lineup.requests(self) -> List<Listed> {
   }
 
   for at, row in @rows {
+    // Each entry so far leads to its own request.
     invariant every entry in listed { is_where_listed(self, entry) }
 
     // The list has the waiting requests, and those on the rows so far.
