@@ -1,26 +1,30 @@
 # Notes
 
 ## Open questions about the spec
-- **Should the songs that have been played keep their keys?** That's left for a later ticket. The
-  program doesn't know what's been played, so a move may change the key of any song that isn't
-  pinned, even the one being sung.
+- **Should `b` share a song that's between the playing one and the selected row?** It looks only
+  from the selected row down, as it did before songs could be started, so it adds a second playing.
 
 ## Rules that must always hold
-1. No song is put in a key that takes its melody outside its singer's range.
+1. No song that's still to come is in a key that takes its melody outside its singer's present range.
 2. A key that I pinned stays put until I unpin it.
-3. No other choice of keys costs less under the band's table of key changes.
+3. No other choice of keys that keeps the started ones costs less under the band's table of key
+   changes, counting the join out of the playing song.
 4. Every guest's request is in the set list or shown waiting, until I delete it.
 5. Every jolt in tempo or meter inside a medley is flagged.
 6. The cue sheet gives the players the same songs, order and keys as the screen. The screen never
    differs in those from the sheet that I last wrote without saying so.
 7. My work is never lost without my being told. When I quit after changing the gig, either its file
    holds it or it's printed.
-8. `b` never adds a song that's still to come in the same medley.
+8. `b` never adds a song that's still to come in the same medley. That's counted from the selected
+   row, or from the playing song if the selection is above it.
+9. A started song keeps its key, its sung notes and its number until I take its start back.
+10. Starting a song changes no key, and never puts the cue sheet out of date.
+11. A song that has been played never takes a new request.
 
 ## Other rules
 - A medley can hold another, and keys are chosen across the whole of the outermost one.
-- If a pin and a singer's range disagree, neither gives way. The change that would cause it is
-  refused, and the message names the song.
+- If a pin and a singer's range disagree on a song that's still to come, neither gives way. The
+  change that would cause it is refused, and the message names the song.
 - A jolt is any change of meter, or a change of tempo beyond the band's limit.
 - Keys are major or minor, so a song in another scale goes under the nearer of those.
 - A melody may be sung in any octave that fits. The smallest move is taken, and the notes are shown.
@@ -29,7 +33,8 @@
 - A song has one singer. For two, list it under two titles. Titles and singers' names are unique,
   whatever their case, and a search ignores accents too. If two titles differ only in accents, the
   one that's typed comes first, and answers a request.
-- A song that's too wide for its singer may be in the songbook, but not in the set list.
+- A song that's too wide for its singer may be in the songbook, but not in the set list, unless it
+  was started there before the range was narrowed.
 - A song that's in the set list, or a singer who has songs, can't be deleted.
 - Of equally cheap choices, the one whose keys are nearest to the written ones is taken.
 - The band stops between outermost medleys and around a song that's in none. There, a change of key
@@ -46,12 +51,30 @@
   one playing. Failing that, `b` shares the song's first playing below the selected row in the same
   outermost medley, but Enter adds another. Page 4 says beforehand which playing `b` will share, and
   numbers the first one anywhere below the selection if either key would add the song.
+- If the selected row is above the playing song, Enter, `b` and page 4's hints go by the playing song
+  instead. The hints also number the latest playing that's over, if the song has one.
+- A request on a started song is listed as playing or played, and can't be sent back to waiting.
 - When a song is taken out, its requests wait again. Only a waiting one can be deleted.
 - Requests follow a song's new title, whatever case and accents they were typed in, and take the
   songbook's spelling when one is slotted in.
 - The smoothest place for a request has the fewest jolts, then the lowest cost, and then is soonest.
   Between the same two songs, it stays out of an inner medley.
-- Undo goes back 500 changes, within one run. Taking a request or pinning a key is such a change.
+- The last song that was started is playing, and those before it are played. `n` selects the song that
+  it starts, and a gig opens with its playing song selected. `n`, `N` and `X` stay on the page, and
+  `N` and `X` leave the selection alone. Each is refused if it has nothing to do.
+- Starting isn't pinning. A song that's taken back has the pin that it had, and its key is chosen
+  afresh. If it would have no key, `N` or `X` is refused whole, and the message names the song.
+- An edit is refused, naming the song, if it would remove, pin or unpin a started song, or put another
+  before it. Medleys may change around started songs, and those may step in or out of one.
+- Once any playing of a song has been started, its written key, singer and melody can't change. Its
+  title, meter and tempo can, and so can its singer's name and range.
+- A gig's file has each started song's number, key and sung notes. If those don't match the song's
+  place, pin, key and melody, it isn't a valid gig.
+- While a song is playing, every page has a line with it and the next one, their keys, and any stop or
+  jolt between them. If there's no next one, it says just "last song". Titles are shortened to fit,
+  the longer one first. On a screen that's too short, this line goes before any warning does.
+- Undo goes back 500 changes, within one run. Taking a request, pinning a key, and `n`, `N` or `X` are
+  each such a change.
 - A change is saved within a quarter of a second, or at once if Ctrl-Z suspends the program. If that
   fails, the screen says NOT SAVED and it's tried again. If it still fails at the end, the gig is
   printed as JSON, and the exit code is 1 unless a signal ended the program. Once that last save has
