@@ -58,6 +58,7 @@ pub fn singable_keys(book: Songbook, song: Song) -> List<Key> {
 }
 
 pub fn Playing.keys(self, book: Songbook) -> List<Key> {
+  if @slot.start is some(start) { return [start.key] }
   singable_keys(book, @song).filter(key => @slot.pin is none or @slot.pin == key)
 }
 

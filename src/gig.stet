@@ -66,9 +66,12 @@ pub spec fn is_answered(
     and carries_requests(earlier, later, asked.song, title)
 }
 
-// The row `at` is a new song with no pin, and the rest are as they were.
+// The row `at` is a new song with no pin or start, and the rest are as they were.
 pub spec fn adds_one_song(earlier: [Row], later: [Row], at: Size) -> Bool {
-  later.get(at) is some(:song(slot)) and slot.pin is none and later.without(at) == earlier
+  later.get(at) is some(:song(slot))
+    and slot.pin is none
+    and slot.start is none
+    and later.without(at) == earlier
 }
 
 // Answers a waiting request with the song that has this title in the songbook. It's added at a row,

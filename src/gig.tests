@@ -9,6 +9,12 @@ test "a gig is the same after it's saved and read back" (gig: Gig) {
 
 test "the demo is a valid gig" { expect Plan.of(Gig.from_json(demo_file)).cues.size == 9 }
 
+test "an older file has nothing started, and is saved with no word of it" {
+  gig = Gig.from_json(demo_file)
+  expect gig.lineup.slots().all(slot => slot.start is none)
+  expect not gig.to_json().contains("start")
+}
+
 test "a file may give just some of the costs" {
   read_costs = Gig.from_json(`{"costs": {"C": {"F#m": 0}}}`).costs
   expect read_costs.between(key("C"), key("F#m")) == 0

@@ -5,12 +5,16 @@
 part proofs/lineup
 
 import json { Json }
-import ./music { Key }
+import ./music { Key, Range }
 import ./refusal { Refusal }
 import ./songbook { Name, Songbook }
 
+// What a song had when the band started it, and keeps from then on. The number is as on the cue
+// sheet, and an instrumental has no `sung` notes.
+pub data Start { number: Size, key: Key, sung: Range? = none }
+
 // One playing of a song, by its title. `guests` are those who asked for it.
-pub data Slot { song: Name, pin: Key? = none, guests: List<Name> = [] }
+pub data Slot { song: Name, pin: Key? = none, guests: List<Name> = [], start: Start? = none }
 
 // The song needn't be in the songbook.
 pub data Request { guest: Name, song: Name }
@@ -47,12 +51,19 @@ pub spec fn changes_one_pin(earlier: [Row], later: [Row], at: Size, pin: Key?) -
     and later == earlier.with_item_at(at, :song(Slot { ..slot, pin }))
 }
 
-// The song at this row has the same title and pin, and no other row is different at all.
+// The song at this row has the new start, and nothing else is different.
+pub spec fn changes_one_start(earlier: [Row], later: [Row], at: Size, start: Start?) -> Bool {
+  earlier.get(at) is some(:song(slot))
+    and later == earlier.with_item_at(at, :song(Slot { ..slot, start }))
+}
+
+// The song at this row has the same title, pin and start, and no other row is different at all.
 pub spec fn changes_only_guests(earlier: [Row], later: [Row], at: Size) -> Bool {
   earlier.get(at) is some(:song(was))
     and later.get(at) is some(:song(now))
     and now.song == was.song
     and now.pin == was.pin
+    and now.start == was.start
     and later == earlier.with_item_at(at, :song(now))
 }
 
@@ -139,6 +150,41 @@ pub fn Lineup.check(self) {
   }
 
   if depth != 0 { fail Refusal.unpaired_medley }
+}
+
+fn Row.as_slot(self) -> Slot? {
+  if self is :song(slot) { slot } else { none }
+}
+
+pub spec fn slots_of(rows: [Row]) -> [Slot] { rows.filter_map(row => row.as_slot()) }
+
+// The songs in playing order.
+pub fn Lineup.slots(self) -> List<Slot> {
+  claim result == slots_of(@rows)
+
+  @rows.filter_map(row => row.as_slot())
+}
+
+// The started songs come before all others, each at the number that it was started with.
+pub spec fn are_in_turn(slots: [Slot]) -> Bool {
+  every at in 0..slots.size {
+    if slots[at].start is some(start) {
+      start.number == at + 1 and every earlier in 0..at { slots[earlier].start is not none }
+    }
+  }
+}
+
+pub fn Lineup.check_starts(self) {
+  claim succeeds == are_in_turn(slots_of(@rows))
+  claim if fails Refusal(refusal) { refusal is :started_out_of_turn(_) }
+
+  slots = @slots()
+  started = slots.find_where(slot => slot.start is none) else slots.size
+  for at, slot in slots {
+    if slot.start is some(start) and (at >= started or start.number != at + 1) {
+      fail Refusal.started_out_of_turn(slot.song)
+    }
+  }
 }
 
 // How many medleys each row is inside. A heading or an end isn't inside its own.
@@ -283,6 +329,13 @@ pub fn Lineup.set_pin(edit self, at: Size, pin: Key?) {
   claim changes_one_pin(old @rows, @rows, at, pin)
 
   @slot(at).pin = pin
+}
+
+pub fn Lineup.set_start(edit self, at: Size, start: Start?) {
+  claim keeps_requests(old self, self) and @waiting == old @waiting
+  claim changes_one_start(old @rows, @rows, at, start)
+
+  @slot(at).start = start
 }
 
 // Moves a song or a whole medley, and returns its new position. Moving a medley's end takes in or

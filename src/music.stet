@@ -11,6 +11,9 @@ pub type Pitch = Int where 0 <= it < 10 * octave
 // The lowest and highest notes of a melody or a voice.
 pub data Range { low: Pitch, high: Pitch } where low <= high
 
+// In semitones.
+pub fn Range.width(self) -> Int { @high - @low }
+
 pub table Mode | suffix: Str {
   major        | ""
   minor        | "m"

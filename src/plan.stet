@@ -6,7 +6,7 @@ import ./chooser { Part, Shift, Vocal, are_allowed, are_cheapest, is_allowed }
 import ./costs { Cost }
 import ./gig { Gig }
 import ./jolts { Jolts }
-import ./lineup { Row, Slot, are_paired, is_unbroken }
+import ./lineup { Row, Slot, Start, are_in_turn, are_paired, is_unbroken, slots_of }
 import ./music { Key, Range }
 import ./refusal { Refusal, blamed_song }
 import ./songbook { Song, Songbook, has_singer_of, is_consistent }
@@ -17,6 +17,10 @@ pub data Cue { row: Size, slot: Slot, song: Song, part: Part, shift: Shift = 0 }
 pub type Plan { pub readonly gig: Gig, pub readonly cues: List<Cue> }
   // There's a cue for each song of the lineup, in order, and it has that song's real limits.
   claim are_cues(@gig, @cues, @gig.lineup.rows.size)
+
+  // The started songs come first, and have the numbers that they were started with.
+  claim @cues.map(cue => cue.slot) == slots_of(@gig.lineup.rows)
+  claim are_in_turn(slots_of(@gig.lineup.rows))
 
   // The keys are within those limits, and no others that are within them cost less.
   claim are_allowed(@cues.map(cue => cue.part), @cues.map(cue => cue.shift))
@@ -41,8 +45,23 @@ pub spec fn is_cue(gig: Gig, cue: Cue, previous: Size?) -> Bool {
     and has_no_songs(rows, next_row, cue.row)
     and rows[cue.row] == :song(cue.slot)
     and gig.songbook.song(cue.slot.song) == some(cue.song)
-    and is_part(gig.songbook, cue.song, cue.slot.pin, cue.part)
+    and has_limits_of_slot(gig.songbook, cue)
     and cue.part.is_joined == (previous is not none and is_unbroken(rows, next_row, cue.row))
+}
+
+pub spec fn has_limits_of_slot(book: Songbook, cue: Cue) -> Bool {
+  start = cue.slot.start else return is_part(book, cue.song, cue.slot.pin, cue.part)
+  is_started_part(cue.song, cue.slot.pin, start, cue.part)
+}
+
+// It allows just the key and notes that the song was started with, and those keep any pin.
+pub spec fn is_started_part(song: Song, pin: Key?, start: Start, part: Part) -> Bool {
+  if part.written != song.key or part.pin != start.key { return false }
+  if pin is some(key) and key != start.key { return false }
+  singing = song.singing else return part.vocal is none and start.sung is none
+  start.sung is some(sung)
+    and sung.high - sung.low == singing.melody.high - singing.melody.low
+    and part.vocal == some(Vocal { melody: singing.melody, voice: sung })
 }
 
 pub spec fn is_part(book: Songbook, song: Song, pin: Key?, part: Part) -> Bool {
@@ -61,7 +80,7 @@ pub proof fn spares_singers_and_keeps_pins(plan: Plan, at: Size) {
   require at < plan.cues.size
 
   spec cue = plan.cues[at]
-  claim if cue.song.singing is some(singing) {
+  claim if cue.slot.start is none and cue.song.singing is some(singing) {
     plan.gig.songbook.singer(singing.singer) is some(singer)
       and singer.range.low <= singing.melody.low + cue.shift
       and singing.melody.high + cue.shift <= singer.range.high
@@ -71,10 +90,30 @@ pub proof fn spares_singers_and_keeps_pins(plan: Plan, at: Size) {
     and if slot.pin is some(pin) { cue.key() == pin }
 }
 
-// Transposed this far, the song is in its pinned key if it has one, and its singer can reach it.
+// Transposed this far, the song has the key and the notes that it was started with.
+pub spec fn sounds_as_started(song: Song, shift: Shift, start: Start) -> Bool {
+  if song.key.shifted(shift) != start.key { return false }
+  singing = song.singing else return start.sung is none
+  start.sung is some(sung)
+    and sung.low == singing.melody.low + shift
+    and sung.high == singing.melody.high + shift
+}
+
+pub proof fn leaves_started_songs_alone(plan: Plan, at: Size) {
+  require at < plan.cues.size
+
+  spec cue = plan.cues[at]
+  claim if cue.slot.start is some(start) {
+    start.number == at + 1 and sounds_as_started(cue.song, cue.shift, start)
+  }
+}
+
+// Transposed this far, the song is in its pinned key if it has one. It's as it was started, or if
+// it's still to come, its singer can reach it.
 pub spec fn fits(book: Songbook, slot: Slot, shift: Shift) -> Bool {
   song = book.song(slot.song) else return false
   if slot.pin is some(pin) and song.key.shifted(shift) != pin { return false }
+  if slot.start is some(start) { return sounds_as_started(song, shift, start) }
   singing = song.singing else return true
   book.singer(singing.singer) is some(singer)
     and singer.range.low <= singing.melody.low + shift
@@ -89,6 +128,7 @@ pub spec fn is_stuck(book: Songbook, row: Row) -> Bool {
 pub spec fn is_playable(gig: Gig) -> Bool {
   is_consistent(gig.songbook)
     and are_paired(gig.lineup.rows)
+    and are_in_turn(slots_of(gig.lineup.rows))
     and every row in gig.lineup.rows { not is_stuck(gig.songbook, row) }
 }
 
@@ -109,8 +149,28 @@ pub fn part_for(book: Songbook, song: Song, pin: Key?) -> Part {
   Part { written: song.key, vocal, pin, is_joined: false }
 }
 
+// A started song is held to its key as if by a pin, and to its octave by a voice that has just the
+// notes that were sung. So its singer's present range doesn't come into it.
+fn started_part(song: Song, pin: Key?, start: Start) -> Part {
+  claim if succeeds { is_started_part(song, pin, start, result) }
+
+  melody = song.singing?.melody
+  if melody?.width() != start.sung?.width() or (pin is some(key) and key != start.key) {
+    fail Refusal.unlike_its_start(song.title)
+  }
+
+  vocal = if melody is some(notes) and start.sung is some(sung) {
+    some(Vocal { melody: notes, voice: sung })
+  } else {
+    none
+  }
+
+  Part { written: song.key, vocal, pin: start.key }
+}
+
 fn untransposed_cues(gig: Gig) -> List<Cue> {
   claim if succeeds { are_cues(gig, result, gig.lineup.rows.size) }
+  claim if succeeds { result.map(cue => cue.slot) == slots_of(gig.lineup.rows) }
   claim if fails {
     any row in gig.lineup.rows { is_stuck(gig.songbook, row) }
   }
@@ -123,6 +183,7 @@ fn untransposed_cues(gig: Gig) -> List<Cue> {
   var cues = List<Cue>(), depth = 0, is_playing = false
   for at, row in rows {
     invariant are_cues(gig, cues, at) and depth == rows[..at].sum(done => done.nesting())
+    invariant cues.map(cue => cue.slot) == slots_of(rows[..at])
     invariant is_playing
       == (not cues.is_empty() and is_unbroken(rows, cues[cues.size - 1].row + 1, at - 1))
 
@@ -130,8 +191,13 @@ fn untransposed_cues(gig: Gig) -> List<Cue> {
     depth += row.nesting()
     :song(slot) = row else continue
     song = gig.songbook.song(slot.song) else fail Refusal.missing_song(slot.song)
-    part = Part { ..part_for(gig.songbook, song, slot.pin), is_joined: is_playing }
-    cues.push(Cue { row: at, slot, song, part })
+    part = if slot.start is some(start) {
+      started_part(song, slot.pin, start)
+    } else {
+      part_for(gig.songbook, song, slot.pin)
+    }
+
+    cues.push(Cue { row: at, slot, song, part: Part { ..part, is_joined: is_playing } })
     is_playing = true
   }
 
@@ -148,6 +214,7 @@ pub fn Plan.of(take gig: Gig) -> Plan {
 
   gig.songbook.check()
   gig.lineup.check()
+  gig.lineup.check_starts()
   cues = untransposed_cues(gig)
   parts = cues.map(cue => cue.part)
   shifts = chooser.choose(parts, gig.costs) catch stuck {
@@ -167,6 +234,7 @@ pub fn Plan.empty() -> Plan { Plan { gig: Gig {}, cues: [] } }
 fn Cue.why_no_key(self) -> Refusal {
   claim blamed_song(result) == @song.title
 
+  if @slot.start is not none { return :unlike_its_start(@song.title) }
   if @slot.pin is some(pin) and pin.mode != @song.key.mode {
     return :pinned_in_other_mode(@song.title, pin)
   }
@@ -195,8 +263,11 @@ pub fn Cue.sung_range(self) -> Range? {
   Range { low: melody.low + @shift, high: melody.high + @shift }
 }
 
-// The keys that the singer could manage, whatever the song is pinned to.
-pub fn Cue.keys_in_range(self) -> List<Key> { Part { ..@part, pin: none }.allowed_keys() }
+// The keys that the singer could manage now, whatever the song is pinned to or was started in.
+pub fn Plan.keys_in_range(self, song: Song) -> List<Key> {
+  part = part_for(@gig.songbook, song, none) catch _ { panic("a plan's songs have their singers") }
+  part.allowed_keys()
+}
 
 // The position in `cues` of the song at a row, or none if that row isn't a song.
 pub fn Plan.cue_index(self, row: Size) -> Size? {

@@ -51,3 +51,58 @@ test "a song that's renamed stays in the lineup" {
   gig.put_song(3, Song { ..gig.songbook.songs[3], title: "Brzi Moravac" })
   expect Plan.of(gig).cues[0].song.title == "Brzi Moravac"
 }
+
+// Ajde Jano was started in Em, which isn't where it would be put.
+fn under_way() -> Gig {
+  var gig = gig_of(["[A", "Ajde Jano", "Moravac", "]"])
+  gig.lineup.set_start(1, Start { number: 1, key: key("Em"), sung: range("D4-D5") })
+  gig
+}
+
+test "a started song keeps its key, and the next one is chosen to follow it" {
+  expect keys(gig_of(["[A", "Ajde Jano", "Moravac", "]"])) == "Dm F"
+  expect keys(under_way()) == "Em G"
+}
+
+test "a started song keeps its octave, whatever its singer's range becomes" {
+  var gig = under_way()
+  gig.songbook.singers[0].range = range(each("A2-D4", "A3-A4", "C4-C4"))
+  cue = Plan.of(gig).cues[0]
+  expect cue.key() == key("Em") and cue.sung_range() == range("D4-D5")
+}
+
+test "a later playing of a started song has to be in the present range" {
+  var gig = under_way()
+  gig.lineup.add_song(2, "Ajde Jano")
+  gig.songbook.singers[0].range = range("A3-A4")
+  expect keys(gig) == "Em Bm B"
+}
+
+test "a gig is refused if a start doesn't match its song" {
+  var gig = under_way()
+  (started_in, notes) = each(
+    ("E", some("D4-D5")),
+    ("Dm", some("D4-D5")),
+    ("Em", some("D4-C5")),
+    ("Em", some("C4-E5")),
+    ("Em", none),
+  )
+
+  sung = notes.map(text => range(text))
+  gig.lineup.set_start(1, Start { number: 1, key: key(started_in), sung })
+  expect Plan.of(gig) fails :unlike_its_start("Ajde Jano")
+}
+
+test "a gig is refused if a started song is pinned to another key" {
+  var gig = under_way()
+  gig.lineup.set_pin(1, key("Dm"))
+  expect Plan.of(gig) fails :unlike_its_start("Ajde Jano")
+}
+
+test "a gig is refused if a song was started out of its turn" {
+  var gig = under_way()
+  (is_first_started, number) = each((true, 1), (true, 3), (false, 1), (false, 2))
+  if not is_first_started { gig.lineup.set_start(1, none) }
+  gig.lineup.set_start(2, Start { number, key: key("G") })
+  expect Plan.of(gig) fails :started_out_of_turn("Moravac")
+}

@@ -10,11 +10,13 @@ pub type Refusal =
   | too_wide(title: Text, singer: Text)
   | pinned_out_of_range(title: Text, pin: Key, singer: Text)
   | pinned_in_other_mode(title: Text, pin: Key)
+  | started_out_of_turn(title: Text)
+  | unlike_its_start(title: Text)
 
 // The song that a refusal says can't be played.
 pub spec fn blamed_song(refusal: Refusal) -> Text? {
   match refusal {
-    :missing_song(title) | :too_wide(title, _) => title
+    :missing_song(title) | :too_wide(title, _) | :unlike_its_start(title) => title
     :pinned_out_of_range(title, _, _) | :pinned_in_other_mode(title, _) => title
     else => none
   }
@@ -32,5 +34,7 @@ pub fn Refusal.message(self) -> Text {
       "{title}, pinned to {pin}, would leave {singer}'s range."
     :pinned_in_other_mode(title, pin) =>
       "{title} is pinned to {pin}, so it has to be {pin.mode.name}."
+    :started_out_of_turn(title) => "{title} is marked as started out of its turn."
+    :unlike_its_start(title) => "{title} can't have the key and notes that it was started with."
   }
 }

@@ -128,7 +128,7 @@ fn details(plan: Plan, row: Size) {
   }
 
   cue = plan.cues[index]
-  ui.label(key_details(cue))
+  ui.label(key_details(plan, cue))
   if plan.join_into(index) is some(join) {
     change = wording.key_change(join.before.key(), cue.key())
     jolts = wording.jolts_in(join).map(jolt => " ! {jolt}").join("")
@@ -143,9 +143,10 @@ fn details(plan: Plan, row: Size) {
   }
 }
 
-fn key_details(cue: Cue) -> Text {
+fn key_details(plan: Plan, cue: Cue) -> Text {
   written = "{if cue.slot.pin is none { "" } else { "Pinned. " }}Written in {cue.song.key}."
   singing = cue.song.singing else return "{written} Instrumental, so any key will do."
   range = cue.sung_range() else panic("a song that has a singer is sung")
-  "{written} {singing.singer} sings {range}. Fits {wording.key_list(cue.keys_in_range())}."
+  keys = wording.key_list(plan.keys_in_range(cue.song))
+  "{written} {singing.singer} sings {range}. Fits {keys}."
 }
