@@ -4,7 +4,7 @@ import ./costs { KeyIndex }
 import ./cue_sheet
 import ./form { Form }
 import ./gig { Gig, adds_one_song, is_answered }
-import ./lineup { Request, Row, changes_only_guests, is_playing_at, is_unbroken }
+import ./lineup { Request, Row, Start, changes_only_guests, is_playing_at, is_unbroken }
 import ./placement
 import ./plan { Plan }
 import ./songbook { Name, Singer, Song }
@@ -63,7 +63,7 @@ fn is_out_of_date(sheet: Frozen<Text>?, plan: Frozen<Plan>) -> Bool {
   sheet is some(written) and cue_sheet.is_out_of_date(written.value, plan.value)
 }
 
-pub fn App.new(plan: Frozen<Plan>) -> App { App { plan } }
+pub fn App.new(plan: Frozen<Plan>) -> App { App { plan, row: plan.playing_row() else 0 } }
 
 pub fn App.gig(self) -> read Gig { @plan.gig }
 
@@ -110,6 +110,27 @@ pub fn App.remember_sheet(edit self, take text: Text) {
 fn App.switch_to(edit self, version: Version) -> Version {
   @is_sheet_out_of_date = is_out_of_date(@sheet, version.plan)
   Version { plan: replace(edit @plan, version.plan), row: replace(edit @row, version.row) }
+}
+
+// Starts the first song that's still to come, as it stands, and selects it.
+pub fn App.start_next(edit self) {
+  started = @plan.started_count()
+  cue = @plan.cues.get(started) else return @refuse("There's no song left to start.")
+  row = cue.row
+  start = Start { number: started + 1, key: cue.key(), sung: cue.sung_range() }
+  if @change(gig => gig.lineup.set_start(row, start)) { @row = row }
+}
+
+pub type Starts = last | all
+
+pub fn App.take_back(edit self, starts: Starts) {
+  started = @plan.started_count()
+  if started == 0 {
+    return @refuse("No song has been started, so there's nothing to take back.")
+  }
+
+  kept = if starts is :last { started - 1 } else { 0 }
+  _ = @change(gig => gig.lineup.take_back(kept))
 }
 
 pub fn App.put_singer(edit self, replacing: Size?, singer: Singer) -> Bool {

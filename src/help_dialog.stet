@@ -8,11 +8,11 @@ const keys: List<(Text, Text)> = [
   ("j k", "select a row, as the arrows do"),
   ("a e d", "add, edit or delete"),
   ("r", "take a guest's request"),
+  ("n N X", "start the next song, take back the last start, or take back all"),
   ("u U", "undo or redo"),
   ("c", "write the cue sheet to a file, for printing"),
   ("q", "quit. Changes are saved as you go"),
-  ("", ""),
-  ("", "In the set list, * marks a pinned key, ♥ a request and ! a jolt."),
+  ("", "In the set list: ✓ played, ▶ playing, * pinned, ♥ request, ! jolt"),
   ("m", "make a medley around the selected row. On an end, start a new one"),
   ("J K", "move a song or a medley by one row, into medleys and out of them"),
   ("", "On a medley's end, these take in or let out the next song"),

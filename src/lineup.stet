@@ -57,6 +57,15 @@ pub spec fn changes_one_start(earlier: [Row], later: [Row], at: Size, start: Sta
     and later == earlier.with_item_at(at, :song(Slot { ..slot, start }))
 }
 
+// A song that was started after the first `kept` loses its start, and nothing else.
+pub spec fn taken_back(row: Row, kept: Size) -> Row {
+  if row is :song(slot) and slot.start is some(start) and start.number > kept {
+    :song(Slot { ..slot, start: none })
+  } else {
+    row
+  }
+}
+
 // The song at this row has the same title, pin and start, and no other row is different at all.
 pub spec fn changes_only_guests(earlier: [Row], later: [Row], at: Size) -> Bool {
   earlier.get(at) is some(:song(was))
@@ -336,6 +345,18 @@ pub fn Lineup.set_start(edit self, at: Size, start: Start?) {
   claim changes_one_start(old @rows, @rows, at, start)
 
   @slot(at).start = start
+}
+
+// Takes back the starts of all but the first `kept` songs.
+pub fn Lineup.take_back(edit self, kept: Size) {
+  claim keeps_requests(old self, self) and @waiting == old @waiting
+  claim @rows == (old @rows).map(row => taken_back(row, kept))
+
+  for edit row in @rows {
+    if edit row is :song(slot) and slot.start is some(start) and start.number > kept {
+      slot.start = none
+    }
+  }
 }
 
 // Moves a song or a whole medley, and returns its new position. Moving a medley's end takes in or

@@ -69,6 +69,9 @@ table Action    | keys: Str {
   rename_song   | "2e!\t\t\t\t\t\r"
   hoarse_singer | "3e\t\x15A3-D5\r\x1b"
   dearer_change | "5+++a"
+  start_next    | "n"
+  take_back     | "N"
+  take_back_all | "X"
   undo          | "u"
   redo          | "U"
 }

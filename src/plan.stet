@@ -290,6 +290,24 @@ pub fn Plan.cues_before(self, row: Size) -> Size {
   @cues.partition_point(cue => cue.row < row)
 }
 
+// How many songs have been started, which is also the playing one's number.
+pub fn Plan.started_count(self) -> Size {
+  claim result <= @cues.size
+    and every at in 0..@cues.size { (at < result) == (@cues[at].slot.start is not none) }
+
+  @cues.partition_point(cue => cue.slot.start is not none)
+}
+
+// The row of the last song that was started.
+pub fn Plan.playing_row(self) -> Size? { @cues.get(@started_count() - 1)?.row }
+
+pub type Stage = played | playing | to_come
+
+pub fn Plan.stage(self, cue: Cue) -> Stage {
+  if cue.slot.start is none { return :to_come }
+  if cue.row == @playing_row() { :playing } else { :played }
+}
+
 // Where one song runs into the next.
 pub data Join { before: Cue, after: Cue, cost: Cost, jolts: Jolts }
 

@@ -267,3 +267,22 @@ test "the cue sheet never replaces the gig, and a failure to write it is shown" 
     expect scenarios.read_file_bytes("gig.json") is some(kept) and kept == demo_file
   })
 }
+
+test "starts are saved, and a later run goes on from the playing song" with scenarios {
+  with_demo(() => {
+    app = start_editor()
+    app.type_text("nnnnnrMoravac\rAna\r\r")
+    scenarios.wait(1s)
+    if each(true, false) { app.signal(:kill) } else { app.type_text("q") }
+    _ = app.wait_for_exit(5s)
+    songs = saved_sheet()
+      .lines()
+      .filter(line => line.contains("/"))
+      .filter(line => not line.contains("JOLT"))
+      .map(line => "{line.split_text("  ").filter(cell => not cell.is_blank())[2].trim()}")
+    expect songs.join(" ") == "Dm Dm F F#m Bm D D A A A"
+
+    again = start_editor()
+    expect shows(again, "▶ Ajde Jano") and shows(again, "Written in Dm. Mira sings A3-G4.")
+  })
+}

@@ -38,4 +38,6 @@ pub fn Screen.songs(self) -> Text {
   @state.plan.cues.map(cue => "{cue.song.title} {cue.key()}").join(", ")
 }
 
+pub fn Screen.keys(self) -> Text { @state.plan.cues.map(cue => "{cue.key()}").join(" ") }
+
 fn squeezed(line: Str) -> Text { line.words().list().join(" ") }

@@ -38,6 +38,9 @@ pub fn show(edit state: App) {
 
   waiting_line(state)
   if ui.is_pressed(:char('r')) { state.picker = Picker { purpose: :request } }
+  if ui.is_pressed(:char('n')) { state.start_next() }
+  if ui.is_pressed(:char('N')) { state.take_back(:last) }
+  if ui.is_pressed(:char('X')) { state.take_back(:all) }
   if ui.is_pressed(:char('u')) { state.undo() }
   if ui.is_pressed(:char('U')) { state.redo() }
   if ui.is_pressed(:char('?'), help: "all keys") { state.is_help_open = true }

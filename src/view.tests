@@ -71,6 +71,7 @@ test "? lists the keys, until it's closed" {
   var screen = Screen.demo()
   screen.press("?")
   expect screen.shows("] [ move it past a whole medley") and not screen.text.contains("…│")
+  expect screen.shows("n N X start the next song") and screen.shows("✓ played, ▶ playing")
   screen.press(each("?", escape))
   expect not screen.shows("past a whole medley")
 }

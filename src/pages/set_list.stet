@@ -5,7 +5,7 @@ import /src/app { App, Picker }
 import /src/form
 import /src/lineup { Direction, Stride }
 import /src/music { Key }
-import /src/plan { Cue, Join, Plan }
+import /src/plan { Cue, Join, Plan, Stage }
 import /src/widgets { alarm, attention, heading, strong }
 import /src/wording
 
@@ -17,6 +17,12 @@ table Column | title: Str | width: ui.Length {
   tempo      | "Tempo"    | :fixed(5)
   cost       | "Cost"     | :fixed(4)
   jolts      | "Jolts"    | :fixed(13)
+}
+
+table mark(stage: Stage) -> Str {
+  :played  => "✓ "
+  :playing => "▶ "
+  :to_come => ""
 }
 
 const first_steps = "The set list is empty. List your singers on page 3 and your songs on page 2. Then come back, and press m to start a medley and a to add a song."
@@ -77,8 +83,10 @@ fn set_pin(edit state: App, pin: Key?) {
 fn cell(plan: Plan, row: Size, depth: Size, column: Column) -> List<Run> {
   rails = Run { text: "│ ".repeat(depth), style: heading }
   if plan.cue_index(row) is some(index) {
-    content = song_cell(plan.cues[index], plan.join_into(index), column)
-    return if column is :song { [rails] + content } else { content }
+    cue = plan.cues[index]
+    content = song_cell(cue, plan.join_into(index), column)
+    if column is not :song { return content }
+    return [rails, Run { text: mark(plan.stage(cue)), style: strong }] + content
   }
 
   :medley(name) = plan.gig.lineup.rows[row] else {
