@@ -7,7 +7,9 @@ import ./gig { Gig, adds_one_song, is_answered }
 import ./lineup { Request, Row, Start, changes_only_guests, is_playing_at, is_unbroken }
 import ./placement
 import ./plan { Plan }
+import ./refusal { Refusal }
 import ./songbook { Name, Singer, Song }
+import ./started
 
 const max_undo_steps = 500
 
@@ -68,13 +70,21 @@ pub fn App.new(plan: Frozen<Plan>) -> App { App { plan, row: plan.playing_row() 
 pub fn App.gig(self) -> read Gig { @plan.gig }
 
 // Edits a copy of the gig and chooses its keys afresh. If that's refused, nothing changes, and the
-// notice says why.
+// notice says why. It's refused if it would disturb a started song.
 pub fn App.change(edit self, apply: fn(edit Gig)) -> Bool {
+  @change_after(@plan.started_count(), apply)
+}
+
+// The same, but just the first `kept` songs have to be left alone.
+fn App.change_after(edit self, kept: Size, apply: fn(edit Gig)) -> Bool {
   var gig = copy @plan.gig
   apply(edit gig)
   if gig == @plan.gig { return true }
-  plan = Plan.of(gig) catch refusal {
-    @notice = :refused("Not changed. {refusal.message()}")
+  plan = {
+    started.check_kept(@plan.cues[..kept].map(cue => cue.slot), gig.lineup.slots())
+    Plan.of(gig)
+  } catch refusal {
+    @refuse_change(refusal)
     return false
   }
 
@@ -101,6 +111,8 @@ pub fn App.has_changed(self) -> Bool { @past.size > 0 or @undone.size > 0 }
 
 pub fn App.refuse(edit self, reason: Str) { @notice = :refused(reason) }
 
+fn App.refuse_change(edit self, refusal: Refusal) { @refuse("Not changed. {refusal.message()}") }
+
 pub fn App.remember_sheet(edit self, take text: Text) {
   @sheet = Frozen.of(text)
   @is_sheet_out_of_date = is_out_of_date(@sheet, @plan)
@@ -114,23 +126,23 @@ fn App.switch_to(edit self, version: Version) -> Version {
 
 // Starts the first song that's still to come, as it stands, and selects it.
 pub fn App.start_next(edit self) {
-  started = @plan.started_count()
-  cue = @plan.cues.get(started) else return @refuse("There's no song left to start.")
+  count = @plan.started_count()
+  cue = @plan.cues.get(count) else return @refuse("There's no song left to start.")
   row = cue.row
-  start = Start { number: started + 1, key: cue.key(), sung: cue.sung_range() }
+  start = Start { number: count + 1, key: cue.key(), sung: cue.sung_range() }
   if @change(gig => gig.lineup.set_start(row, start)) { @row = row }
 }
 
 pub type Starts = last | all
 
 pub fn App.take_back(edit self, starts: Starts) {
-  started = @plan.started_count()
-  if started == 0 {
+  count = @plan.started_count()
+  if count == 0 {
     return @refuse("No song has been started, so there's nothing to take back.")
   }
 
-  kept = if starts is :last { started - 1 } else { 0 }
-  _ = @change(gig => gig.lineup.take_back(kept))
+  kept = if starts is :last { count - 1 } else { 0 }
+  _ = @change_after(kept, gig => gig.lineup.take_back(kept))
 }
 
 pub fn App.put_singer(edit self, replacing: Size?, singer: Singer) -> Bool {
@@ -140,6 +152,15 @@ pub fn App.put_singer(edit self, replacing: Size?, singer: Singer) -> Bool {
 }
 
 pub fn App.put_song(edit self, replacing: Size?, song: Song) -> Bool {
+  if replacing is some(at) {
+    was = @plan.gig.songbook.songs[at]
+    is_rewritten = song.key != was.key or song.singing != was.singing
+    if is_rewritten and @plan.gig.lineup.has_started(was.title) {
+      @refuse_change(:rewrites_started(was.title))
+      return false
+    }
+  }
+
   if not @change(gig => gig.put_song(replacing, song)) { return false }
   @song = @plan.gig.songbook.songs.find(song) else panic("the song was just put there")
   true

@@ -136,6 +136,112 @@ test "a dearer change moves no started song" {
   expect screen.keys() == "Dm Dm F F#m F#m D A A A"
 }
 
+// Rows of the demo's set list.
+const welcome = 0
+const durdevdan = 2
+const first_dance = 5
+const ajde_jano = 7
+const makedonsko = 8
+const uzicko_kolo = 11
+
+// Ajde Jano is the songbook's first song. Each field of its form is a tab further.
+fn edit_ajde_jano(field: Size, typed: Str) -> Text {
+  "2e{"\t".repeat(field)}{clear_line}{typed}{"\t".repeat(5 - field)}\r"
+}
+
+fn expect_refusal(edit screen: Screen, row: Size, typed: Str, message: Str) {
+  screen.state.row = row
+  before = copy screen.state.gig()
+  changes = screen.state.past.size
+  screen.press(typed)
+  expect screen.state.gig() == before and screen.state.past.size == changes
+  expect screen.state.row == row and screen.shows("Not changed. {message}")
+}
+
+test "an edit that would disturb a started song is refused by its name" {
+  (row, typed, message) = each(
+    (ajde_jano, "d", "Ajde Jano has been started, so it can't be taken out."),
+    (durdevdan, "d", "Đurđevdan has been started, so it can't be taken out."),
+    (ajde_jano, each("p", "+", "-"), "Ajde Jano has been started, so it can't be pinned"),
+    (ajde_jano, each("J", "]"), "Ajde Jano has been started, so Makedonsko devojče can't go"),
+    (makedonsko, each("K", "["), "Ajde Jano has been started, so Makedonsko devojče can't go"),
+    (ajde_jano, "K", "Jovano, Jovanke has been started, so Ajde Jano can't go before it."),
+    (first_dance, "[", "Zapevala sojka ptica has been started, so Jovano, Jovanke"),
+    (durdevdan, "amoravac\r", "Oj, Moravo has been started, so Moravac can't go before it."),
+    (first_dance, "amoravac\r", "Jovano, Jovanke has been started, so Moravac can't go"),
+    (ajde_jano, "4jjw", "Đurđevdan has been started, so it keeps its requests."),
+  )
+
+  var screen = at_song_five()
+  expect_refusal(edit screen, row, typed, message)
+}
+
+test "a started song can't be unpinned, nor taken out if it's the very last" {
+  var screen = Screen.demo()
+  screen.press("n".repeat(9))
+  expect_refusal(edit screen, uzicko_kolo, "p", "Užičko kolo has been started")
+  expect_refusal(edit screen, uzicko_kolo + 1, "d", "Čačak has been started")
+}
+
+test "two playings of one song can't change places either" {
+  var screen = Screen.of(gig_of(["Moravac", "Moravac"]))
+  screen.press(each("n", "nn"))
+  expect_refusal(edit screen, 0, "J", "Moravac has been started, so Moravac can't go before it.")
+  expect_refusal(edit screen, 0, "d", "Moravac has been started, so it can't be taken out.")
+}
+
+test "a started song's written key, singer and melody can't change" {
+  var screen = at_song_five()
+  typed = each(
+    edit_ajde_jano(1, "Em"),
+    edit_ajde_jano(4, "Boban"),
+    edit_ajde_jano(5, each("C4-A4", "C3-Bb3")),
+    "2e\t\t\t\t{clear_line}\t{clear_line}\r",
+    "2e!\t{clear_line}Em\t\t\t\t\r",
+  )
+
+  expect_refusal(edit screen, ajde_jano, typed, "Ajde Jano has been started, so it keeps its key")
+}
+
+test "nor can a started instrumental's key, though it could still be played as it was" {
+  var screen = Screen.of(gig_of(["Moravac"]))
+  screen.press("n")
+  expect_refusal(edit screen, 0, "2jjje\t{clear_line}D\t\t\t\t\r", "Moravac has been started")
+}
+
+test "its title, meter and tempo may change, and so may its singer's name" {
+  (typed, line) = each(
+    (edit_ajde_jano(0, "Jano"), "▶ Jano Mira Bm 7/8 116"),
+    (edit_ajde_jano(2, "9/8"), "▶ Ajde Jano Mira Bm 9/8 116"),
+    (edit_ajde_jano(3, "120"), "▶ Ajde Jano Mira Bm 7/8 120"),
+    ("3e{clear_line}Mirjana\t\r", "▶ Ajde Jano Mirjana Bm 7/8 116"),
+  )
+
+  var screen = at_song_five()
+  screen.press("{typed}1")
+  expect screen.shows(line) and screen.marks() == "✓✓✓✓▶"
+}
+
+test "medleys may change around the started songs, and a song may follow the playing one" {
+  (row, typed) = each(
+    (welcome, each("d", "mAll\r", "e!\r")),
+    (welcome + 3, "J"),
+    (welcome + 4, each("K", "J", "mEmpty\r")),
+    (first_dance, "K"),
+    (first_dance + 1, "K"),
+    (ajde_jano, each("amoravac\r", "mSolo\r")),
+    (makedonsko, each("J", "d", "p")),
+  )
+
+  var screen = at_song_five()
+  screen.state.row = row
+  screen.press(typed)
+  expect screen.state.past.size == 6
+  expect screen.songs().starts_with(
+    "Zapevala sojka ptica Dm, Đurđevdan Dm, Oj, Moravo F, Jovano, Jovanke F#m, Ajde Jano Bm, "
+  )
+}
+
 // Drawn gigs have many equally cheap choices, of which the same one has to win each time.
 test "n changes nothing on the cue sheet, and N and X lead back to the same gig" (seed: u64) {
   set_time_limit(120s)

@@ -249,6 +249,10 @@ pub fn Lineup.plays(self, title: Str) -> Bool {
   @rows.any(row => row is :song(slot) and slot.song == title)
 }
 
+pub fn Lineup.has_started(self, title: Str) -> Bool {
+  @rows.any(row => row is :song(slot) and slot.song == title and slot.start is not none)
+}
+
 pub spec fn is_playing_at(rows: [Row], at: Int, title: Str) -> Bool {
   rows.get(at) is some(:song(slot)) and slot.song == title
 }

@@ -12,6 +12,11 @@ pub type Refusal =
   | pinned_in_other_mode(title: Text, pin: Key)
   | started_out_of_turn(title: Text)
   | unlike_its_start(title: Text)
+  | removes_started(title: Text)
+  | overtakes_started(title: Text, started: Text)
+  | pins_started(title: Text)
+  | changes_started_requests(title: Text)
+  | rewrites_started(title: Text)
 
 // The song that a refusal says can't be played.
 pub spec fn blamed_song(refusal: Refusal) -> Text? {
@@ -36,5 +41,11 @@ pub fn Refusal.message(self) -> Text {
       "{title} is pinned to {pin}, so it has to be {pin.mode.name}."
     :started_out_of_turn(title) => "{title} is marked as started out of its turn."
     :unlike_its_start(title) => "{title} can't have the key and notes that it was started with."
+    :removes_started(title) => "{title} has been started, so it can't be taken out."
+    :overtakes_started(title, started) =>
+      "{started} has been started, so {title} can't go before it."
+    :pins_started(title) => "{title} has been started, so it can't be pinned or unpinned."
+    :changes_started_requests(title) => "{title} has been started, so it keeps its requests."
+    :rewrites_started(title) => "{title} has been started, so it keeps its key, singer and melody."
   }
 }

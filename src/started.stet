@@ -1,0 +1,38 @@
+// What an edit has to leave alone, once the band has started a song.
+import ./lineup { Slot }
+import ./refusal { Refusal }
+
+// The first `count` songs have the same starts and pins. They have the same requests too, though
+// the last of them may have taken more.
+pub spec fn are_kept(earlier: [Slot], later: [Slot], count: Int) -> Bool {
+  count <= earlier.size
+    and count <= later.size
+    and every at in 0..count { is_kept(earlier[at], later[at], at == count - 1) }
+}
+
+pub spec fn is_kept(was: Slot, now: Slot, is_playing: Bool) -> Bool {
+  now.start == was.start
+    and now.pin == was.pin
+    and now.guests.size >= was.guests.size
+    and now.guests[..was.guests.size] == was.guests
+    and (is_playing or now.guests.size == was.guests.size)
+}
+
+// Fails unless the songs after an edit begin with the `started` ones. Each is known by its start,
+// which has its number, so it's told from another playing of it, and its title may change.
+pub fn check_kept(started: [Slot], later: [Slot]) {
+  claim succeeds == are_kept(started, later, started.size)
+
+  for at, was in started {
+    if not later[at..].any(slot => slot.start == was.start) {
+      fail Refusal.removes_started(was.song)
+    }
+
+    now = later[at]
+    if now.start != was.start { fail Refusal.overtakes_started(now.song, was.song) }
+    if now.pin != was.pin { fail Refusal.pins_started(was.song) }
+    is_playing = at == started.size - 1
+    guests = if is_playing { now.guests.first_items(was.guests.size) } else { now.guests[..] }
+    if guests != was.guests { fail Refusal.changes_started_requests(was.song) }
+  }
+}
