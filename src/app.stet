@@ -166,10 +166,12 @@ pub fn App.put_song(edit self, replacing: Size?, song: Song) -> Bool {
   true
 }
 
-// Where a new row goes, which is just below the selected one.
-pub fn App.next_row(self) -> Size {
-  if @plan.gig.lineup.rows.is_empty() { 0 } else { @row + 1 }
+pub fn App.row_below(self, row: Size) -> Size {
+  if @plan.gig.lineup.rows.is_empty() { 0 } else { row + 1 }
 }
+
+// Where a new row goes, which is just below the selected one.
+fn App.next_row(self) -> Size { @row_below(@row) }
 
 pub fn App.add_to_lineup(edit self, title: Name) {
   at = @next_row()
@@ -219,28 +221,34 @@ pub spec fn is_to_come(rows: [Row], title: Str, selected: Size, at: Size) -> Boo
 pub spec fn shares_what_is_to_come(earlier: App, later: App, title: Name) -> Bool {
   was = earlier.plan.gig.lineup
   now = later.plan.gig.lineup
+  from = earlier.request_row()
   if now == was { return true }
   if now.rows.size > was.rows.size {
-    every at in 0..was.rows.size { not is_to_come(was.rows, title, earlier.row, at) }
+    every at in 0..was.rows.size { not is_to_come(was.rows, title, from, at) }
   } else {
-    is_to_come(was.rows, title, earlier.row, later.row)
-      and every at in 0..later.row { not is_to_come(was.rows, title, earlier.row, at) }
+    is_to_come(was.rows, title, from, later.row)
+      and every at in 0..later.row { not is_to_come(was.rows, title, from, at) }
   }
 }
 
+// The row that counts as selected when a request is slotted in. It's never above the playing song.
+pub fn App.request_row(self) -> Size { max(@row, @plan.playing_row() else 0) }
+
 pub fn App.is_song_selected(self, title: Str) -> Bool {
-  @plan.gig.lineup.rows.get(@row) is some(:song(slot)) and slot.song == title
+  @plan.gig.lineup.rows.get(@request_row()) is some(:song(slot)) and slot.song == title
 }
 
 // The row of the song's first playing in the rest of the selected medley.
 pub fn App.later_playing(self, title: Str) -> Size? {
   spec rows = @plan.gig.lineup.rows
-  claim if result is some(at) { @row < at and is_to_come(rows, title, @row, at) }
-  claim every at in @row + 1..(result else rows.size) { not is_to_come(rows, title, @row, at) }
+  spec from = @request_row()
+  claim if result is some(at) { from < at and is_to_come(rows, title, from, at) }
+  claim every at in from + 1..(result else rows.size) { not is_to_come(rows, title, from, at) }
 
   lineup = @plan.gig.lineup
-  at = try lineup.playing_below(@row, title)
-  if lineup.plays_on(@row, at) { at } else { none }
+  row = @request_row()
+  at = try lineup.playing_below(row, title)
+  if lineup.plays_on(row, at) { at } else { none }
 }
 
 // Answers a waiting request with the selected row if that's its song, or else with a new one below.
@@ -248,7 +256,7 @@ pub fn App.slot_in(edit self, index: Size, title: Name) {
   claim is_placed_or_refused(old self, self, index, title)
 
   is_selected = @is_song_selected(title)
-  at = if is_selected { @row } else { @next_row() }
+  at = if is_selected { @request_row() } else { @row_below(@request_row()) }
   if @change(gig => gig.answer(index, title, at, not is_selected)) { @show_row(at) }
 }
 
@@ -262,7 +270,7 @@ pub fn App.slot_in_smoothly(edit self, index: Size, song: Song) {
   if @is_song_selected(song.title) { return @slot_in(index, song.title) }
   shared = @later_playing(song.title)
   at = shared
-    else placement.smoothest_row(@plan.value, song, @row)
+    else placement.smoothest_row(@plan.value, song, @request_row())
     else return @slot_in(index, song.title)
   if @change(gig => gig.answer(index, song.title, at, shared is none)) { @show_row(at) }
 }

@@ -28,6 +28,20 @@ pub fn playings(gig: Gig) -> List<Playing> {
   found
 }
 
+pub fn started_count(gig: Gig) -> Size {
+  playings(gig).count(playing => playing.slot.start is not none)
+}
+
+// The selected row, or the last started song's if that's further down.
+pub fn request_row(gig: Gig, selected: Size) -> Size {
+  var found = selected
+  for at, row in gig.lineup.rows {
+    if at > found and row is :song(slot) and slot.start is not none { found = at }
+  }
+
+  found
+}
+
 // The first row from `selected` on that has this song, unless the band stops before it.
 pub fn playing_to_come(gig: Gig, title: Str, selected: Size) -> Size? {
   var open = 0

@@ -4,8 +4,8 @@ import random { Rng }
 import ./by_hand { singable_keys }
 import ./costs { Costs, key_at, key_count }
 import ./gig { Gig }
-import ./lineup { Lineup, Request, Row, Slot }
-import ./music { Range }
+import ./lineup { Lineup, Request, Row, Slot, Start }
+import ./music { Key, Range }
 import ./samples { meter, range }
 import ./songbook { Name, Singer, Singing, Song, Songbook }
 
@@ -27,6 +27,31 @@ pub fn gig(seed: u64, most_rows: Size = 12) -> Gig {
   }
 
   Gig { songbook: book, lineup, tempo_limit: pick(edit rng, [0, 10, 15]), costs: table(edit rng) }
+}
+
+// A gig whose first songs were started in any keys that fit, however dear.
+pub fn under_way(seed: u64, most_rows: Size = 12) -> Gig {
+  var drawn = gig(seed, most_rows), rng = random.new(~seed), number = 0
+  count = rng.between(1, max(by_hand.playings(drawn).size, 1))
+  book = copy drawn.songbook
+  for at, row in copy drawn.lineup.rows {
+    :song(slot) = row else continue
+    number += 1
+    if number > count { break }
+    chosen = book.song(slot.song) else panic("drawn songs are in the songbook")
+    key = slot.pin else pick(edit rng, singable_keys(book, chosen))
+    drawn.lineup.set_start(at, Start { number, key, sung: notes_in(book, chosen, key) })
+  }
+
+  drawn
+}
+
+// The lowest notes that the singer can sing in this key.
+fn notes_in(book: Songbook, chosen: Song, key: Key) -> Range? {
+  singing = try chosen.singing
+  voice = (try book.singer(singing.singer)).range
+  low = voice.low + (singing.melody.low + key.tonic - chosen.key.tonic - voice.low).floor_mod(12)
+  Range { low, high: low + singing.melody.high - singing.melody.low }
 }
 
 fn pick<T: Copy>(edit rng: Rng, items: [T]) -> T { rng.choice(items) else panic("nothing to pick") }

@@ -4,7 +4,7 @@ import ./jolts { Pulse }
 import ./plan { Plan }
 import ./songbook { Song }
 
-// The row to insert a song at. It's below `selected`, since the songs above may have been played,
+// The row to insert a song at. It's below `selected`, which mustn't be above the playing song,
 // and in the same outermost medley. The fewest jolts win, then the lowest cost, and then the
 // soonest. Returns none if there's no medley just below `selected`, or if the song has no key.
 pub fn smoothest_row(current: Plan, song: Song, selected: Size) -> Size? {

@@ -55,7 +55,7 @@ fn score_by_hand(take gig: Gig, song: Song, row: Size) -> (Int, Int, Int, Int) {
 
 test "no row in the rest of any medley is smoother, or as smooth and sooner" (seed: u64, pick: u8) {
   set_time_limit(120s)
-  gig = drawn.gig(seed, most_rows: 16)
+  gig = each(drawn.gig(seed, most_rows: 16), drawn.under_way(seed, most_rows: 16))
   current = Plan.of(gig)
   rows = gig.lineup.rows
   song = gig.songbook.songs[pick % gig.songbook.songs.size]
@@ -63,7 +63,7 @@ test "no row in the rest of any medley is smoother, or as smooth and sooner" (se
 
   // The scores of the rows from just below the selected one to the band's next stop.
   var places = List<(Size, (Int, Int, Int, Int))>()
-  for selected in reverse 0..rows.size {
+  for selected in reverse by_hand.request_row(gig, 0)..rows.size {
     row = selected + 1
     if is_singable and depth_at(rows, row) > 0 {
       places.insert(0, (row, score_by_hand(gig, song, row)))

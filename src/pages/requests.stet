@@ -5,7 +5,7 @@ import extra/tui { Style }
 import /src/app { App }
 import /src/form
 import /src/lineup { Listed, Request }
-import /src/plan { Plan }
+import /src/plan { Plan, Stage }
 import /src/widgets { attention }
 
 const columns = [
@@ -45,11 +45,21 @@ pub fn show(edit state: App) {
 
 fn status(plan: Plan, entry: Listed) -> Text {
   match entry.status {
-    :placed(row, _) => "placed, as song {song_number(plan, row)}"
+    :placed(row, _) => "{placed_word(stage_at(plan, row))}, as song {song_number(plan, row)}"
     :waiting(_) if plan.gig.songbook.song_like(entry.request.song) is none =>
       "waiting, not in the songbook"
     :waiting(_) => "waiting"
   }
+}
+
+table placed_word(stage: Stage) -> Str {
+  :played  => "played"
+  :playing => "playing"
+  :to_come => "placed"
+}
+
+fn stage_at(plan: Plan, row: Size) -> Stage {
+  plan.stage(plan.cues[plan.cue_index(row) else panic("a request is placed on a song")])
 }
 
 // As it's numbered on the cue sheet.
@@ -73,19 +83,26 @@ fn waiting_keys(edit state: App, index: Size, request: Request) {
 }
 
 fn slot_in_hints(state: App, title: Str) {
-  if state.is_song_selected(title) {
-    return ui.label("Enter or b answers it with {title}, which is selected in the set list.")
+  plan = state.plan
+  short_title = unicode.truncate(title, longest_title_in_hint)
+  played = plan.cues.last_where(cue => cue.song.title == title and plan.stage(cue) is :played)
+  if played is some(cue) {
+    ui.label("{short_title} was played as song {song_number(plan, cue.row)}.", style: attention)
   }
 
-  if state.gig().lineup.playing_below(state.row, title) is some(row) {
-    short_title = unicode.truncate(title, longest_title_in_hint)
+  from = state.request_row()
+  if state.is_song_selected(title) {
+    return ui.label("Enter or b answers it with {title}, {why_this_song(plan, from)}.")
+  }
+
+  if state.gig().lineup.playing_below(from, title) is some(row) {
     ui.label("{short_title} is already song {song_number(state.plan, row)}.", style: attention)
   }
 
-  ui.label("Enter slots it in {place_below(state.plan, state.row)}.")
+  ui.label("Enter slots it in {place_below(plan, from)}.")
   if state.later_playing(title) is some(row) {
     ui.label("b will share song {song_number(state.plan, row)}, and add nothing.")
-  } else if state.gig().lineup.is_inside_medley(state.next_row()) {
+  } else if state.gig().lineup.is_inside_medley(state.row_below(from)) {
     ui.label("b finds the smoothest place for it in the rest of that medley.")
   } else {
     ui.label("b does the same, since that place isn't in a medley.")
@@ -100,11 +117,15 @@ fn placed_keys(edit state: App, row: Size, guest_index: Size) {
   }
 }
 
-// Describes the place just below the set list's selected row.
+fn why_this_song(plan: Plan, row: Size) -> Str {
+  if row == plan.playing_row() { "which is playing" } else { "which is selected in the set list" }
+}
+
+// Describes the place just below the row that a request goes by.
 fn place_below(plan: Plan, row: Size) -> Text {
   match plan.gig.lineup.rows.get(row) {
     none => "as the first song"
-    some(:song(slot)) => "after {slot.song}, which is selected in the set list"
+    some(:song(slot)) => "after {slot.song}, {why_this_song(plan, row)}"
     some(:medley(name)) => "at the start of {name}, which is selected in the set list"
     some(:end) => "after the medley that's selected in the set list"
   }

@@ -175,6 +175,59 @@ test "a long title doesn't hide the number of its playing" {
   expect screen.shows("… is already song 2.")
 }
 
+// The demo with some songs started, song 1 selected, and Ana's request just taken.
+fn asked_late(started: Size, title: Str) -> Screen {
+  var screen = Screen.demo()
+  screen.press("{"n".repeat(started)}\x1b[Hjr{title}\rAna\r")
+  screen
+}
+
+test "a song that has been played is added again, after the playing one" {
+  var screen = asked_late(5, "Jovano")
+  expect screen.shows("Jovano, Jovanke was played as song 4.") and not screen.shows("already")
+  expect screen.shows("Enter slots it in after Ajde Jano, which is playing.")
+  screen.press("b4")
+  expect screen.keys() == "Dm Dm F F#m Bm Em D A A A"
+  expect screen.shows("Jovano, Jovanke Ana placed, as song 6")
+  screen.press("n")
+  expect screen.shows("Ana playing, as song 6") and screen.shows("Kum Pera played, as song 2")
+
+  before = copy screen.state.gig()
+  (moves, title) = each(("", "Jovano, Jovanke"), ("k", "Đurđevdan"))
+  screen.press("\x1b[F{moves}w")
+  expect screen.shows("Not changed. {title} has been started") and screen.state.gig() == before
+}
+
+test "the playing song answers a request, even if a row above it is selected" {
+  var screen = asked_late(5, "Ajde")
+  expect screen.shows("Enter or b answers it with Ajde Jano, which is playing.")
+  expect not screen.shows("was played")
+  screen.press("{each("\r", "b")}4")
+  expect screen.shows("Ajde Jano Ana playing, as song 5") and screen.state.plan.cues.size == 9
+  screen.press("u")
+  expect screen.state.row == 1
+}
+
+test "a played song takes no request, even if it's selected" {
+  var screen = asked_late(2, "Zapevala")
+  screen.press("\r4")
+  expect screen.shows("Ana placed, as song 3") and screen.state.plan.cues[0].slot.guests.is_empty()
+}
+
+test "the page gives the latest playing that's over, even while another is on" {
+  var screen = Screen.of(gig_of(["Moravac", "Moravac", "Ajde Jano", "Moravac", "Moravac"]))
+  screen.press("{each("nnn", "nnnn")}rmor\rKum\r")
+  expect screen.shows("Moravac was played as song 2.")
+}
+
+test "a row below the playing song is taken as it is" {
+  var screen = Screen.demo()
+  screen.press("nnnnnjrĐurđevdan\rAna\r")
+  expect screen.shows("after Makedonsko devojče, which is selected in the set list")
+  screen.press("\r4")
+  expect screen.shows("Ana placed, as song 7")
+}
+
 // The number that follows these words on the screen.
 fn number_after(screen: Screen, words: Str) -> Int? {
   rest = try screen.text.cut_text(words).1
@@ -187,22 +240,26 @@ fn songs_up_to(gig: Gig, row: Size) -> Int {
 
 test "Enter and b do what the page says, whichever row is selected" (seed: u64, pick: u8) {
   set_time_limit(120s)
-  gig = drawn.gig(seed)
+  gig = each(drawn.gig(seed), drawn.under_way(seed))
   rows = gig.lineup.rows
   request = gig.lineup.waiting.first() else return
   song = gig.songbook.song(request.song) else panic("drawn requests are for known songs")
   if by_hand.singable_keys(gig.songbook, song).is_empty() { return }
   var screen = Screen.of(gig)
-  selected = pick % max(rows.size, 1)
-  screen.state.row = selected
+  screen.state.row = pick % max(rows.size, 1)
+  selected = by_hand.request_row(gig, screen.state.row)
   cues = copy screen.state.plan.cues
   screen.press("4")
   says_shared = screen.shows("Enter or b answers it")
   says_smoothest = screen.shows("b finds the smoothest place")
   says_b_shares = number_after(screen, "b will share song")
   says_already = number_after(screen, "{song.title} is already song")
+  over = by_hand.playings(gig).first_items(max(by_hand.started_count(gig) - 1, 0))
+  expect number_after(screen, "{song.title} was played as song")
+    == over.find_last_where(playing => playing.song == song).map(at => at + 1)
 
   screen.press("\r")
+  expect screen.state.row == if says_shared or rows.is_empty() { selected } else { selected + 1 }
   by_enter = copy screen.state.gig().lineup
   expect says_shared == (by_enter.rows.size == rows.size)
   below = cues.first_where(cue => cue.row > selected and cue.song.title == song.title)?.row
