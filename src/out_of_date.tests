@@ -52,6 +52,15 @@ test "the warning hides neither NOT SAVED nor the waiting requests" with scenari
   })
 }
 
+test "following the band to the last song never puts the sheet out of date" with scenarios {
+  with_demo(() => {
+    app = start_editor()
+    press(app, "c")
+    for _ in 0..10 { expect not warns_after(app, "n") and shows(app, "Now ") }
+    expect shows(app, "last song") and scenarios.read_file("cue-sheet.txt") == saved_sheet()
+  })
+}
+
 // Whole things that a leader might do. Some change the sheet, and some only seem to.
 table Action    | keys: Str {
   write_sheet   | "c"

@@ -8,6 +8,17 @@ pub const demo_file: [u8] = embed "../demo/wedding.json"
 
 pub const long_title = "Kad sam bio mlađan lovac ja, lovio sam lova razna svakojakog (duga verzija)"
 
+// Pieces of a title, whose widths on the screen don't go by their sizes.
+pub table Piece | text: Str {
+  words         | "kolo kolo "
+  accented      | "žč"
+  combining     | "e\u{301}"
+  wide          | "婚礼"
+  emoji         | "❤\u{fe0f}👍🏽"
+  control       | "\t\n"
+  direction     | "\u{200e}\u{202e}"
+}
+
 pub fn key(name: Str) -> Key { Key.read(name) else panic("{name} isn't a key") }
 pub fn range(text: Str) -> Range { Range.read(text) else panic("{text} isn't a range") }
 pub fn meter(text: Str) -> Meter { Meter.read(text) else panic("{text} isn't a meter") }

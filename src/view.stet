@@ -5,6 +5,7 @@ import ./app { App, Page, Picker }
 import ./cue_sheet
 import ./form_dialog
 import ./help_dialog
+import ./now_line
 import ./pages/key_changes
 import ./pages/requests
 import ./pages/set_list
@@ -21,13 +22,11 @@ pub fn show(edit state: App) {
 
   page_tabs(edit state)
   ui.separator()
-  ui.column(height: :fill, () => match state.page {
-    :set_list => set_list.show(edit state)
-    :songs => songs.show(edit state)
-    :singers => singers.show(edit state)
-    :requests => requests.show(edit state)
-    :key_changes => key_changes.show(edit state)
-    :cue_sheet => cue_sheet_preview(state)
+
+  // The line for the playing song takes its room from the page, and never from the warnings.
+  ui.column(height: :fill, () => {
+    ui.column(height: :fill, () => current_page(edit state))
+    now_line.show(state.plan.value)
   })
 
   notice_line(state)
@@ -49,6 +48,17 @@ pub fn show(edit state: App) {
   picker_dialog.show(edit state)
   form_dialog.show(edit state)
   help_dialog.show(edit state)
+}
+
+fn current_page(edit state: App) {
+  match state.page {
+    :set_list => set_list.show(edit state)
+    :songs => songs.show(edit state)
+    :singers => singers.show(edit state)
+    :requests => requests.show(edit state)
+    :key_changes => key_changes.show(edit state)
+    :cue_sheet => cue_sheet_preview(state)
+  }
 }
 
 fn page_tabs(edit state: App) {

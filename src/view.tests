@@ -2,7 +2,7 @@ import ./drawn
 import ./gig { Gig }
 import ./music { Meter }
 import ./plan { Plan }
-import ./samples { demo_file, long_title }
+import ./samples { Piece, demo_file, long_title }
 import ./screens { Screen, escape }
 import ./songbook { Name, Song }
 
@@ -26,17 +26,6 @@ test "a long title doesn't hide the keys on page 6" {
   expect screen.shows("1 Zapevala sojka ptica Dm 4/4 88")
   screen.press("j".repeat(30))
   expect screen.shows("9 Kad sam bio mlađan lovac ja") and screen.shows("… A 2/4 152")
-}
-
-// Pieces of a title, whose widths on the screen don't go by their sizes.
-table Piece | text: Str {
-  words     | "kolo kolo "
-  accented  | "žč"
-  combining | "e\u{301}"
-  wide      | "婚礼"
-  emoji     | "❤\u{fe0f}👍🏽"
-  control   | "\t\n"
-  direction | "\u{200e}\u{202e}"
 }
 
 test "page 6 shows each song's key, meter and tempo, whatever its title and the screen's width" (
@@ -78,6 +67,7 @@ test "? lists the keys, until it's closed" {
 
 test "every page and dialog can be drawn at any size" (columns: u8, rows: u8) {
   var screen = Screen.of(Gig.from_json(demo_file), (Int(columns), Int(rows)))
+  screen.press(each("", "nn"))
   for keys in ["jj", "2", "e", escape, "3", "4", "r", escape, "5", "kh", "6", "?"] {
     screen.press(keys)
   }

@@ -22,6 +22,15 @@ pub fn key_list(keys: [Key]) -> Text {
   }
 }
 
+pub fn jolt_flags(join: Join) -> Text {
+  match (join.jolts.in_meter, join.jolts.in_tempo) {
+    (true, true) => "! meter tempo"
+    (true, false) => "! meter"
+    (false, true) => "! tempo"
+    (false, false) => ""
+  }
+}
+
 // A few words for each jolt in the join.
 pub fn jolts_in(join: Join) -> List<Text> {
   before = join.before.song

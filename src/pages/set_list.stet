@@ -113,16 +113,11 @@ fn song_cell(cue: Cue, join: Join?, column: Column) -> List<Run> {
     :meter => [Run { text: "{cue.song.meter}".pad_start(5) }]
     :tempo => [Run { text: "{cue.song.tempo}".pad_start(5) }]
     :cost => if join is some(into) { [Run { text: "{into.cost}".pad_start(4) }] } else { [] }
-    :jolts => if join is some(into) { [Run { text: jolt_flags(into), style: alarm }] } else { [] }
-  }
-}
-
-fn jolt_flags(join: Join) -> Text {
-  match (join.jolts.in_meter, join.jolts.in_tempo) {
-    (true, true) => "! meter tempo"
-    (true, false) => "! meter"
-    (false, true) => "! tempo"
-    (false, false) => ""
+    :jolts => if join is some(into) {
+      [Run { text: wording.jolt_flags(into), style: alarm }]
+    } else {
+      []
+    }
   }
 }
 
