@@ -13,11 +13,11 @@ pub data SongLine {
 
 pub type Line = song(SongLine) | medley(Text) | end
 
-// Only the screen has pins and costs.
-pub data ScreenRow { line: Line, is_pinned: Bool = false, cost: Int? = none }
+// Only the screen has pins, costs, and marks for started songs.
+pub data ScreenRow { line: Line, is_pinned: Bool = false, cost: Int? = none, mark: Text = "" }
 
 pub fn screen_row(text: Str) -> ScreenRow {
-  words = text.words().filter(word => word is not "│" | "┃" | "♥")
+  words = text.words().filter(word => word is not "│" | "┃" | "♥" | "✓" | "▶")
   match words {
     ["└─"] => ScreenRow { line: :end }
     ["┌", name, cost] => ScreenRow { line: :medley(name), cost: cost.to_int() }
@@ -31,7 +31,8 @@ pub fn screen_row(text: Str) -> ScreenRow {
         jolts_in_tempo: words.has("!") and words.has("tempo"),
       }
 
-      ScreenRow { line: :song(song), is_pinned: name.ends_with("*"), cost }
+      mark = text.words().filter(word => word is "✓" | "▶").join("")
+      ScreenRow { line: :song(song), is_pinned: name.ends_with("*"), cost, mark }
     }
     else => panic("this isn't a row of the set list: {text}")
   }
@@ -43,7 +44,7 @@ pub fn screen_rows(text: Str) -> List<ScreenRow> {
   table_lines(text).map(line => screen_row(line))
 }
 
-// The requests page's rows, each as the guest, the title, and "placed" or "waiting".
+// The requests page's rows, each as the guest, the title, and the status's first word.
 pub fn screen_requests(text: Str) -> List<Text> {
   if text.contains("No requests yet.") { return [] }
   table_lines(text).map(line => {
@@ -59,8 +60,9 @@ fn table_lines(text: Str) -> List<Text> {
   copy below[..end]
 }
 
-// The requests are worded as in `screen_requests`.
-pub data Sheet { lines: List<Line> = [], requests: List<Text> = [] }
+// The requests are worded as in `screen_requests`. Each of `sounds` is a song's key, singer and
+// notes.
+pub data Sheet { lines: List<Line> = [], requests: List<Text> = [], sounds: List<Text> = [] }
 
 pub fn sheet(text: Str) -> Sheet {
   var found = Sheet {}, lead_in = List<Str>(), title = "", count = 0
@@ -83,6 +85,7 @@ pub fn sheet(text: Str) -> Sheet {
           jolts_in_tempo: lead_in.any(lead => lead.contains("tempo")),
         }))
 
+        found.sounds.push("{name} {words[5..].join(" ")}")
         lead_in.clear()
       }
       else => panic("this isn't a line of a cue sheet: {line}")

@@ -4,9 +4,10 @@ import ./costs
 import ./cue_sheet
 import ./drawn
 import ./gig { Gig }
-import ./lineup { Request }
-import ./music { Key }
+import ./lineup { Direction, Request, Stride }
+import ./music { Key, Range }
 import ./reading { ScreenRow, SongLine }
+import ./samples { range }
 import ./screens { Screen, clear_line, escape }
 import ./songbook { Name }
 
@@ -20,6 +21,7 @@ fn check_set_list(screen: Screen, rows: [ScreenRow]) {
 fn check_songs(gig: Gig, rows: [ScreenRow]) {
   playings = by_hand.playings(gig)
   expect rows.size == playings.size
+  started = by_hand.started_count(gig)
   var total = 0, last_key: Key? = none
   for at, playing in playings {
     :song(shown) = rows[at].line else panic("this row should be a song")
@@ -32,7 +34,9 @@ fn check_songs(gig: Gig, rows: [ScreenRow]) {
     }
 
     expect rows[at].is_pinned == (playing.slot.pin is not none)
-    expect by_hand.singable_keys(gig.songbook, playing.song).has(shown.key)
+    expect rows[at].mark
+      == if at + 1 < started { "✓" } else if at + 1 == started { "▶" } else { "" }
+    expect playing.keys(gig.songbook).has(shown.key)
     if rows[at].cost is some(cost) and last_key is some(from) {
       expect cost == gig.costs.between(from, shown.key)
       total += cost
@@ -48,8 +52,9 @@ test "the screen and the sheet agree on songs, order, keys and jolts" (seed: u64
   set_time_limit(120s)
 
   // The screen is too short for most of these lists, so each row is read as it's selected.
-  gig = drawn.gig(seed, most_rows: 24)
+  gig = each(drawn.gig(seed, most_rows: 24), drawn.under_way(seed, most_rows: 24))
   var screen = Screen.of(gig, (80, 18)), rows = List<ScreenRow>()
+  screen.press("\x1b[H")
   for _ in gig.lineup.rows {
     rows.push(reading.screen_row(screen.selection))
     screen.press("j")
@@ -81,6 +86,9 @@ type Action =
   | change_cost
   | change_limit
   | undo_and_redo
+  | start_next
+  | take_back
+  | take_back_all
 
 // `row` chooses the set list's selected row, and `pick` any other choice that the action has.
 data Step { action: Action, row: u8, pick: u8 }
@@ -91,10 +99,18 @@ data Expected {
   songs: List<(Name, Key?)>,
   // The guest and title of each request, in any order.
   requests: List<(Name, Name)>,
+  // What the cue sheet gives for each song that has been started.
+  started: List<Text>,
 }
 
-fn Expected.of(gig: Gig) -> Expected {
+fn sounds(screen: Screen) -> List<Text> {
+  reading.sheet(cue_sheet.text(screen.state.plan.value)).sounds
+}
+
+fn Expected.of(screen: Screen) -> Expected {
+  gig = screen.state.gig()
   Expected {
+    started: copy sounds(screen)[..by_hand.started_count(gig)],
     songs: by_hand.playings(gig).map(playing => (playing.slot.song, playing.slot.pin)),
     requests: all_requests(gig).map(request => (request.guest, request.song)).sorted(),
   }
@@ -110,6 +126,25 @@ fn all_requests(gig: Gig) -> List<Request> {
   requests
 }
 
+// These are in the same order.
+fn statuses(gig: Gig) -> List<Text> {
+  var found: List<Text> = gig.lineup.waiting.map(_ => "waiting")
+  started = by_hand.started_count(gig)
+  for at, playing in by_hand.playings(gig) {
+    status = if at + 1 < started {
+      "played"
+    } else if at + 1 == started {
+      "playing"
+    } else {
+      "placed"
+    }
+
+    for _ in playing.slot.guests { found.push(status) }
+  }
+
+  found
+}
+
 fn songs_above(gig: Gig, row: Size) -> Size {
   gig.lineup.rows.first_items(row).count(above => above is :song(_))
 }
@@ -119,34 +154,55 @@ fn sorted_slots(gig: Gig) -> List<Text> {
   by_hand.playings(gig).map(playing => "{playing.slot}").sorted()
 }
 
+fn expect_refusal_for(screen: Screen, before: Gig, started_song: Str) {
+  expect screen.state.gig() == before and screen.shows("{started_song} has been started")
+}
+
 fn edit_set_list(edit screen: Screen, edit expected: Expected, step: Step) {
   before = copy screen.state.gig()
   row = screen.state.row
   selected = before.lineup.rows.get(row)
+  started = expected.started.size
   match step.action {
     :add => {
       song = before.songbook.songs[step.pick % before.songbook.songs.size]
       screen.press("a{song.title}\r")
-      if not by_hand.singable_keys(before.songbook, song).is_empty() {
-        expected.songs.insert(songs_above(before, row + 1), (song.title, none))
+      at = songs_above(before, row + 1)
+      if at < started {
+        expect_refusal_for(screen, before, expected.songs[at].0)
+      } else if not by_hand.singable_keys(before.songbook, song).is_empty() {
+        expected.songs.insert(at, (song.title, none))
       }
     }
     :remove => {
       screen.press("d")
-      if selected is some(:song(_)) { expected.songs.remove(songs_above(before, row)) }
+      some(:song(slot)) = selected else return
+      at = songs_above(before, row)
+      if at < started { return expect_refusal_for(screen, before, slot.song) }
+      expected.songs.remove(at)
     }
     :group => screen.press("mGroup\r")
     :rename_medley => if selected is some(:medley(_)) { screen.press("e{clear_line}Other\r") }
     else => {
-      screen.press(match step.action {
-        :step_up => "K"
-        :step_down => "J"
-        :hop_up => "["
-        else => "]"
-      })
+      (typed, direction, stride) = match step.action {
+        :step_up => ("K", Direction.up, Stride.step)
+        :step_down => ("J", Direction.down, Stride.step)
+        :hop_up => ("[", Direction.up, Stride.hop)
+        else => ("]", Direction.down, Stride.hop)
+      }
 
-      expect sorted_slots(screen.state.gig()) == sorted_slots(before)
-      expected.songs = Expected.of(screen.state.gig()).songs
+      screen.press(typed)
+      var moved = copy before
+      if selected is not none { _ = moved.lineup.move(row, direction, stride) }
+      (was, now) = (by_hand.playings(before), by_hand.playings(moved))
+      for at in 0..started {
+        if now[at].slot != was[at].slot {
+          return expect_refusal_for(screen, before, was[at].slot.song)
+        }
+      }
+
+      expect screen.state.gig() == moved and sorted_slots(moved) == sorted_slots(before)
+      expected.songs = Expected.of(screen).songs
     }
   }
 }
@@ -163,6 +219,7 @@ fn edit_pin(edit screen: Screen, edit expected: Expected, action: Action) {
 
   screen.press(typed)
   some(:song(line)) = shown else return
+  if at < expected.started.size { return expect_refusal_for(screen, before, line.title) }
   playing = by_hand.playings(before)[at]
   wanted = Key { ..line.key, tonic: (line.key.tonic + shift) % 12 }
   if action is :toggle_pin and playing.slot.pin is not none {
@@ -177,7 +234,7 @@ fn edit_pin(edit screen: Screen, edit expected: Expected, action: Action) {
 fn edit_request(edit screen: Screen, edit expected: Expected, step: Step) {
   before = copy screen.state.gig()
   waiting = before.lineup.waiting
-  selected_row = screen.state.row
+  selected_row = by_hand.request_row(before, screen.state.row)
   selected = before.lineup.rows.get(selected_row)
   if expected.requests.is_empty() { return }
   index = step.pick
@@ -198,17 +255,23 @@ fn edit_request(edit screen: Screen, edit expected: Expected, step: Step) {
   after = screen.state.gig()
   request = waiting.get(index) else {
     sent_back = all_requests(before)[index]
+    if step.action is :unplace and statuses(before)[index] != "placed" {
+      return expect_refusal_for(screen, before, sent_back.song)
+    }
+
     expect after.lineup.waiting
       == if step.action is :unplace { waiting + [sent_back] } else { waiting }
     return
   }
 
   song = before.songbook.song(request.song) else panic("drawn requests are for known songs")
+  is_selected = selected is some(:song(playing)) and playing.song == request.song
+  is_too_wide = by_hand.singable_keys(before.songbook, song).is_empty()
   if step.action is :withdraw {
     expected.requests.remove(
       expected.requests.find((request.guest, request.song)) else panic("no such request")
     )
-  } else if step.action is :unplace or by_hand.singable_keys(before.songbook, song).is_empty() {
+  } else if step.action is :unplace or (is_too_wide and not is_selected) {
     expect after == before
   } else {
     row = screen.state.row
@@ -216,7 +279,11 @@ fn edit_request(edit screen: Screen, edit expected: Expected, step: Step) {
     expect after.lineup.rows[row] is :song(slot)
       and slot.song == request.song
       and slot.guests.has(request.guest)
-    if selected is some(:song(playing)) and playing.song == request.song { return }
+    if is_selected {
+      expect row == selected_row
+      return
+    }
+
     if step.action is :slot_in_best
         and by_hand.playing_to_come(before, request.song, selected_row) is some(shared) {
       expect row == shared
@@ -240,6 +307,43 @@ fn rename_song(edit screen: Screen, edit expected: Expected, index: Size, to: Na
   }
 }
 
+// The first song from a position on that has no key, going by its pin and its singer's range.
+fn first_with_no_key(gig: Gig, from: Size) -> Name? {
+  stuck = by_hand.playings(gig)[from..].first_where(playing => {
+    keys = by_hand.singable_keys(gig.songbook, playing.song)
+    not keys.any(key => playing.slot.pin is none or playing.slot.pin == key)
+  })
+
+  stuck?.song.title
+}
+
+fn mark(edit screen: Screen, edit expected: Expected, action: Action) {
+  started = expected.started.size
+  if action is :start_next {
+    before = sounds(screen)
+    screen.press("n")
+    expect sounds(screen) == before
+    expected.started = copy before.first_items(started + 1)
+    return
+  }
+
+  kept = if action is :take_back { max(started - 1, 0) } else { 0 }
+  stuck = first_with_no_key(screen.state.gig(), kept)
+  screen.press(if action is :take_back { "N" } else { "X" })
+  title = stuck else return expected.started.truncate(kept)
+  expect screen.shows("No key would keep {title}") or screen.shows("{title}, pinned to")
+}
+
+// Only a song that's still to come is a reason to refuse it.
+fn change_voice(edit screen: Screen, singer: Size, voice: Range) {
+  before = copy screen.state.gig()
+  var changed = copy before
+  changed.songbook.singers[singer].range = voice
+  screen.press("3e\t{clear_line}{voice}\r{escape}")
+  is_refused = first_with_no_key(changed, by_hand.started_count(before)) is not none
+  expect screen.state.gig() == if is_refused { before } else { changed }
+}
+
 // The changes to songs and voices may be refused, which leaves their form open.
 fn take_step(edit screen: Screen, edit expected: Expected, step: Step, number: Size) {
   before = copy screen.state.gig()
@@ -261,7 +365,8 @@ fn take_step(edit screen: Screen, edit expected: Expected, step: Step, number: S
       "2e\t{clear_line}{costs.key_at(step.row % 24)}\t\t{clear_line}{100 + pick % 20}\t\t\r{escape}"
     )
     :change_voice =>
-      screen.press("3e\t{clear_line}{["A3-D5", "F3-C5", "C3-G4"][pick % 3]}\r{escape}")
+      change_voice(edit screen, pick % 2, range(["A3-D5", "F3-C5", "C3-G4"][pick % 3]))
+    :start_next | :take_back | :take_back_all => mark(edit screen, edit expected, step.action)
     :change_cost => screen.press("5{"l".repeat(pick % 3)}e{clear_line}{pick % 100}\ra")
     :change_limit => screen.press("5t{clear_line}{pick % 20}\r")
     :undo_and_redo => if screen.state.past.size > 0 {
@@ -276,33 +381,34 @@ fn take_step(edit screen: Screen, edit expected: Expected, step: Step, number: S
 // Reads the requests and then the set list, which is left on the screen.
 fn check_pages(edit screen: Screen) {
   gig = copy screen.state.gig()
-  var requests = List<Text>()
+  var requests = List<Text>(), on_sheet = List<Text>()
   for at, request in all_requests(gig) {
     status = if at < gig.lineup.waiting.size { "waiting" } else { "placed" }
-    requests.push("{request.guest} {request.song} {status}")
+    on_sheet.push("{request.guest} {request.song} {status}")
+    requests.push("{request.guest} {request.song} {statuses(gig)[at]}")
   }
 
   screen.press("4")
   expect reading.screen_requests(screen.text) == requests
   expect reading.sheet(cue_sheet.text(screen.state.plan.value)).requests.sorted()
-    == requests.sorted()
+    == on_sheet.sorted()
 
   screen.press("1")
   expect screen.shows("♥ {gig.lineup.waiting.size} waiting") == not gig.lineup.waiting.is_empty()
   check_set_list(screen, reading.screen_rows(screen.text))
 }
 
-test "through any run of keys, pins and requests change only as asked" (
+test "through any run of keys, pins, requests and started songs change only as asked" (
   seed: u64,
   steps: [Step; 12],
 ) {
   set_time_limit(120s)
-  var screen = Screen.of(drawn.gig(seed), (80, 60))
+  var screen = Screen.of(each(drawn.gig(seed), drawn.under_way(seed)), (80, 60))
   for number, step in steps {
-    var expected = Expected.of(screen.state.gig())
+    var expected = Expected.of(screen)
     take_step(edit screen, edit expected, step, number)
     expected.requests.sort()
-    expect Expected.of(screen.state.gig()) == expected
+    expect Expected.of(screen) == expected
     check_pages(edit screen)
   }
 }
