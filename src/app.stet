@@ -4,12 +4,15 @@ import ./costs { KeyIndex }
 import ./cue_sheet
 import ./form { Form }
 import ./gig { Gig, adds_one_song, is_answered }
-import ./lineup { Request, Row, Start, changes_only_guests, is_playing_at, is_unbroken }
+import ./lineup {
+  Request, Row, Start, changes_one_start, changes_only_guests, is_playing_at, is_unbroken,
+  taken_back,
+}
 import ./placement
 import ./plan { Plan }
 import ./refusal { Refusal }
 import ./songbook { Name, Singer, Song }
-import ./started
+import ./started { leaves_alone }
 
 const max_undo_steps = 500
 
@@ -61,6 +64,11 @@ pub type App {
 }
   claim @is_sheet_out_of_date == is_out_of_date(@sheet, @plan)
 
+  // Only taking starts back, or undoing and redoing, can disturb a started song.
+  claim every method except [take_back, change_after, undo, redo, switch_to] {
+    leaves_alone((old @plan).value, @plan.value, (old @plan).started_count())
+  }
+
 fn is_out_of_date(sheet: Frozen<Text>?, plan: Frozen<Plan>) -> Bool {
   sheet is some(written) and cue_sheet.is_out_of_date(written.value, plan.value)
 }
@@ -77,6 +85,10 @@ pub fn App.change(edit self, apply: fn(edit Gig)) -> Bool {
 
 // The same, but just the first `kept` songs have to be left alone.
 fn App.change_after(edit self, kept: Size, apply: fn(edit Gig)) -> Bool {
+  proved require kept <= @plan.started_count()
+
+  claim leaves_alone((old @plan).value, @plan.value, kept)
+
   var gig = copy @plan.gig
   apply(edit gig)
   if gig == @plan.gig { return true }
@@ -88,6 +100,7 @@ fn App.change_after(edit self, kept: Size, apply: fn(edit Gig)) -> Bool {
     return false
   }
 
+  proof started.kept_songs_are_left_alone(@plan.value, plan, kept)
   @past.push_back(@switch_to(Version { plan: Frozen.of(plan), row: @row }))
   if @past.size > max_undo_steps { _ = @past.pop_front() }
   @undone.clear()
@@ -126,6 +139,14 @@ fn App.switch_to(edit self, version: Version) -> Version {
 
 // Starts the first song that's still to come, as it stands, and selects it.
 pub fn App.start_next(edit self) {
+  // If there's such a song, it's held to the key and notes that it had, unless that's refused.
+  spec was = (old @plan).value
+  claim if was.cues.get(was.started_count()) is some(cue) and @plan.gig != was.gig {
+    start = Start { number: was.started_count() + 1, key: cue.key(), sung: cue.sung_range() }
+    @row == cue.row
+      and changes_one_start(was.gig.lineup.rows, @plan.gig.lineup.rows, cue.row, start)
+  }
+
   count = @plan.started_count()
   cue = @plan.cues.get(count) else return @refuse("There's no song left to start.")
   row = cue.row
@@ -136,6 +157,13 @@ pub fn App.start_next(edit self) {
 pub type Starts = last | all
 
 pub fn App.take_back(edit self, starts: Starts) {
+  // The songs that stay started are left alone, and the rest lose their starts and nothing else.
+  spec was = (old @plan).value
+  spec left = if starts is :last { max(was.started_count() - 1, 0) } else { 0 }
+  claim leaves_alone(was, @plan.value, left)
+  claim @plan.gig == was.gig
+    or @plan.gig.lineup.rows == was.gig.lineup.rows.map(row => taken_back(row, left))
+
   count = @plan.started_count()
   if count == 0 {
     return @refuse("No song has been started, so there's nothing to take back.")

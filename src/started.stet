@@ -1,5 +1,6 @@
 // What an edit has to leave alone, once the band has started a song.
-import ./lineup { Slot }
+import ./lineup { Slot, slots_of }
+import ./plan { Cue, Plan, leaves_started_songs_alone }
 import ./refusal { Refusal }
 
 // The first `count` songs have the same starts and pins. They have the same requests too, though
@@ -16,6 +17,45 @@ pub spec fn is_kept(was: Slot, now: Slot, is_playing: Bool) -> Bool {
     and now.guests.size >= was.guests.size
     and now.guests[..was.guests.size] == was.guests
     and (is_playing or now.guests.size == was.guests.size)
+}
+
+// The harm that must never happen: one of the first `count` songs has another key or other notes.
+pub spec fn sound_the_same(earlier: Plan, later: Plan, count: Int) -> Bool {
+  count <= earlier.cues.size and count <= later.cues.size and every at in 0..count {
+    later.cues[at].key() == earlier.cues[at].key()
+      and sung_notes(later.cues[at]) == sung_notes(earlier.cues[at])
+  }
+}
+
+pub spec fn sung_notes(cue: Cue) -> (Int, Int)? {
+  singing = cue.song.singing else return none
+  (singing.melody.low + cue.shift, singing.melody.high + cue.shift)
+}
+
+pub spec fn leaves_alone(earlier: Plan, later: Plan, count: Int) -> Bool {
+  are_kept(slots_of(earlier.gig.lineup.rows), slots_of(later.gig.lineup.rows), count)
+    and sound_the_same(earlier, later, count)
+}
+
+// A song that keeps its start keeps its key and notes, since each plan holds it to those.
+pub proof fn kept_songs_are_left_alone(earlier: Plan, later: Plan, count: Size) {
+  require count <= earlier.cues.size
+  require every at in 0..count { earlier.cues[at].slot.start is not none }
+  require are_kept(
+    earlier.cues[..count].map(cue => cue.slot),
+    slots_of(later.gig.lineup.rows),
+    count,
+  )
+
+  claim leaves_alone(earlier, later, count)
+
+  prove every at in 0..count {
+    later.cues[at].key() == earlier.cues[at].key()
+      and sung_notes(later.cues[at]) == sung_notes(earlier.cues[at])
+  } by {
+    leaves_started_songs_alone(earlier, at)
+    leaves_started_songs_alone(later, at)
+  }
 }
 
 // Fails unless the songs after an edit begin with the `started` ones. Each is known by its start,
