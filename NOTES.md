@@ -72,7 +72,7 @@
   place, pin, key and melody, it isn't a valid gig.
 - While a song is playing, every page has a line with it and the next one, their keys, and any stop or
   jolt between them. If there's no next one, it says just "last song". Titles are shortened to fit,
-  the longer one first. On a screen that's too short, this line goes before any warning does.
+  the longer one first. It takes its room from the page, and never from a warning.
 - Undo goes back 500 changes, within one run. Taking a request, pinning a key, and `n`, `N` or `X` are
   each such a change.
 - A change is saved within a quarter of a second, or at once if Ctrl-Z suspends the program. If that
