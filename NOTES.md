@@ -5,7 +5,8 @@
   from the selected row down, as it did before songs could be started, so it adds a second playing.
 
 ## Rules that must always hold
-1. No song that's still to come is in a key that takes its melody outside its singer's present range.
+1. No song that's still to come is in a key that takes its melody outside its singer's present
+   range.
 2. A key that I pinned stays put until I unpin it.
 3. No other choice of keys that keeps the started ones costs less under the band's table of key
    changes, counting the join out of the playing song.
@@ -51,30 +52,30 @@
   one playing. Failing that, `b` shares the song's first playing below the selected row in the same
   outermost medley, but Enter adds another. Page 4 says beforehand which playing `b` will share, and
   numbers the first one anywhere below the selection if either key would add the song.
-- If the selected row is above the playing song, Enter, `b` and page 4's hints go by the playing song
-  instead. The hints also number the latest playing that's over, if the song has one.
+- If the selected row is above the playing song, Enter, `b` and page 4's hints go by the playing
+  song instead. The hints also number the latest playing that's over, if the song has one.
 - A request on a started song is listed as playing or played, and can't be sent back to waiting.
 - When a song is taken out, its requests wait again. Only a waiting one can be deleted.
 - Requests follow a song's new title, whatever case and accents they were typed in, and take the
   songbook's spelling when one is slotted in.
 - The smoothest place for a request has the fewest jolts, then the lowest cost, and then is soonest.
   Between the same two songs, it stays out of an inner medley.
-- The last song that was started is playing, and those before it are played. `n` selects the song that
-  it starts, and a gig opens with its playing song selected. `n`, `N` and `X` stay on the page, and
-  `N` and `X` leave the selection alone. Each is refused if it has nothing to do.
+- The last song that was started is playing, and those before it are played. `n` selects the song
+  that it starts, and a gig opens with its playing song selected. `n`, `N` and `X` stay on the page,
+  and `N` and `X` leave the selection alone. Each is refused if it has nothing to do.
 - Starting isn't pinning. A song that's taken back has the pin that it had, and its key is chosen
   afresh. If it would have no key, `N` or `X` is refused whole, and the message names the song.
-- An edit is refused, naming the song, if it would remove, pin or unpin a started song, or put another
-  before it. Medleys may change around started songs, and those may step in or out of one.
+- An edit is refused, naming the song, if it would remove, pin or unpin a started song, or put
+  another before it. Medleys may change around started songs, and those may step in or out of one.
 - Once any playing of a song has been started, its written key, singer and melody can't change. Its
   title, meter and tempo can, and so can its singer's name and range.
 - A gig's file has each started song's number, key and sung notes. If those don't match the song's
   place, pin, key and melody, it isn't a valid gig.
-- While a song is playing, every page has a line with it and the next one, their keys, and any stop or
-  jolt between them. If there's no next one, it says just "last song". Titles are shortened to fit,
-  the longer one first. It takes its room from the page, and never from a warning.
-- Undo goes back 500 changes, within one run. Taking a request, pinning a key, and `n`, `N` or `X` are
-  each such a change.
+- While a song is playing, every page has a line with it and the next one, their keys, and any stop
+  or jolt between them. If there's no next one, it says just "last song". Titles are shortened to
+  fit, the longer one first. It takes its room from the page, and never from a warning.
+- Undo goes back 500 changes, within one run. Taking a request, pinning a key, and `n`, `N` or `X`
+  are each such a change.
 - A change is saved within a quarter of a second, or at once if Ctrl-Z suspends the program. If that
   fails, the screen says NOT SAVED and it's tried again. If it still fails at the end, the gig is
   printed as JSON, and the exit code is 1 unless a signal ended the program. Once that last save has
@@ -82,7 +83,8 @@
 - If a run changed the gig, even by a change that was undone, its last save reads the file again. A
   missing one is written again. One that holds anything but this gig is left alone, and that save
   fails. The same gig in another layout will do. A run that changed nothing doesn't look.
-- A file that another program has changed meanwhile, or that isn't a valid gig, is never overwritten.
+- A file that another program has changed meanwhile, or that isn't a valid gig, is never
+  overwritten.
 - The cue sheet's file is replaced each time that it's written, and lists the waiting requests too.
   It can't be the gig's own file. If that one is missing, `c` saves the gig first.
 - Every page says "Cue sheet out of date" while the sheet's file, as it was found at the start or
