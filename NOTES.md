@@ -1,8 +1,8 @@
 # Notes
 
 ## Open questions about the spec
-- **Should `b` share a song that's between the playing one and the selected row?** It looks only
-  from the selected row down, as it did before songs could be started, so it adds a second playing.
+- **Should a swapped row keep its guests?** It's meant to keep "whatever else it has", but they
+  asked for the old song, and rule 4 says that a request isn't lost. So their requests wait again.
 
 ## Rules that must always hold
 1. No song that's still to come is in a key that takes its melody outside its singer's present
@@ -17,10 +17,12 @@
 7. My work is never lost without my being told. When I quit after changing the gig, either its file
    holds it or it's printed.
 8. `b` never adds a song that's still to come in the same medley. That's counted from the selected
-   row, or from the playing song if the selection is above it.
+   row, or from the playing song if the selection is above it or in its outermost medley.
 9. A started song keeps its key, its sung notes and its number until I take its start back.
 10. Starting a song changes no key, and never puts the cue sheet out of date.
 11. A song that has been played never takes a new request.
+12. A swap changes no other row's song, place or pin.
+13. A refused swap changes nothing.
 
 ## Other rules
 - A medley can hold another, and keys are chosen across the whole of the outermost one.
@@ -47,15 +49,23 @@
 - A key is shown in its usual spelling, so Gb becomes F#.
 - In a form, a key with a small first letter and no `m` is refused, and both spellings are offered.
   `am` is Am. A range may have small letters, and in a gig's file `a` is A major.
+- A swapped row keeps its number, medley and pin, and stays selected. The swap is refused, naming
+  the song, if the old one has been started or the new one has no key that fits there. That's said
+  on Enter, so `s` opens the search on any song. A swap answers no waiting request.
+- Swapping a song for itself changes nothing and says nothing, even if it has been started.
 - A guest may ask for a song that isn't in the songbook. It waits until that's added.
 - A request for the selected song is answered by it, with Enter or `b`, so several guests can share
   one playing. Failing that, `b` shares the song's first playing below the selected row in the same
   outermost medley, but Enter adds another. Page 4 says beforehand which playing `b` will share, and
   numbers the first one anywhere below the selection if either key would add the song.
+- If the selected row is in the playing song's outermost medley, or is that medley's end, `b` looks
+  for a playing to share from the playing song down, that one included. The selected song still
+  comes first, and a song that's added still goes below the selection.
 - If the selected row is above the playing song, Enter, `b` and page 4's hints go by the playing
   song instead. The hints also number the latest playing that's over, if the song has one.
 - A request on a started song is listed as playing or played, and can't be sent back to waiting.
-- When a song is taken out, its requests wait again. Only a waiting one can be deleted.
+- When a song is taken out or swapped out, its requests wait again. Only a waiting one can be
+  deleted.
 - Requests follow a song's new title, whatever case and accents they were typed in, and take the
   songbook's spelling when one is slotted in.
 - The smoothest place for a request has the fewest jolts, then the lowest cost, and then is soonest.
@@ -74,8 +84,8 @@
 - While a song is playing, every page has a line with it and the next one, their keys, and any stop
   or jolt between them. If there's no next one, it says just "last song". Titles are shortened to
   fit, the longer one first. It takes its room from the page, and never from a warning.
-- Undo goes back 500 changes, within one run. Taking a request, pinning a key, and `n`, `N` or `X`
-  are each such a change.
+- Undo goes back 500 changes, within one run. Taking a request, pinning a key, a swap, and `n`, `N`
+  or `X` are each such a change.
 - A change is saved within a quarter of a second, or at once if Ctrl-Z suspends the program. If that
   fails, the screen says NOT SAVED and it's tried again. If it still fails at the end, the gig is
   printed as JSON, and the exit code is 1 unless a signal ended the program. Once that last save has
