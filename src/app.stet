@@ -29,6 +29,7 @@ pub type Notice = done(Text) | refused(Text)
 
 pub table PickerPurpose | title: Str {
   lineup                | "Add a song to the set list"
+  swap                  | "Swap the selected song for another"
   request               | "Which song is the guest asking for?"
 }
 
@@ -204,6 +205,17 @@ fn App.next_row(self) -> Size { @row_below(@row) }
 pub fn App.add_to_lineup(edit self, title: Name) {
   at = @next_row()
   if @change(gig => gig.lineup.add_song(at, title)) { @row = at }
+}
+
+// Puts another song in the selected row, which has to be a song.
+pub fn App.swap_song(edit self, title: Name) {
+  row = @row
+  :song(slot) = @plan.gig.lineup.rows[row] else panic("only a song can be swapped")
+  if slot.song == title { return }
+
+  // `change` would take this for a new title, which a started song may have.
+  if slot.start is not none { return @refuse_change(:swaps_started(slot.song)) }
+  _ = @change(gig => gig.lineup.swap_song(row, title))
 }
 
 // Makes a medley around the selected song or medley. On a medley's end, or in an empty lineup, it

@@ -19,6 +19,7 @@ const keys: List<(Text, Text)> = [
   ("] [", "move it past a whole medley"),
   ("p", "pin or unpin a song's key"),
   ("+ -", "pin it a semitone higher or lower"),
+  ("s", "swap a song for another, in the same row and with the same pin"),
   ("d", "take a song out, or dissolve a medley and keep its songs"),
 ]
 

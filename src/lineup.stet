@@ -76,6 +76,12 @@ pub spec fn changes_only_guests(earlier: [Row], later: [Row], at: Size) -> Bool 
     and later == earlier.with_item_at(at, :song(now))
 }
 
+// This row has the new song, with the same pin and start but no guests. No other row is different.
+pub spec fn changes_one_song(earlier: [Row], later: [Row], at: Size, title: Name) -> Bool {
+  earlier.get(at) is some(:song(slot))
+    and later == earlier.with_item_at(at, :song(Slot { ..slot, song: title, guests: [] }))
+}
+
 pub spec fn retitled(row: Row, from: Name, to: Name) -> Row {
   if row is :song(slot) and slot.song == from { :song(Slot { ..slot, song: to }) } else { row }
 }
@@ -335,6 +341,18 @@ pub fn Lineup.remove(edit self, at: Size) {
     @rows.remove(end - 1)
     @rows.remove(first)
   }
+}
+
+// Puts another song in a row. Its guests asked for the old one, so their requests wait again.
+pub fn Lineup.swap_song(edit self, at: Size, title: Name) {
+  claim keeps_requests(old self, self)
+  claim changes_one_song(old @rows, @rows, at, title)
+
+  edit slot = @slot(at)
+  requests = slot.requests()
+  slot.song = title
+  slot.guests.clear()
+  @waiting.append(requests)
 }
 
 pub fn Lineup.set_pin(edit self, at: Size, pin: Key?) {

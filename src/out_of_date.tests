@@ -40,6 +40,19 @@ test "every page warns while the written sheet has other keys, even in a later r
   })
 }
 
+test "a swap is saved, and puts the sheet out of date until it's undone" with scenarios {
+  with_demo(() => {
+    app = start_editor()
+    press(app, "c")
+    demo = saved_sheet()
+    expect warns_after(app, "{select_ajde_jano}jsNiška Banja\r")
+    expect not warns_after(app, "u") and saved_sheet() == demo
+    app.type_text("Uq")
+    expect app.wait_for_exit(5s) == 0 and warns(start_editor())
+    expect saved_sheet().words().list().join(" ").contains("6 Niška Banja Am 9/8")
+  })
+}
+
 test "the warning hides neither NOT SAVED nor the waiting requests" with scenarios {
   with_demo(() => {
     app = start_editor()

@@ -22,6 +22,7 @@ pub fn show(edit state: App) {
   state.picker = none
   match purpose {
     :lineup => state.add_to_lineup(title)
+    :swap => state.swap_song(title)
     :request => state.form = form.for_request(title)
   }
 }

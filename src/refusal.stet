@@ -13,6 +13,7 @@ pub type Refusal =
   | started_out_of_turn(title: Text)
   | unlike_its_start(title: Text)
   | removes_started(title: Text)
+  | swaps_started(title: Text)
   | overtakes_started(title: Text, started: Text)
   | pins_started(title: Text)
   | changes_started_requests(title: Text)
@@ -42,6 +43,7 @@ pub fn Refusal.message(self) -> Text {
     :started_out_of_turn(title) => "{title} is marked as started out of its turn."
     :unlike_its_start(title) => "{title} can't have the key and notes that it was started with."
     :removes_started(title) => "{title} has been started, so it can't be taken out."
+    :swaps_started(title) => "{title} has been started, so it can't be swapped."
     :overtakes_started(title, started) =>
       "{started} has been started, so {title} can't go before it."
     :pins_started(title) => "{title} has been started, so it can't be pinned or unpinned."

@@ -61,6 +61,7 @@ test "? lists the keys, until it's closed" {
   screen.press("?")
   expect screen.shows("] [ move it past a whole medley") and not screen.text.contains("…│")
   expect screen.shows("n N X start the next song") and screen.shows("✓ played, ▶ playing")
+  expect screen.shows("s swap a song for another") and screen.shows("escape close │")
   screen.press(each("?", escape))
   expect not screen.shows("past a whole medley")
 }

@@ -54,7 +54,11 @@ fn row_keys(edit state: App) {
   if ui.is_pressed(:char('[')) { move(edit state, :up, :hop) }
   if ui.is_pressed(:char('d'), help: "remove") { _ = state.change(gig => gig.lineup.remove(row)) }
   plan = copy state.plan
-  if plan.cue_index(state.row) is some(index) { pin_keys(edit state, plan.cues[index]) }
+  if plan.cue_index(state.row) is some(index) {
+    pin_keys(edit state, plan.cues[index])
+    if ui.is_pressed(:char('s')) { state.picker = Picker { purpose: :swap } }
+  }
+
   if plan.gig.lineup.rows.get(state.row) is some(:medley(name)) and widgets.is_edit_pressed() {
     state.form = form.for_medley(state.row, name)
   }
