@@ -4,12 +4,12 @@ import ./costs
 import ./cue_sheet
 import ./drawn
 import ./gig { Gig }
-import ./lineup { Direction, Request, Stride }
+import ./lineup { Direction, Request, Slot, Stride }
 import ./music { Key, Range }
 import ./reading { ScreenRow, SongLine }
 import ./samples { range }
 import ./screens { Screen, clear_line, escape }
-import ./songbook { Name }
+import ./songbook { Name, Song }
 
 // These are all of the set list's rows, as the screen showed them.
 fn check_set_list(screen: Screen, rows: [ScreenRow]) {
@@ -66,6 +66,7 @@ test "the screen and the sheet agree on songs, order, keys and jolts" (seed: u64
 type Action =
   | add
   | remove
+  | swap
   | group
   | rename_medley
   | step_up
@@ -205,6 +206,37 @@ fn edit_set_list(edit screen: Screen, edit expected: Expected, step: Step) {
       expected.songs = Expected.of(screen).songs
     }
   }
+}
+
+// The requests are expected to stay as they were, so none may follow the row to its new song.
+fn swap_song(edit screen: Screen, edit expected: Expected, song: Song) {
+  before = copy screen.state.gig()
+  (row, changes) = (screen.state.row, screen.state.past.size)
+  screen.press("s")
+  some(:song(slot)) = before.lineup.rows.get(row) else {
+    expect screen.state.picker is none
+    return
+  }
+
+  screen.press("{song.title}\r")
+  expect screen.state.row == row
+  at = songs_above(before, row)
+  keys = by_hand.singable_keys(before.songbook, song)
+  if song.title == slot.song {
+    expect screen.state.notice is none
+  } else if at < expected.started.size {
+    expect_refusal_for(screen, before, slot.song)
+  } else if not keys.any(key => slot.pin is none or slot.pin == key) {
+    expect screen.state.notice is some(:refused(message)) and message.contains(song.title)
+  } else {
+    expected.songs[at].0 = song.title
+    var rows = copy before.lineup.rows
+    rows[row] = :song(Slot { song: song.title, pin: slot.pin })
+    expect screen.state.gig().lineup.rows == rows and screen.state.past.size == changes + 1
+    return
+  }
+
+  expect screen.state.gig() == before and screen.state.past.size == changes
 }
 
 fn edit_pin(edit screen: Screen, edit expected: Expected, action: Action) {
@@ -360,6 +392,7 @@ fn take_step(edit screen: Screen, edit expected: Expected, step: Step, number: S
       screen.press("r{title}\r{guest}\r")
       expected.requests.push((guest, title))
     }
+    :swap => swap_song(edit screen, edit expected, before.songbook.songs[song])
     :rename_song => rename_song(edit screen, edit expected, song, "Nova{number}")
     :rewrite_song => screen.press(
       "2e\t{clear_line}{costs.key_at(step.row % 24)}\t\t{clear_line}{100 + pick % 20}\t\t\r{escape}"
@@ -396,6 +429,17 @@ fn check_pages(edit screen: Screen) {
   screen.press("1")
   expect screen.shows("♥ {gig.lineup.waiting.size} waiting") == not gig.lineup.waiting.is_empty()
   check_set_list(screen, reading.screen_rows(screen.text))
+}
+
+test "a swap of any row for any song changes just that row, or nothing" (seed: u64, pick: u8) {
+  set_time_limit(120s)
+  gig = each(drawn.gig(seed), drawn.under_way(seed))
+  for row in 0..gig.lineup.rows.size {
+    var screen = Screen.of(gig, (80, 30)), expected = Expected.of(screen)
+    take_step(edit screen, edit expected, Step { action: :swap, row: u8(row), pick }, 0)
+    expect Expected.of(screen) == expected
+    check_set_list(screen, reading.screen_rows(screen.text))
+  }
 }
 
 test "through any run of keys, pins, requests and started songs change only as asked" (
