@@ -252,19 +252,31 @@ pub spec fn is_placed_or_refused(earlier: App, later: App, index: Size, title: N
       or changes_only_guests(was.rows, now.rows, later.row))
 }
 
-// The song is at this row, which is the selected one or comes after it with no stop on the way.
-pub spec fn is_to_come(rows: [Row], title: Str, selected: Size, at: Size) -> Bool {
-  selected <= at and is_playing_at(rows, at, title) and is_unbroken(rows, selected + 1, at)
+// The song is at this row, which is `from` or comes after it with no stop on the way.
+pub spec fn is_to_come(rows: [Row], title: Str, from: Size, at: Size) -> Bool {
+  from <= at and is_playing_at(rows, at, title) and is_unbroken(rows, from + 1, at)
 }
 
-// A song is added only if none of its playings is to come. Otherwise the first of them is shared.
+// What's to come is counted from the playing song, unless the band stops before the selected row.
+pub spec fn counted_from(state: App) -> Size {
+  playing = state.plan.playing_row() else return state.row
+  if is_unbroken(state.plan.gig.lineup.rows, playing + 1, state.row) { playing } else { state.row }
+}
+
+// A song is added only if none of its playings is to come. Otherwise the selected one is shared, or
+// failing that, the first.
 pub spec fn shares_what_is_to_come(earlier: App, later: App, title: Name) -> Bool {
   was = earlier.plan.gig.lineup
   now = later.plan.gig.lineup
-  from = earlier.request_row()
+  selected = earlier.request_row()
+  from = counted_from(earlier)
   if now == was { return true }
   if now.rows.size > was.rows.size {
-    every at in 0..was.rows.size { not is_to_come(was.rows, title, from, at) }
+    every at in 0..was.rows.size {
+      not is_to_come(was.rows, title, from, at) and not is_to_come(was.rows, title, selected, at)
+    }
+  } else if is_playing_at(was.rows, selected, title) {
+    later.row == selected
   } else {
     is_to_come(was.rows, title, from, later.row)
       and every at in 0..later.row { not is_to_come(was.rows, title, from, at) }
@@ -278,16 +290,18 @@ pub fn App.is_song_selected(self, title: Str) -> Bool {
   @plan.gig.lineup.rows.get(@request_row()) is some(:song(slot)) and slot.song == title
 }
 
-// The row of the song's first playing in the rest of the selected medley.
-pub fn App.later_playing(self, title: Str) -> Size? {
+// The row of the song's first playing in the rest of the selected medley. If the band is in that
+// medley, the rest of it begins with the playing song.
+pub fn App.playing_to_share(self, title: Str) -> Size? {
   spec rows = @plan.gig.lineup.rows
-  spec from = @request_row()
-  claim if result is some(at) { from < at and is_to_come(rows, title, from, at) }
-  claim every at in from + 1..(result else rows.size) { not is_to_come(rows, title, from, at) }
+  spec from = counted_from(self)
+  claim if result is some(at) { is_to_come(rows, title, from, at) }
+  claim every at in from..(result else rows.size) { not is_to_come(rows, title, from, at) }
 
   lineup = @plan.gig.lineup
-  row = @request_row()
-  at = try lineup.playing_below(row, title)
+  var row = @request_row()
+  if @plan.playing_row() is some(playing) and lineup.plays_on(playing, row) { row = playing }
+  at = try lineup.playing_from(row, title)
   if lineup.plays_on(row, at) { at } else { none }
 }
 
@@ -308,7 +322,7 @@ pub fn App.slot_in_smoothly(edit self, index: Size, song: Song) {
   claim shares_what_is_to_come(old self, self, song.title)
 
   if @is_song_selected(song.title) { return @slot_in(index, song.title) }
-  shared = @later_playing(song.title)
+  shared = @playing_to_share(song.title)
   at = shared
     else placement.smoothest_row(@plan.value, song, @request_row())
     else return @slot_in(index, song.title)

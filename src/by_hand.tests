@@ -42,20 +42,31 @@ pub fn request_row(gig: Gig, selected: Size) -> Size {
   found
 }
 
-// The first row from `selected` on that has this song, unless the band stops before it.
-pub fn playing_to_come(gig: Gig, title: Str, selected: Size) -> Size? {
-  var open = 0
+// The rows of the outermost medley that a row belongs to, from its heading to its end. A song
+// that's in none is by itself.
+fn outermost_rows(gig: Gig, selected: Size) -> List<Size> {
+  var found = List<Size>(), open = 0
   for at, row in gig.lineup.rows {
-    match row {
-      :medley(_) => open += 1
-      :end => open -= 1
-      :song(slot) => if at >= selected and slot.song == title { return at }
-    }
-
+    if open == 0 { found.clear() }
+    found.push(at)
+    if row is :medley(_) { open += 1 }
+    if row is :end { open -= 1 }
     if at >= selected and open == 0 { break }
   }
 
-  none
+  found
+}
+
+// The row that b shares. That's the selected one if it has this song. Or else it's the first in its
+// outermost medley, from the playing song down if that's in there, and otherwise from the selected.
+pub fn shared_playing(gig: Gig, title: Str, selected: Size) -> Size? {
+  rows = gig.lineup.rows
+  medley = outermost_rows(gig, selected)
+  playings_of_it = medley.filter(at => rows[at] is :song(slot) and slot.song == title)
+  if playings_of_it.has(selected) { return selected }
+  playing = rows.find_last_where(row => row is :song(slot) and slot.start is not none)
+  from = if playing is some(at) and medley.has(at) { at } else { selected }
+  playings_of_it.first_where(at => at >= from)
 }
 
 // The keys in which the singer can reach the whole melody, in some octave.

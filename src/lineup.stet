@@ -263,12 +263,12 @@ pub spec fn is_playing_at(rows: [Row], at: Int, title: Str) -> Bool {
   rows.get(at) is some(:song(slot)) and slot.song == title
 }
 
-// The first row below `selected` that has this song.
-pub fn Lineup.playing_below(self, selected: Size, title: Str) -> Size? {
-  claim if result is some(at) { selected < at and is_playing_at(@rows, at, title) }
-  claim every at in selected + 1..(result else @rows.size) { not is_playing_at(@rows, at, title) }
+// The first row from `first` down that has this song.
+pub fn Lineup.playing_from(self, first: Size, title: Str) -> Size? {
+  claim if result is some(at) { first <= at and is_playing_at(@rows, at, title) }
+  claim every at in first..(result else @rows.size) { not is_playing_at(@rows, at, title) }
 
-  for at in selected + 1..@rows.size {
+  for at in first..@rows.size {
     if @rows[at] is :song(slot) and slot.song == title { return at }
   }
 
@@ -277,7 +277,7 @@ pub fn Lineup.playing_below(self, selected: Size, title: Str) -> Size? {
 
 // Whether the band plays on from one row to a later one, as it does within an outermost medley.
 pub fn Lineup.plays_on(self, from: Size, to: Size) -> Bool {
-  require from < to < @rows.size
+  require from <= to < @rows.size
 
   claim result == is_unbroken(@rows, from + 1, to)
 

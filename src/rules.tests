@@ -317,7 +317,7 @@ fn edit_request(edit screen: Screen, edit expected: Expected, step: Step) {
     }
 
     if step.action is :slot_in_best
-        and by_hand.playing_to_come(before, request.song, selected_row) is some(shared) {
+        and by_hand.shared_playing(before, request.song, selected_row) is some(shared) {
       expect row == shared
       return
     }

@@ -95,12 +95,12 @@ fn slot_in_hints(state: App, title: Str) {
     return ui.label("Enter or b answers it with {title}, {why_this_song(plan, from)}.")
   }
 
-  if state.gig().lineup.playing_below(from, title) is some(row) {
+  if state.gig().lineup.playing_from(from, title) is some(row) {
     ui.label("{short_title} is already song {song_number(state.plan, row)}.", style: attention)
   }
 
   ui.label("Enter slots it in {place_below(plan, from)}.")
-  if state.later_playing(title) is some(row) {
+  if state.playing_to_share(title) is some(row) {
     ui.label("b will share song {song_number(state.plan, row)}, and add nothing.")
   } else if state.gig().lineup.is_inside_medley(state.row_below(from)) {
     ui.label("b finds the smoothest place for it in the rest of that medley.")

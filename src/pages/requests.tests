@@ -228,6 +228,60 @@ test "a row below the playing song is taken as it is" {
   expect screen.shows("Ana placed, as song 7")
 }
 
+test "a second b during one song shares what's about to be played" {
+  var screen = Screen.demo()
+  screen.press("nnnnrČačak\rAna\rb")
+  expect screen.state.row == cacak
+  screen.press("rMakedonsko devojče\rIva\r")
+  expect screen.shows("b will share song 6, and add nothing.")
+  screen.press("b4")
+  expect screen.shows("Makedonsko devojče Iva placed, as song 6")
+  expect screen.keys() == "Dm Dm F F#m Bm D A A A"
+}
+
+// The demo with some songs started, a row selected, and Iva's request just taken.
+fn asked_below(started: Size, row: Size, title: Str) -> Screen {
+  var screen = Screen.demo()
+  screen.press("{"n".repeat(started)}\x1b[H{"j".repeat(row)}r{title}\rIva\r")
+  screen
+}
+
+test "b doesn't look above the selection while the band is in another medley" {
+  var screen = asked_below(1, cacak, "Makedonsko devojče")
+  expect not screen.shows("share")
+  screen.press("b4")
+  expect screen.shows("Makedonsko devojče Iva placed, as song 10")
+  expect screen.keys() == "Dm Dm F F#m Bm D A A D D"
+}
+
+test "b shares the playing song from anywhere below it in its medley, even on the end" {
+  var screen = asked_below(5, each(ajde_jano + 1..=cacak + 2), "Ajde Jano")
+  expect screen.shows("b will share song 5, and add nothing.")
+  screen.press("b4")
+  expect screen.shows("Ajde Jano Iva playing, as song 5") and screen.state.plan.cues.size == 9
+}
+
+test "Enter still adds below the selection, and so does b for a song that has been played" {
+  (title, slot_in) = each(("Makedonsko devojče", "\r"), ("Jovano, Jovanke", "b"))
+  var screen = asked_below(5, cacak, title)
+  screen.press("{slot_in}4")
+  expect screen.shows("{title} Iva placed, as song 10")
+}
+
+test "the selected song comes before a playing that's sooner" {
+  var screen = Screen.of(gig_of(["[Dance", "Ajde Jano", "Moravac", "Moravac", "]"]))
+  screen.press("{each("njj", "nnj")}rmor\rKum\r")
+  expect screen.shows("Enter or b answers it") and not screen.shows("share")
+  screen.press("b4")
+  expect screen.selection == "Moravac Kum placed, as song 3"
+}
+
+test "the hints can be shown straight after the last row is taken out" {
+  var screen = asked_below(5, cacak + 2, "Ajde Jano")
+  screen.press("1d4")
+  expect screen.shows("Enter slots it in after the medley") and not screen.shows("share")
+}
+
 // The number that follows these words on the screen.
 fn number_after(screen: Screen, words: Str) -> Int? {
   rest = try screen.text.cut_text(words).1
@@ -268,7 +322,7 @@ test "Enter and b do what the page says, whichever row is selected" (seed: u64, 
   screen.press("u4b")
   by_b = screen.state.gig().lineup
   shared = if by_b.rows.size == rows.size { some(screen.state.row) } else { none }
-  expect shared == by_hand.playing_to_come(gig, song.title, selected)
+  expect shared == by_hand.shared_playing(gig, song.title, selected)
   expect says_b_shares == if says_shared { none } else { shared.map(at => songs_up_to(gig, at)) }
   expect says_smoothest == (shared is none and by_b.depths()[screen.state.row] > 0)
   if not says_smoothest and says_b_shares is none { expect by_b == by_enter }
