@@ -107,3 +107,14 @@ assert len(later) == COUNT + 2 and later[:PLAYED] == cells[:PLAYED] and sheet.co
 with open("gig.json") as file:
     assert file.read().count('"start"') == PLAYED + 1
 check_keys(later, PLAYED + 1)
+
+# Swap the last song, which Baba asked for, and fail to swap the first. From the bottom, have b
+# share a song that's far above but still to come.
+titles = [line[1] for line in later]
+swaps = b"\x1b[FksSong0002\r\x1b[HjsSong0003\r"
+sheet, swapped = run_session(swaps + b"\x1b[FkrSong1600\rIva\rb")
+assert [line[1] for line in swapped] == titles[:-1] + ["Song0002"]
+assert swapped[: PLAYED + 1] == later[: PLAYED + 1]
+placed, waiting = sheet.split(b"REQUESTS STILL WAITING")
+assert placed.count(b"for Iva") == 1 and waiting.strip() == b"Song1999, for Baba"
+check_keys(swapped, PLAYED + 1)
