@@ -5,8 +5,8 @@ import ./cue_sheet
 import ./form { Form }
 import ./gig { Gig, adds_one_song, is_answered }
 import ./lineup {
-  Request, Row, Start, changes_one_start, changes_only_guests, is_playing_at, is_unbroken,
-  taken_back,
+  Request, Row, Start, changes_one_song, changes_one_start, changes_only_guests, is_playing_at,
+  is_unbroken, keeps_requests, taken_back,
 }
 import ./placement
 import ./plan { Plan }
@@ -209,6 +209,20 @@ pub fn App.add_to_lineup(edit self, title: Name) {
 
 // Puts another song in the selected row, which has to be a song.
 pub fn App.swap_song(edit self, title: Name) {
+  spec was = (old @plan).gig
+  claim @row == old @row and keeps_requests(was.lineup, @plan.gig.lineup)
+
+  // Just that row's song changes, and it hadn't been started. Or else the leader is told why not,
+  // unless it's the same song, and nothing changes but the notice.
+  claim was.lineup.rows.get(@row) is some(:song(was_slot))
+    and if @plan.gig == was {
+      identical(self, App { ..old self, notice: @notice })
+        and (was_slot.song == title or @notice is some(:refused(_)))
+    } else {
+      was_slot.start is none
+        and changes_one_song(was.lineup.rows, @plan.gig.lineup.rows, @row, title)
+    }
+
   row = @row
   :song(slot) = @plan.gig.lineup.rows[row] else panic("only a song can be swapped")
   if slot.song == title { return }
