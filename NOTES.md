@@ -1,8 +1,7 @@
 # Notes
 
 ## Open questions about the spec
-- **Should a swapped row keep its guests?** It's meant to keep "whatever else it has", but they
-  asked for the old song, and rule 4 says that a request isn't lost. So their requests wait again.
+None.
 
 ## Rules that must always hold
 1. No song that's still to come is in a key that takes its melody outside its singer's present
