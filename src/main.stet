@@ -15,6 +15,9 @@ import ./gig_file { GigFile }
 import ./plan { Plan }
 import ./view
 
+// Nothing else writes a file, so nothing gets around the rules on these two.
+claim never uses files except [files.read, GigFile.save, write_cue_sheet]
+
 // Builds a wedding band's set list, and keeps it in FILE.
 data Options {
   file: cli.File,
@@ -66,6 +69,13 @@ fn read_cue_sheet(paths: Paths) -> Text? {
 }
 
 fn write_cue_sheet(paths: Paths, edit state: State) {
+  claim never uses files except [files.read, GigFile.save, io.save]
+
+  // This doesn't look at what it replaces, so it's only for the likes of a printer.
+  claim before io.save(path, _, _) {
+    last io.stat(path) returned found and found is some(stat) and stat.kind != :file
+  }
+
   sheet = cue_sheet.text(state.app.plan.value)
   {
     // Two names can only be told to mean one file if that file exists.

@@ -27,3 +27,53 @@ test "c replaces an empty file, or another gig's sheet" with scenarios {
     expect scenarios.read_file("old.json") == saved_sheet() and shows(app, "ready to print")
   })
 }
+
+// What a file may be made of. Most are close to a sheet's first line.
+table Piece  | bytes: [u8] {
+  heading    | "CUE SHEET"
+  half       | "CUE"
+  lower_case | "cue sheet"
+  line_end   | "\n"
+  crlf       | "\r\n"
+  space      | " "
+  gig        | demo_file
+  not_text   | [0xff, 0xd8]
+}
+
+// What the file held before, or none if it was missing. The other file comes after the start.
+type Earlier = itself | missing | empty | stale_sheet | written_sheet
+
+test "c replaces a file just if it's then empty or a cue sheet, whatever it was before" (
+  pieces: [Piece; 3],
+  count: u8,
+) with scenarios {
+  set_time_limit(120s)
+  start = each(List<u8>(), copy "CUE SHEET".bytes)
+  other = start + pieces[..count % 4].flat_map(piece => copy piece.bytes)
+  is_replaceable = other.is_empty()
+    or other == "CUE SHEET"
+    or other.starts_with("CUE SHEET\n")
+    or other.starts_with("CUE SHEET\r\n")
+  with_demo(() => {
+    earlier: Earlier = each(Earlier.all)
+    match earlier {
+      :itself => scenarios.write_file("other", other)
+      :empty => scenarios.write_file("other", "")
+      :stale_sheet => scenarios.write_file("other", "CUE SHEET\n")
+      :missing | :written_sheet => {}
+    }
+
+    app = start_editor("--cues other")
+    if earlier is :itself and not is_replaceable { expect not shows(app, "out of date") }
+    if earlier is :written_sheet { app.type_text("c") }
+    app.type_text("jd")
+    scenarios.wait(1s)
+    scenarios.write_file("other", other)
+    app.type_text("c")
+    scenarios.wait(1s)
+    expect scenarios.read_file_bytes("other")
+      == if is_replaceable { saved_sheet().into_bytes() } else { other }
+    expect shows(app, "other isn't a cue sheet") != is_replaceable
+    expect not shows(app, "out of date")
+  })
+}
