@@ -22,6 +22,7 @@ None.
 11. A song that has been played never takes a new request.
 12. A swap changes no other row's song, place or pin.
 13. A refused swap changes nothing.
+14. `c` never destroys a file that isn't a cue sheet.
 
 ## Other rules
 - A medley can hold another, and keys are chosen across the whole of the outermost one.
@@ -96,9 +97,13 @@ None.
   overwritten.
 - The cue sheet's file is replaced each time that it's written, and lists the waiting requests too.
   It can't be the gig's own file. If that one is missing, `c` saves the gig first.
+- `c` replaces an ordinary file only if, at that moment, it's empty or its whole first line is
+  CUE SHEET. That line may end in CR LF. Any other file is left alone, and the message names it.
 - Every page says "Cue sheet out of date" while the sheet's file, as it was found at the start or
   last written by `c`, differs from what `c` would write now in more than the waiting requests. Only
   `c` writes it, and what other programs do to it meanwhile isn't noticed. Nothing is said of a file
-  that's missing, can't be read as UTF-8 text, or is the gig's own.
+  that's missing, can't be read as UTF-8 text, isn't one that `c` may replace, or is the gig's own.
+- Once `c` has found something else in the sheet's file, that isn't called out of date. For rule 6,
+  the warning then says that the set list differs from the last cue sheet.
 - Page 6 shortens a title only as far as it must for each song's key, meter and tempo to show. The
   singer may then be cut off. The written and printed sheets keep whole titles.

@@ -45,6 +45,8 @@ pub type App {
   pub readonly sheet: Frozen<Text>? = none,
   // This is kept, since making a long sheet for every frame would slow the screen.
   pub readonly is_sheet_out_of_date: Bool = false,
+  // Whether `c` has since found something else in that file.
+  pub is_sheet_displaced: Bool = false,
   pub readonly past: Deque<Version> = Deque(),
   pub readonly undone: List<Version> = [],
   pub page: Page = :set_list,
@@ -129,6 +131,7 @@ fn App.refuse_change(edit self, refusal: Refusal) { @refuse("Not changed. {refus
 
 pub fn App.remember_sheet(edit self, take text: Text) {
   @sheet = Frozen.of(text)
+  @is_sheet_displaced = false
   @is_sheet_out_of_date = is_out_of_date(@sheet, @plan)
 }
 

@@ -4,6 +4,7 @@ import unicode
 import ./plan { Cue, Plan }
 import ./wording
 
+const first_line = "CUE SHEET"
 const margin = "      "
 const waiting_heading = "REQUESTS STILL WAITING"
 const waiting_margin = "    "
@@ -15,7 +16,7 @@ const column_gap = 2
 pub fn lines(plan: Plan, width: Int? = none) -> List<Text> {
   rows = plan.gig.lineup.rows
   songs = song_table(plan.cues, width)
-  var sheet: List<Text> = ["CUE SHEET", "", songs[0]], open_medleys = List<Text>()
+  var sheet: List<Text> = [first_line, "", songs[0]], open_medleys = List<Text>()
   for at, row in rows {
     if open_medleys.is_empty() { sheet.push("") }
     match row {
@@ -48,6 +49,12 @@ pub fn lines(plan: Plan, width: Int? = none) -> List<Text> {
 }
 
 pub fn text(plan: Plan) -> Text { lines(plan).join("\n") + "\n" }
+
+// Whether a file with these contents is empty, or is a cue sheet by its first line.
+pub fn may_replace(contents: [u8]) -> Bool {
+  rest = contents.strip_prefix(first_line) else return contents.is_empty()
+  rest.is_empty() or rest.starts_with("\n") or rest.starts_with("\r\n")
+}
 
 // Whether a sheet differs from this plan's in more than the waiting requests.
 pub fn is_out_of_date(sheet: Str, plan: Plan) -> Bool {

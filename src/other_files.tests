@@ -1,7 +1,7 @@
 // Runs the real main on a simulated machine, with --cues aimed at files that may not be cue sheets.
 import server/scenarios
 import ./samples { demo_file }
-import ./saving { saved_sheet, shows, start_editor, with_demo }
+import ./saving { press, saved_sheet, shows, start_editor, with_demo }
 
 test "c leaves another gig alone, or half of one, even if it came after the start" with scenarios {
   with_demo(() => {
@@ -11,8 +11,7 @@ test "c leaves another gig alone, or half of one, even if it came after the star
     app = start_editor("--cues old.json")
     if not is_there_at_start { scenarios.write_file("old.json", other) }
     expect not shows(app, "out of date")
-    app.type_text("c")
-    scenarios.wait(1s)
+    press(app, "c")
     expect scenarios.read_file_bytes("old.json") == other
     expect shows(app, "old.json isn't a cue sheet") and not shows(app, "out of date")
   })
@@ -22,8 +21,7 @@ test "c replaces an empty file, or another gig's sheet" with scenarios {
   with_demo(() => {
     scenarios.write_file("old.json", each("", saved_sheet().replace("Welcome", "Dobrodošli")))
     app = start_editor("--cues old.json")
-    app.type_text("c")
-    scenarios.wait(1s)
+    press(app, "c")
     expect scenarios.read_file("old.json") == saved_sheet() and shows(app, "ready to print")
   })
 }
@@ -66,14 +64,30 @@ test "c replaces a file just if it's then empty or a cue sheet, whatever it was 
     app = start_editor("--cues other")
     if earlier is :itself and not is_replaceable { expect not shows(app, "out of date") }
     if earlier is :written_sheet { app.type_text("c") }
-    app.type_text("jd")
-    scenarios.wait(1s)
+    press(app, "jd")
     scenarios.write_file("other", other)
-    app.type_text("c")
-    scenarios.wait(1s)
+    press(app, "c")
     expect scenarios.read_file_bytes("other")
       == if is_replaceable { saved_sheet().into_bytes() } else { other }
     expect shows(app, "other isn't a cue sheet") != is_replaceable
     expect not shows(app, "out of date")
+  })
+}
+
+test "once a gig has taken the sheet's file, the screen still says if it differs from that sheet"
+    with scenarios {
+  with_demo(() => {
+    app = start_editor()
+    press(app, "c")
+    scenarios.write_file("cue-sheet.txt", demo_file)
+    press(app, "c")
+    expect shows(app, "cue-sheet.txt isn't a cue sheet") and not shows(app, "differs")
+    press(app, "jd")
+    expect shows(app, "differs from the last cue sheet") and not shows(app, "out of date")
+    scenarios.remove_file("cue-sheet.txt")
+    press(app, "c")
+    expect not shows(app, "differs")
+    press(app, "u")
+    expect shows(app, "Cue sheet out of date")
   })
 }

@@ -1,14 +1,8 @@
 // Runs the real main on a simulated machine, to see when it says that the cue sheet is out of date.
 import server/scenarios { HostProcess }
-import ./saving { saved_sheet, shows, start_editor, with_demo }
+import ./saving { press, saved_sheet, shows, start_editor, with_demo }
 
 const select_ajde_jano = "jjjjjjj"
-
-// Gives the program time to draw and to save.
-fn press(app: HostProcess, keys: Str) {
-  app.type_text(keys)
-  scenarios.wait(300ms)
-}
 
 fn warns(app: HostProcess) -> Bool { shows(app, "Cue sheet out of date") }
 

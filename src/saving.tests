@@ -22,6 +22,12 @@ pub fn start_editor(options: Str = "") -> HostProcess {
   app
 }
 
+// Gives the program time to draw and to save.
+pub fn press(app: HostProcess, keys: Str) {
+  app.type_text(keys)
+  scenarios.wait(300ms)
+}
+
 pub fn saved_sheet() -> Text { run_command("gig.json --print").stdout }
 
 test "a change survives a kill or a power cut a second later" with scenarios {

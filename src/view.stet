@@ -31,10 +31,7 @@ pub fn show(edit state: App) {
 
   notice_line(state)
   if state.save_problem is some(problem) { ui.label("NOT SAVED: {problem}", style: alarm) }
-  if state.is_sheet_out_of_date {
-    ui.label("Cue sheet out of date. Press c to write it again.", style: alarm)
-  }
-
+  sheet_warning(state)
   waiting_line(state)
   if ui.is_pressed(:char('r')) { state.picker = Picker { purpose: :request } }
   if ui.is_pressed(:char('n')) { state.start_next() }
@@ -93,6 +90,18 @@ fn notice_line(state: App) {
     some(:refused(text)) => ui.text(text, style: alarm)
     none => ui.label("")
   }
+}
+
+// The players may still have the last sheet, even if its file has become something else.
+fn sheet_warning(state: App) {
+  if not state.is_sheet_out_of_date { return }
+  warning = if state.is_sheet_displaced {
+    "The set list differs from the last cue sheet, and c couldn't write a new one."
+  } else {
+    "Cue sheet out of date. Press c to write it again."
+  }
+
+  ui.label(warning, style: alarm)
 }
 
 // The count comes first, so that it's seen even if the list is cut short.
