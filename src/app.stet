@@ -9,7 +9,7 @@ import ./lineup {
   is_unbroken, keeps_requests, taken_back,
 }
 import ./placement
-import ./plan { Plan }
+import ./plan { Plan, suits_the_same_keys }
 import ./refusal { Refusal }
 import ./songbook { Name, Singer, Song }
 import ./started { leaves_alone }
@@ -184,6 +184,14 @@ pub fn App.put_singer(edit self, replacing: Size?, singer: Singer) -> Bool {
 }
 
 pub fn App.put_song(edit self, replacing: Size?, song: Song) -> Bool {
+  // Another key of the same kind, with the melody untouched, leaves any singer the keys she had.
+  claim if result and replacing is some(at) {
+    was = (old @plan).gig.songbook.songs[at]
+    if song.key.mode == was.key.mode and song.singing?.melody == was.singing?.melody {
+      suits_the_same_keys(was, @plan.gig.songbook.songs[@song])
+    }
+  }
+
   if replacing is some(at) {
     was = @plan.gig.songbook.songs[at]
     is_rewritten = song.key != was.key or song.singing != was.singing

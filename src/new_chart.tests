@@ -1,5 +1,8 @@
 // Changes a song's written key on page 2, as for a new chart.
+import ./by_hand { singable_keys }
 import ./cue_sheet
+import ./drawn
+import ./music { Key }
 import ./screens { Screen, clear_line }
 
 const demo_keys = "Dm Dm F F#m Bm D A A A"
@@ -38,4 +41,32 @@ test "the melody stays on a switch between major and minor" {
   screen = rewritten("Am")
   expect screen.selection.contains("G3-C5 Am ") and not screen.shows("moved")
   expect screen.keys() == "Dm Dm F Em Em Am A A A"
+}
+
+test "whatever else is edited, a new key of the same kind leaves the singer her keys" (
+  seed: u64,
+  pick: u8,
+  tonic: u8,
+) {
+  set_time_limit(120s)
+  gig = drawn.gig(seed)
+  at = pick % gig.songbook.songs.size
+  was = gig.songbook.songs[at]
+  key = Key { ..was.key, tonic: tonic % 12 }
+  (suffix, tempo) = each(("", was.tempo), ("2", 90))
+
+  // Another singer might not manage a pin, so only a song that's not in the set list gets one.
+  var meant = copy was
+  if edit meant.singing is some(singing) and not gig.lineup.plays(was.title) {
+    singing.singer = each("Mira", "Zoran")
+  }
+
+  var screen = Screen.of(gig)
+  screen.state.song = at
+  singer = meant.singing?.singer else ""
+  screen.press("2e{suffix}\t{clear_line}{key}\t\t{clear_line}{tempo}\t{clear_line}{singer}\t\r")
+  book = screen.state.gig().songbook
+  now = book.song("{was.title}{suffix}") else panic("the edit was refused")
+  expect now.key == key and now.tempo == tempo
+  expect Set.of(singable_keys(book, now)) == Set.of(singable_keys(book, meant))
 }

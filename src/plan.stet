@@ -7,7 +7,7 @@ import ./costs { Cost }
 import ./gig { Gig }
 import ./jolts { Jolts }
 import ./lineup { Row, Slot, Start, are_in_turn, are_paired, is_unbroken, slots_of }
-import ./music { Key, Range }
+import ./music { Key, Range, Tonic }
 import ./refusal { Refusal, blamed_song }
 import ./songbook { Song, Songbook, has_singer_of, is_consistent }
 
@@ -135,6 +135,19 @@ pub spec fn is_playable(gig: Gig) -> Bool {
 pub spec fn has_stuck_song(gig: Gig, title: Text) -> Bool {
   any row in gig.lineup.rows {
     row is :song(slot) and slot.song == title and is_stuck(gig.songbook, row)
+  }
+}
+
+// The chooser could put the song on this tonic, for a singer with this voice.
+pub spec fn suits(song: Song, voice: Range, tonic: Tonic) -> Bool {
+  singing = song.singing else return true
+  part = Part { written: song.key, vocal: Vocal { melody: singing.melody, voice } }
+  part.shift_to(tonic) is not none
+}
+
+pub spec fn suits_the_same_keys(one: Song, other: Song) -> Bool {
+  one.key.mode == other.key.mode and every voice: Range {
+    every tonic: Tonic { suits(one, voice, tonic) == suits(other, voice, tonic) }
   }
 }
 
