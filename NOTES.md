@@ -23,6 +23,8 @@ None.
 12. A swap changes no other row's song, place or pin.
 13. A refused swap changes nothing.
 14. `c` never destroys a file that isn't a cue sheet.
+15. Rewriting a song in another key of the same kind, with its melody untouched, never changes which
+    keys its singer can sing it in.
 
 ## Other rules
 - A medley can hold another, and keys are chosen across the whole of the outermost one.
@@ -31,6 +33,8 @@ None.
 - A jolt is any change of meter, or a change of tempo beyond the band's limit.
 - Keys are major or minor, so a song in another scale goes under the nearer of those.
 - A melody may be sung in any octave that fits. The smallest move is taken, and the notes are shown.
+- A melody moves with its written key even if the same form changes the title, meter, tempo or
+  singer. One that's retyped with the same notes counts as untouched.
 - A song with no singer is an instrumental, and may go into any key. To limit it, pin it, or list
   the instrument as a singer.
 - A song has one singer. For two, list it under two titles. Titles and singers' names are unique,

@@ -183,26 +183,36 @@ pub fn App.put_singer(edit self, replacing: Size?, singer: Singer) -> Bool {
   true
 }
 
-pub fn App.put_song(edit self, replacing: Size?, song: Song) -> Bool {
+pub fn App.put_song(edit self, replacing: Size?, typed: Song) -> Bool {
   // Another key of the same kind, with the melody untouched, leaves any singer the keys she had.
   claim if result and replacing is some(at) {
     was = (old @plan).gig.songbook.songs[at]
-    if song.key.mode == was.key.mode and song.singing?.melody == was.singing?.melody {
+    if typed.key.mode == was.key.mode and typed.singing?.melody == was.singing?.melody {
       suits_the_same_keys(was, @plan.gig.songbook.songs[@song])
     }
   }
 
+  var song = copy typed
   if replacing is some(at) {
     was = @plan.gig.songbook.songs[at]
-    is_rewritten = song.key != was.key or song.singing != was.singing
+    is_rewritten = typed.key != was.key or typed.singing != was.singing
     if is_rewritten and @plan.gig.lineup.has_started(was.title) {
       @refuse_change(:rewrites_started(was.title))
+      return false
+    }
+
+    song = was.edited_to(typed) catch refusal {
+      @refuse_change(refusal)
       return false
     }
   }
 
   if not @change(gig => gig.put_song(replacing, song)) { return false }
   @song = @plan.gig.songbook.songs.find(song) else panic("the song was just put there")
+  if song != typed and song.singing is some(singing) {
+    @notice = :done("The melody moved with the key, and is now {singing.melody}.")
+  }
+
   true
 }
 

@@ -14,6 +14,11 @@ pub data Range { low: Pitch, high: Pitch } where low <= high
 // In semitones.
 pub fn Range.width(self) -> Int { @high - @low }
 
+// Returns none if that would pass C0 or B9.
+pub fn Range.shifted(self, shift: Int) -> Range? {
+  Range { low: try Pitch.of(@low + shift), high: try Pitch.of(@high + shift) }
+}
+
 pub table Mode | suffix: Str {
   major        | ""
   minor        | "m"

@@ -21,7 +21,7 @@ test "the melody moves with the key, as one change" {
   expect screen.shows("The melody moved with the key, and is now E3-A4.")
   expect screen.shows("Mira can sing it in C Db D.") and screen.keys() == demo_keys
   sheet = cue_sheet.text(screen.state.plan.value).words().list().join(" ")
-  expect sheet.contains("6 Makedonsko devojče D 7/8 126 Mira A3-D5 A >")
+  expect sheet.contains("6 Makedonsko devojče D 7/8 126 Mira A3-D5 A -- Kolos")
   screen.press("u")
   expect screen.state.gig() == Screen.demo().state.gig()
 }
@@ -41,6 +41,26 @@ test "the melody stays on a switch between major and minor" {
   screen = rewritten("Am")
   expect screen.selection.contains("G3-C5 Am ") and not screen.shows("moved")
   expect screen.keys() == "Dm Dm F Em Em Am A A A"
+}
+
+test "a melody may move as far as C0 or B9, and no further" {
+  (melody, key, moved) = each(
+    ("D0-D1", "Bb", some("C0-C1")),
+    ("D0-D1", "A", none),
+    ("A8-A9", "D", some("B8-B9")),
+    ("A8-A9", "Eb", none),
+  )
+
+  var screen = rewritten("C", melody)
+  before = copy screen.state.gig()
+  screen.press("e\t{clear_line}{key}\t\t\t\t\r")
+  notes = moved else {
+    expect screen.shows("Not changed. In {key}, the melody of Makedonsko devojče would pass C0")
+    expect screen.state.gig() == before and screen.state.form is not none
+    return
+  }
+
+  expect screen.shows("and is now {notes}.")
 }
 
 test "whatever else is edited, a new key of the same kind leaves the singer her keys" (

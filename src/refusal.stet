@@ -10,6 +10,7 @@ pub type Refusal =
   | too_wide(title: Text, singer: Text)
   | pinned_out_of_range(title: Text, pin: Key, singer: Text)
   | pinned_in_other_mode(title: Text, pin: Key)
+  | melody_off_scale(title: Text, key: Key)
   | started_out_of_turn(title: Text)
   | unlike_its_start(title: Text)
   | removes_started(title: Text)
@@ -40,6 +41,7 @@ pub fn Refusal.message(self) -> Text {
       "{title}, pinned to {pin}, would leave {singer}'s range."
     :pinned_in_other_mode(title, pin) =>
       "{title} is pinned to {pin}, so it has to be {pin.mode.name}."
+    :melody_off_scale(title, key) => "In {key}, the melody of {title} would pass C0 or B9."
     :started_out_of_turn(title) => "{title} is marked as started out of its turn."
     :unlike_its_start(title) => "{title} can't have the key and notes that it was started with."
     :removes_started(title) => "{title} has been started, so it can't be taken out."

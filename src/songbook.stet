@@ -18,6 +18,18 @@ pub data Songbook { singers: List<Singer> = [], songs: List<Song> = [] }
 
 pub fn Song.pulse(self) -> Pulse { Pulse { meter: @meter, tempo: @tempo } }
 
+// What this song becomes when it's edited to `typed`. Given another key of the same kind, a melody
+// that's untouched moves with it.
+pub fn Song.edited_to(self, typed: Song) -> Song {
+  singing = typed.singing else return typed
+  if typed.key.mode != @key.mode or singing.melody != @singing?.melody { return typed }
+
+  // The way back is up for a tritone, so this is down.
+  shift = -typed.key.step_to(@key)
+  melody = singing.melody.shifted(shift) else fail Refusal.melody_off_scale(@title, typed.key)
+  Song { ..typed, singing: Singing { ..singing, melody } }
+}
+
 pub fn Songbook.singer(self, name: Str) -> Singer? {
   claim if result is some(singer) { singer.name == name and @singers.has(singer) }
   claim if result is none {
