@@ -208,6 +208,33 @@ test "the playing song answers a request, even if a row above it is selected" {
   expect screen.state.row == 1
 }
 
+test "a playing song that the band stops after takes no request, and is added again" {
+  var screen = Screen.demo()
+  screen.press("nnnrOj, Moravo\rAna\r")
+  expect not screen.shows("answers it") and not screen.shows("share")
+  expect screen.shows("Oj, Moravo may be over, so song 3 takes no new request.")
+  expect not screen.shows("already")
+  screen.press(each("b", "\r"))
+  expect screen.keys() == "Dm Dm F F F#m Bm D A A A" and screen.state.plan.totals(0).songs == 4
+  expect screen.shows("▶ Oj, Moravo") and screen.state.plan.cues[2].slot.guests.is_empty()
+  screen.press("4")
+  expect screen.shows("Oj, Moravo Ana placed, as song 4")
+}
+
+test "nor does the set list's last, though it keeps the requests that it has" {
+  var screen = Screen.demo()
+  screen.press("{"n".repeat(8)}rČačak\rIva\rbnrČačak\rAna\r{each("b", "\r")}4")
+  expect screen.shows("Čačak Iva playing, as song 9") and screen.shows("Ana placed, as song 10")
+}
+
+test "a playing song that the band goes straight on from is shared" {
+  var screen = Screen.demo()
+  screen.press("nnnnnrAjde Jano\rAna\r")
+  expect not screen.shows("may be over")
+  screen.press("b4")
+  expect screen.shows("Ajde Jano Ana playing, as song 5") and screen.state.plan.cues.size == 9
+}
+
 test "a played song takes no request, even if it's selected" {
   var screen = asked_late(2, "Zapevala")
   screen.press("\r4")
