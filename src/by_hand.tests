@@ -42,6 +42,12 @@ pub fn request_row(gig: Gig, selected: Size) -> Size {
   found
 }
 
+// The playing song's row, if the band stops after it or it's the last.
+pub fn row_that_may_be_over(gig: Gig) -> Size? {
+  if playings(gig).get(started_count(gig))?.after is not none { return none }
+  gig.lineup.rows.find_last_where(row => row is :song(slot) and slot.start is not none)
+}
+
 // The rows of the outermost medley that a row belongs to, from its heading to its end. A song
 // that's in none is by itself.
 fn outermost_rows(gig: Gig, selected: Size) -> List<Size> {
@@ -59,10 +65,12 @@ fn outermost_rows(gig: Gig, selected: Size) -> List<Size> {
 
 // The row that b shares. That's the selected one if it has this song. Or else it's the first in its
 // outermost medley, from the playing song down if that's in there, and otherwise from the selected.
+// It's never a song that may be over.
 pub fn shared_playing(gig: Gig, title: Str, selected: Size) -> Size? {
   rows = gig.lineup.rows
   medley = outermost_rows(gig, selected)
-  playings_of_it = medley.filter(at => rows[at] is :song(slot) and slot.song == title)
+  over = row_that_may_be_over(gig)
+  playings_of_it = medley.filter(at => rows[at] is :song(slot) and slot.song == title and at != over)
   if playings_of_it.has(selected) { return selected }
   playing = rows.find_last_where(row => row is :song(slot) and slot.start is not none)
   from = if playing is some(at) and medley.has(at) { at } else { selected }

@@ -297,7 +297,9 @@ fn edit_request(edit screen: Screen, edit expected: Expected, step: Step) {
   }
 
   song = before.songbook.song(request.song) else panic("drawn requests are for known songs")
-  is_selected = selected is some(:song(playing)) and playing.song == request.song
+  is_selected = selected is some(:song(playing))
+    and playing.song == request.song
+    and selected_row != by_hand.row_that_may_be_over(before)
   is_too_wide = by_hand.singable_keys(before.songbook, song).is_empty()
   if step.action is :withdraw {
     expected.requests.remove(
@@ -454,5 +456,27 @@ test "through any run of keys, pins, requests and started songs change only as a
     expected.requests.sort()
     expect Expected.of(screen) == expected
     check_pages(edit screen)
+  }
+}
+
+test "however far the band has got, a request goes on a song that its guest can still hear" (
+  seed: u64,
+) {
+  set_time_limit(120s)
+  var screen = Screen.of(drawn.gig(seed), (80, 30))
+  slot_in = each("\r", "b")
+  for playing in by_hand.playings(screen.state.gig()) {
+    screen.press("n")
+    before = copy screen.state.gig()
+    started = by_hand.started_count(before)
+    goes_on = by_hand.playings(before).get(started)?.after is not none
+    for row in 0..before.lineup.rows.size {
+      screen.state.row = row
+      screen.press("r{playing.song.title}\rAna\r{slot_in}")
+      at = by_hand.playings(screen.state.gig()).find_where(now => now.slot.guests.has("Ana"))
+        else panic("the request wasn't placed")
+      expect at >= started or (at + 1 == started and goes_on)
+      screen.press("uu")
+    }
   }
 }

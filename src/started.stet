@@ -4,19 +4,19 @@ import ./plan { Cue, Plan, leaves_started_songs_alone }
 import ./refusal { Refusal }
 
 // The first `count` songs have the same starts and pins. They have the same requests too, though
-// the last of them may have taken more.
-pub spec fn are_kept(earlier: [Slot], later: [Slot], count: Int) -> Bool {
+// the last of them may have taken more if the band goes straight on from it.
+pub spec fn are_kept(earlier: [Slot], later: [Slot], count: Int, goes_on: Bool) -> Bool {
   count <= earlier.size
     and count <= later.size
-    and every at in 0..count { is_kept(earlier[at], later[at], at == count - 1) }
+    and every at in 0..count { is_kept(earlier[at], later[at], goes_on and at == count - 1) }
 }
 
-pub spec fn is_kept(was: Slot, now: Slot, is_playing: Bool) -> Bool {
+pub spec fn is_kept(was: Slot, now: Slot, takes_requests: Bool) -> Bool {
   now.start == was.start
     and now.pin == was.pin
     and now.guests.size >= was.guests.size
     and now.guests[..was.guests.size] == was.guests
-    and (is_playing or now.guests.size == was.guests.size)
+    and (takes_requests or now.guests.size == was.guests.size)
 }
 
 // The harm that must never happen: one of the first `count` songs has another key or other notes.
@@ -33,7 +33,8 @@ pub spec fn sung_notes(cue: Cue) -> (Int, Int)? {
 }
 
 pub spec fn leaves_alone(earlier: Plan, later: Plan, count: Int) -> Bool {
-  are_kept(slots_of(earlier.gig.lineup.rows), slots_of(later.gig.lineup.rows), count)
+  goes_on = earlier.cues.get(count) is some(next) and next.part.is_joined
+  are_kept(slots_of(earlier.gig.lineup.rows), slots_of(later.gig.lineup.rows), count, goes_on)
     and sound_the_same(earlier, later, count)
 }
 
@@ -45,6 +46,7 @@ pub proof fn kept_songs_are_left_alone(earlier: Plan, later: Plan, count: Size) 
     earlier.cues[..count].map(cue => cue.slot),
     slots_of(later.gig.lineup.rows),
     count,
+    earlier.cues.get(count) is some(next) and next.part.is_joined,
   )
 
   claim leaves_alone(earlier, later, count)
@@ -61,7 +63,7 @@ pub proof fn kept_songs_are_left_alone(earlier: Plan, later: Plan, count: Size) 
 // Fails unless the songs after an edit begin with the `started` ones. Each is known by its start,
 // which has its number, so it's told from another playing of it, and its title may change.
 pub fn check_kept(started: [Slot], later: [Slot]) {
-  claim succeeds == are_kept(started, later, started.size)
+  claim succeeds == are_kept(started, later, started.size, true)
 
   for at, was in started {
     if not later[at..].any(slot => slot.start == was.start) {

@@ -338,6 +338,9 @@ test "Enter and b do what the page says, whichever row is selected" (seed: u64, 
   over = by_hand.playings(gig).first_items(max(by_hand.started_count(gig) - 1, 0))
   expect number_after(screen, "{song.title} was played as song")
     == over.find_last_where(playing => playing.song == song).map(at => at + 1)
+  may_be_over = by_hand.row_that_may_be_over(gig)
+  expect number_after(screen, "{song.title} may be over, so song")
+    == cues.find_where(cue => cue.row == may_be_over and cue.song == song).map(at => at + 1)
 
   screen.press("\r")
   expect screen.state.row == if says_shared or rows.is_empty() { selected } else { selected + 1 }
