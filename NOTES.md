@@ -1,7 +1,9 @@
 # Notes
 
 ## Open questions about the spec
-None.
+- **Should a song stay over once another is added after it?** The rule goes by the set list as it
+  stands. If a song is added to the medley during the break, the playing song no longer has a stop
+  after it. So it takes requests again until `n` is pressed, though it may have ended.
 
 ## Rules that must always hold
 1. No song that's still to come is in a key that takes its melody outside its singer's present
@@ -25,6 +27,7 @@ None.
 14. `c` never destroys a file that isn't a cue sheet.
 15. Rewriting a song in another key of the same kind, with its melody untouched, never changes which
     keys its singer can sing it in.
+16. A song that may be over, because the band stops after it, never takes a new request.
 
 ## Other rules
 - A medley can hold another, and keys are chosen across the whole of the outermost one.
@@ -67,6 +70,9 @@ None.
   comes first, and a song that's added still goes below the selection.
 - If the selected row is above the playing song, Enter, `b` and page 4's hints go by the playing
   song instead. The hints also number the latest playing that's over, if the song has one.
+- A playing song that has a stop after it, or is the set list's last, may be over. In the three
+  rules above, Enter and `b` pass over it as they do a played song, and page 4 says so. It's still
+  shown as playing, and keeps its requests.
 - A request on a started song is listed as playing or played, and can't be sent back to waiting.
 - When a song is taken out or swapped out, its requests wait again. Only a waiting one can be
   deleted.

@@ -5,7 +5,7 @@ import ./cue_sheet
 import ./form { Form }
 import ./gig { Gig, adds_one_song, is_answered }
 import ./lineup {
-  Request, Row, Start, changes_one_song, changes_one_start, changes_only_guests, is_playing_at,
+  Request, Start, changes_one_song, changes_one_start, changes_only_guests, is_playing_at,
   is_unbroken, keeps_requests, taken_back,
 }
 import ./placement
@@ -96,7 +96,8 @@ fn App.change_after(edit self, kept: Size, apply: fn(edit Gig)) -> Bool {
   apply(edit gig)
   if gig == @plan.gig { return true }
   plan = {
-    started.check_kept(@plan.cues[..kept].map(cue => cue.slot), gig.lineup.slots())
+    slots = @plan.cues[..kept].map(cue => cue.slot)
+    started.check_kept(slots, gig.lineup.slots(), @plan.goes_on_after(kept))
     Plan.of(gig)
   } catch refusal {
     @refuse_change(refusal)
@@ -287,9 +288,14 @@ pub spec fn is_placed_or_refused(earlier: App, later: App, index: Size, title: N
       or changes_only_guests(was.rows, now.rows, later.row))
 }
 
-// The song is at this row, which is `from` or comes after it with no stop on the way.
-pub spec fn is_to_come(rows: [Row], title: Str, from: Size, at: Size) -> Bool {
-  from <= at and is_playing_at(rows, at, title) and is_unbroken(rows, from + 1, at)
+// The song is at this row, which is `from` or comes after it with no stop on the way. One that may
+// be over doesn't count.
+pub spec fn is_to_come(plan: Plan, title: Str, from: Size, at: Size) -> Bool {
+  rows = plan.gig.lineup.rows
+  from <= at
+    and is_playing_at(rows, at, title)
+    and is_unbroken(rows, from + 1, at)
+    and not plan.may_be_over(at)
 }
 
 // What's to come is counted from the playing song, unless the band stops before the selected row.
@@ -301,42 +307,47 @@ pub spec fn counted_from(state: App) -> Size {
 // A song is added only if none of its playings is to come. Otherwise the selected one is shared, or
 // failing that, the first.
 pub spec fn shares_what_is_to_come(earlier: App, later: App, title: Name) -> Bool {
-  was = earlier.plan.gig.lineup
+  plan = earlier.plan.value
+  was = plan.gig.lineup
   now = later.plan.gig.lineup
   selected = earlier.request_row()
   from = counted_from(earlier)
   if now == was { return true }
   if now.rows.size > was.rows.size {
     every at in 0..was.rows.size {
-      not is_to_come(was.rows, title, from, at) and not is_to_come(was.rows, title, selected, at)
+      not is_to_come(plan, title, from, at) and not is_to_come(plan, title, selected, at)
     }
-  } else if is_playing_at(was.rows, selected, title) {
+  } else if is_playing_at(was.rows, selected, title) and not plan.may_be_over(selected) {
     later.row == selected
   } else {
-    is_to_come(was.rows, title, from, later.row)
-      and every at in 0..later.row { not is_to_come(was.rows, title, from, at) }
+    is_to_come(plan, title, from, later.row)
+      and every at in 0..later.row { not is_to_come(plan, title, from, at) }
   }
 }
 
 // The row that counts as selected when a request is slotted in. It's never above the playing song.
 pub fn App.request_row(self) -> Size { max(@row, @plan.playing_row() else 0) }
 
+// Whether that row is this song, and can take a request.
 pub fn App.is_song_selected(self, title: Str) -> Bool {
-  @plan.gig.lineup.rows.get(@request_row()) is some(:song(slot)) and slot.song == title
+  row = @request_row()
+  @plan.gig.lineup.rows.get(row) is some(:song(slot))
+    and slot.song == title
+    and not @plan.may_be_over(row)
 }
 
 // The row of the song's first playing in the rest of the selected medley. If the band is in that
-// medley, the rest of it begins with the playing song.
+// medley, the rest of it begins with the playing song, unless that may be over.
 pub fn App.playing_to_share(self, title: Str) -> Size? {
   spec rows = @plan.gig.lineup.rows
   spec from = counted_from(self)
-  claim if result is some(at) { is_to_come(rows, title, from, at) }
-  claim every at in from..(result else rows.size) { not is_to_come(rows, title, from, at) }
+  claim if result is some(at) { is_to_come(@plan.value, title, from, at) }
+  claim every at in from..(result else rows.size) { not is_to_come(@plan.value, title, from, at) }
 
   lineup = @plan.gig.lineup
   var row = @request_row()
   if @plan.playing_row() is some(playing) and lineup.plays_on(playing, row) { row = playing }
-  at = try lineup.playing_from(row, title)
+  at = try @plan.playing_from(row, title)
   if lineup.plays_on(row, at) { at } else { none }
 }
 

@@ -70,7 +70,8 @@ pub fn shared_playing(gig: Gig, title: Str, selected: Size) -> Size? {
   rows = gig.lineup.rows
   medley = outermost_rows(gig, selected)
   over = row_that_may_be_over(gig)
-  playings_of_it = medley.filter(at => rows[at] is :song(slot) and slot.song == title and at != over)
+  playings_of_it =
+    medley.filter(at => rows[at] is :song(slot) and slot.song == title and at != over)
   if playings_of_it.has(selected) { return selected }
   playing = rows.find_last_where(row => row is :song(slot) and slot.start is not none)
   from = if playing is some(at) and medley.has(at) { at } else { selected }

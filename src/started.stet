@@ -46,7 +46,7 @@ pub proof fn kept_songs_are_left_alone(earlier: Plan, later: Plan, count: Size) 
     earlier.cues[..count].map(cue => cue.slot),
     slots_of(later.gig.lineup.rows),
     count,
-    earlier.cues.get(count) is some(next) and next.part.is_joined,
+    earlier.goes_on_after(count),
   )
 
   claim leaves_alone(earlier, later, count)
@@ -62,8 +62,8 @@ pub proof fn kept_songs_are_left_alone(earlier: Plan, later: Plan, count: Size) 
 
 // Fails unless the songs after an edit begin with the `started` ones. Each is known by its start,
 // which has its number, so it's told from another playing of it, and its title may change.
-pub fn check_kept(started: [Slot], later: [Slot]) {
-  claim succeeds == are_kept(started, later, started.size, true)
+pub fn check_kept(started: [Slot], later: [Slot], goes_on: Bool) {
+  claim succeeds == are_kept(started, later, started.size, goes_on)
 
   for at, was in started {
     if not later[at..].any(slot => slot.start == was.start) {
@@ -73,8 +73,8 @@ pub fn check_kept(started: [Slot], later: [Slot]) {
     now = later[at]
     if now.start != was.start { fail Refusal.overtakes_started(now.song, was.song) }
     if now.pin != was.pin { fail Refusal.pins_started(was.song) }
-    is_playing = at == started.size - 1
-    guests = if is_playing { now.guests.first_items(was.guests.size) } else { now.guests[..] }
+    takes_requests = goes_on and at == started.size - 1
+    guests = if takes_requests { now.guests.first_items(was.guests.size) } else { now.guests[..] }
     if guests != was.guests { fail Refusal.changes_started_requests(was.song) }
   }
 }

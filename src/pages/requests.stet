@@ -90,12 +90,18 @@ fn slot_in_hints(state: App, title: Str) {
     ui.label("{short_title} was played as song {song_number(plan, cue.row)}.", style: attention)
   }
 
+  ending = plan.cues.last_where(cue => cue.song.title == title and plan.may_be_over(cue.row))
+  if ending is some(cue) {
+    number = song_number(plan, cue.row)
+    ui.label("{short_title} may be over, so song {number} takes no new request.", style: attention)
+  }
+
   from = state.request_row()
   if state.is_song_selected(title) {
     return ui.label("Enter or b answers it with {title}, {why_this_song(plan, from)}.")
   }
 
-  if state.gig().lineup.playing_from(from, title) is some(row) {
+  if plan.playing_from(from, title) is some(row) {
     ui.label("{short_title} is already song {song_number(state.plan, row)}.", style: attention)
   }
 
