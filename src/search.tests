@@ -1,5 +1,8 @@
 // Finds songs by their titles, as r, a and s do.
+import random { Rng }
+import ./samples { kolo }
 import ./screens { Screen }
+import ./songbook { Songbook }
 
 // The demo's titles that the dialog lists, from the top.
 fn listed(keys: Str) -> Text {
@@ -28,4 +31,76 @@ test "a title's beginning comes before a word's, and that before the rest" {
   key = each("a", "s")
   expect listed("{key}ko") == "Užičko kolo / Makedonsko devojče / Tamo daleko"
   expect listed("{key}mo") == "Moravac / Oj, Moravo / Tamo daleko"
+}
+
+// Part of a title or of a search, and the plain spellings that it stands for.
+data Spelled { text: Text, plain: List<Text> }
+
+const letters: List<Spelled> = [
+  Spelled { text: "Đ", plain: ["d", "dj"] },
+  Spelled { text: "đ", plain: ["d", "dj"] },
+  Spelled { text: "d", plain: ["d"] },
+  Spelled { text: "J", plain: ["j"] },
+  Spelled { text: "č", plain: ["c"] },
+  Spelled { text: "c", plain: ["c"] },
+]
+
+const gaps: List<Spelled> = [
+  Spelled { text: " ", plain: [" "] },
+  Spelled { text: "  ", plain: [" "] },
+  Spelled { text: ", ", plain: [" "] },
+  Spelled { text: " – ", plain: [" "] },
+  Spelled { text: "-", plain: ["", " "] },
+  Spelled { text: "’", plain: ["", " "] },
+]
+
+fn Spelled.then_one_of(self, choices: [Spelled], edit rng: Rng) -> Spelled {
+  next = choices[rng.below(choices.size)]
+  Spelled {
+    text: @text + next.text,
+    plain: @plain.flat_map(start => next.plain.map(end => start + end)),
+  }
+}
+
+fn drawn_text(edit rng: Rng, most_letters: Size) -> Spelled {
+  var drawn = Spelled { text: if rng.chance(0.2) { "(" } else { "" }, plain: [""] }
+  for at in 0..rng.between(1, most_letters) {
+    if at > 0 and rng.chance(0.3) { drawn = drawn.then_one_of(gaps, edit rng) }
+    drawn = drawn.then_one_of(letters, edit rng)
+  }
+
+  if rng.chance(0.2) { drawn.text.add("! ") }
+  drawn
+}
+
+// The first group that any of their spellings puts a title in, from 0 for a whole title.
+fn group_by_hand(title: Spelled, typed: Spelled) -> Int? {
+  groups = title.plain.flat_map(whole => typed.plain.filter_map(part => {
+    [whole == part, whole.starts_with(part), whole.contains(" {part}"), whole.contains(part)].find(
+      true
+    )
+  }))
+
+  groups.min()
+}
+
+test "a search lists just the titles that fit, group by group" (seed: u64) {
+  var rng = random.new(seed), titles = List<Spelled>()
+  for _ in 0..30 { titles.push(drawn_text(edit rng, 5)) }
+  book = Songbook { songs: titles.map(title => kolo(title.text, "D", 150)) }
+  for _ in 0..10 {
+    typed = drawn_text(edit rng, 3)
+    groups = titles.map(title => group_by_hand(title, typed))
+    in_group = List.filled_by(
+      4,
+      group => List.filled_by(titles.size, at => at).filter(at => groups[at] == group),
+    )
+    found = book.search(typed.text)
+    whole = found.first_items(in_group[0].size)
+    expect whole.sorted() == in_group[0]
+    expect found[whole.size..] == in_group[1] + in_group[2] + in_group[3]
+    if titles.any(title => title.text == typed.text) {
+      expect songbook.is_same_name(titles[found[0]].text, typed.text)
+    }
+  }
 }
