@@ -1,7 +1,7 @@
 // Finds songs by their titles, as r, a and s do.
 import random { Rng }
 import ./samples { kolo }
-import ./screens { Screen }
+import ./screens { Screen, down }
 import ./songbook { Songbook }
 
 // The demo's titles that the dialog lists, from the top.
@@ -31,6 +31,33 @@ test "a title's beginning comes before a word's, and that before the rest" {
   key = each("a", "s")
   expect listed("{key}ko") == "Užičko kolo / Makedonsko devojče / Tamo daleko"
   expect listed("{key}mo") == "Moravac / Oj, Moravo / Tamo daleko"
+}
+
+fn first_found(titles: [Str], typed: Str) -> Text {
+  book = Songbook { songs: titles.map(title => kolo(title, "D", 150)) }
+  book.songs[book.search(typed)[0]].title
+}
+
+test "of several whole titles, the nearest to what's typed comes first" {
+  titles: List<Str> = ["Kuca moja", "Kuca, moja", "Kuća, moja", "Kuća moja!"]
+  expect first_found(titles, "kuća moja!") == "Kuća moja!"
+  expect first_found(titles, "kuća,  moja") == "Kuća, moja"
+  expect first_found(titles, "kuca,  moja") == "Kuca, moja"
+  expect first_found(titles, "kuća-moja") == "Kuća, moja"
+}
+
+test "a title of nothing but punctuation can be found, and doesn't head an empty search" {
+  titles: List<Str> = ["Kolo", "?", "♥"]
+  typed = each("?", "♥")
+  expect first_found(titles, typed) == typed and first_found(titles, "") == "Kolo"
+}
+
+test "a title that only a search takes for another is still a song of its own" {
+  var screen = Screen.demo()
+  screen.press("rOj Moravo{down}\rAna\r")
+  expect screen.selection == "Oj Moravo Ana waiting, not in the songbook"
+  screen.press("\r\rG\r2/4\r100\r\r\r\r")
+  expect screen.selection.contains("♥ Oj Moravo") and screen.shows("Oj, Moravo")
 }
 
 // Part of a title or of a search, and the plain spellings that it stands for.

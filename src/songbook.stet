@@ -3,6 +3,7 @@ import unicode
 import ./jolts { Pulse }
 import ./music { Key, Meter, Range, Tempo }
 import ./refusal { Refusal, blamed_song }
+import ./search { Fit, Spelling }
 
 pub type Name = Text where not it.is_blank(), "can't be blank"
 
@@ -142,17 +143,33 @@ pub fn Songbook.put_song(edit self, replacing: Size?, song: Song) {
   @songs.sort_by(listed => plain_spelling(listed.title))
 }
 
-// The positions of the songs whose titles contain this text. A title that's all of it comes first,
-// and of those, the one that has its accents.
+// The positions of the songs whose titles have this text, with the best fits first.
 pub fn Songbook.search(self, typed: Str) -> List<Size> {
-  wanted = plain_spelling(typed)
-  var whole = List<Size>(), partial = List<Size>()
+  if typed.is_blank() { return List.filled_by(@songs.size, at => at) }
+  wanted = Spelling.of(typed)
+  var groups = Fit.all.map(_ => List<Size>())
   for at, song in @songs {
-    title = plain_spelling(song.title)
-    if title == wanted { whole.push(at) } else if title.contains(wanted) { partial.push(at) }
+    if search.fit(Spelling.of(song.title), wanted) is some(fit) { groups[Int(fit)].push(at) }
   }
 
-  whole.sorted_by(at => not is_same_name(@songs[at].title, typed)) + partial
+  groups[Int(Fit.whole)].sort_by(at => differences(@songs[at].title, typed))
+  groups.flat_map(group => copy group)
+}
+
+// Sorts the very title that was typed first, then those with its punctuation, and then those with
+// its accents.
+fn differences(title: Str, typed: Str) -> (Bool, Bool, Bool) {
+  (
+    not is_same_name(title, typed),
+    not are_alike(single_spaced(title), single_spaced(typed)),
+    not is_same_name(run_together(title), run_together(typed)),
+  )
+}
+
+fn single_spaced(name: Str) -> Text { unicode.words(name).join(" ") }
+
+fn run_together(name: Str) -> Text {
+  unicode.split_where(name, char => char.is_space() or search.is_punctuation(char)).join("")
 }
 
 // The names differ in nothing but case.
@@ -169,11 +186,7 @@ pub fn plain_spelling(name: Str) -> Text { without_accents(unicode.name_key(name
 fn without_accents(name: Str) -> Text {
   var plain = ""
   for char in unicode.nfd(name).chars {
-    match char {
-      'đ' => plain.add("dj")
-      '\u{300}'..='\u{36f}' => {}  // These are the accents.
-      else => plain.push_char(char)
-    }
+    if char == 'đ' { plain.add("dj") } else if not search.is_accent(char) { plain.push_char(char) }
   }
 
   plain
