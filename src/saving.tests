@@ -178,6 +178,23 @@ test "after any change, the gig ends up in its file or printed, whatever became 
   })
 }
 
+test "a failed save whose change is undone isn't a failure at the end" with scenarios {
+  with_demo(() => {
+    app = start_editor()
+    is_full = each(false, true)
+    left = if is_full { copy demo_file } else { concat([demo_file, "\n"]) }
+    if is_full { scenarios.set_disk_fault(:full) } else { scenarios.write_file("gig.json", left) }
+    press(app, "jp")
+    expect shows(app, "NOT SAVED")
+    is_undone = each(true, false)
+    app.type_text(if is_undone { "uq" } else { "q" })
+    expect app.wait_for_exit(5s) == if is_undone { 0 } else { 1 }
+    expect app.terminal_output().contains("songbook") != is_undone
+    expect app.terminal_output().contains("can't save") != is_undone
+    expect scenarios.read_file_bytes("gig.json") == left
+  })
+}
+
 test "a run that changed nothing ends quietly, whatever became of the file" with scenarios {
   with_demo(() => {
     app = start_editor()
