@@ -195,6 +195,43 @@ test "a failed save whose change is undone isn't a failure at the end" with scen
   })
 }
 
+test "after a failed save, the gig is printed just if its file doesn't hold it" with scenarios {
+  set_time_limit(120s)
+  with_demo(() => {
+    // The file may be in the program's own layout, so that a save has nothing to change.
+    if each(true, false) {
+      scenarios.write_file("gig.json", Gig.from_json(demo_file).to_json())
+    }
+
+    app = start_editor()
+    meet(each(Fate.all))
+    scenarios.set_disk_fault(each(:ok, :full), optional: true)
+    press(app, "jp")
+    (typed, gig) = each(("", pinned_demo()), (each("u", "p"), Gig.from_json(demo_file)))
+    app.type_text(typed)
+    scenarios.wait(each(0s, 3s))
+    app.type_text("q")
+    code = app.wait_for_exit(5s)
+    is_in_file = (saved_gig() catch _ { none }) == gig
+    expect app.terminal_output().contains(json.encode(gig)) != is_in_file
+    expect code == if is_in_file { 0 } else { 1 }
+  })
+}
+
+// A save has two syncs, and the second comes after the new file is in place. So a failed one may
+// leave the gig there to be read, but not to outlast a power cut.
+test "a save that fails at its last step still counts as failed at the end" with scenarios {
+  with_demo(() => {
+    app = start_editor()
+    scenarios.set_disk_fault(:error_after(1))
+    press(app, "jp")
+    expect shows(app, "NOT SAVED") and saved_gig() == pinned_demo()
+    scenarios.wait(each(0s, 3s))
+    app.type_text("q")
+    expect app.wait_for_exit(5s) == 1 and app.terminal_output().contains(json.encode(pinned_demo()))
+  })
+}
+
 test "a run that changed nothing ends quietly, whatever became of the file" with scenarios {
   with_demo(() => {
     app = start_editor()
