@@ -108,7 +108,8 @@
   begun, signals don't interrupt it.
 - If a run changed the gig, even by a change that was undone, its last save reads the file again. A
   missing one is written again. One that holds anything but this gig is left alone, and that save
-  fails. The same gig in another layout will do. A run that changed nothing doesn't look.
+  fails. The same gig in any layout will do, even after a save has failed, unless that very save put
+  it there. A run that changed nothing, and had no save fail, doesn't look.
 - A file that another program has changed meanwhile, or that isn't a valid gig, is never
   overwritten.
 - The cue sheet's file is replaced each time that it's written, and lists the waiting requests too.

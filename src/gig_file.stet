@@ -13,6 +13,8 @@ pub type GigFile {
   saved: Frozen<Plan>?,
   // What the file may hold if nobody else has changed it.
   expected: List<List<u8>>,
+  // What was loaded or last saved, unless a failed save may since have written that afresh.
+  synced: List<u8>? = none,
 }
 
 // Returns none if there's no such file.
@@ -31,7 +33,7 @@ pub fn load(path: Path) -> (Frozen<Plan>, GigFile)? {
     }
   }
 
-  (plan, GigFile { saved: plan, expected: [contents] })
+  (plan, GigFile { saved: plan, expected: [contents], synced: contents })
 }
 
 // A new gig, whose file isn't made until it's needed.
@@ -47,11 +49,9 @@ pub fn GigFile.has(self, plan: Frozen<Plan>) -> Bool {
 // Has the next save write the file, even if the gig hasn't changed.
 pub fn GigFile.forget_save(edit self) { @saved = none }
 
-// Forgets the last save unless the file still holds that gig, as it may have been deleted or
-// replaced since. If it can't be read, the next save will say why.
-pub fn GigFile.recheck(edit self, path: Path) {
-  saved = @saved else return
-
+// Counts the plan as saved just if the file holds its gig now, whatever became of the last save or
+// of the file since. If it can't be read, the next save will say why.
+pub fn GigFile.recheck(edit self, path: Path, plan: Frozen<Plan>) {
   // Reading a pipe that has taken its place would wait forever.
   loaded = {
     if io.stat(path)?.kind == :file { load(path) } else { none }
@@ -59,8 +59,12 @@ pub fn GigFile.recheck(edit self, path: Path) {
     none
   }
 
-  is_held = loaded is some((found, _)) and found.gig == saved.gig
-  if not is_held { @forget_save() }
+  @saved = none
+  (found, GigFile { synced: bytes, .. }) = loaded else return
+
+  // A save can fail after its file is in place, and a power cut could still undo that one.
+  may_be_unsynced = bytes == plan.gig.to_json().into_bytes() and bytes != @synced
+  if found.gig == plan.gig and not may_be_unsynced { @saved = plan }
 }
 
 // Saves the plan if the file doesn't have it yet. It won't overwrite another program's changes.
@@ -78,6 +82,8 @@ pub fn GigFile.save(edit self, path: Path, plan: Frozen<Plan>) {
       fail Unusable { reason: "another program has changed the file" }
     }
 
+    // A file that has these bytes already isn't replaced.
+    if @synced == contents and found != contents { @synced = none }
     copy contents
   }) catch io.Error(e) {
     fail Unusable { reason: "{e}" }
@@ -85,4 +91,5 @@ pub fn GigFile.save(edit self, path: Path, plan: Frozen<Plan>) {
 
   @saved = plan
   @expected = [contents]
+  @synced = contents
 }

@@ -172,7 +172,10 @@ fn save_at_exit(path: Path, edit state: State, exit_code: u8) -> u8 {
       }
   }
 
-  if state.app.has_changed() { state.file.recheck(path) }
+  if state.app.has_changed() or not state.file.has(state.app.plan) {
+    state.file.recheck(path, state.app.plan)
+  }
+
   state.file.save(path, state.app.plan) catch e {
     Console.print(json.encode(state.app.gig()))
     return complain("can't save the gig, so it's printed above: {e.reason}")

@@ -1,7 +1,7 @@
 // Runs the real main on a simulated machine, to see what happens to its files.
 import json
 import extra/tui
-import server/scenarios { HostProcess, becomes_true, run_command, start_command }
+import server/scenarios { DiskFault, HostProcess, becomes_true, run_command, start_command }
 import ./gig { Gig }
 import ./main
 import ./samples { demo_file, key, long_title }
@@ -72,7 +72,7 @@ test "a change is saved on time, whichever control key comes next" with scenario
   })
 }
 
-test "whatever fails, the file is whole, and a change isn't lost silently" with scenarios {
+fn quit_during_faults(pause: Duration, replay: Str = "") {
   before = Gig.from_json(demo_file)
   var after = copy before
   after.lineup.remove(1)
@@ -83,8 +83,8 @@ test "whatever fails, the file is whole, and a change isn't lost silently" with 
     app.type_text("jd")
     scenarios.wait(50ms)
     expect not shows(app, "Zapevala") and scenarios.read_file_bytes("gig.json") == demo_file
-    simulate(() => {
-      scenarios.wait(each(0s, 1s))
+    simulate(replay: replay, () => {
+      scenarios.wait(pause)
       app.type_text("q")
       _ = app.wait_for_exit(30s)
     })
@@ -100,6 +100,14 @@ test "whatever fails, the file is whole, and a change isn't lost silently" with 
       else => expect app.exit_code() == 137             // It was killed, or the power failed.
     }
   })
+}
+
+test "whatever fails, the file is whole, and a change isn't lost silently" with scenarios {
+  quit_during_faults(each(0s, 1s))
+}
+
+test "nor is it lost if a save panics just before its last sync" with scenarios {
+  quit_during_faults(1s, replay: "cancel(Disk.sync_yielding, 2), task_panic(Disk.sync, 1)")
 }
 
 // The demo with Zapevala sojka ptica pinned, which is what "jp" makes of it.
@@ -181,9 +189,10 @@ test "after any change, the gig ends up in its file or printed, whatever became 
 test "a failed save whose change is undone isn't a failure at the end" with scenarios {
   with_demo(() => {
     app = start_editor()
-    is_full = each(false, true)
-    left = if is_full { copy demo_file } else { concat([demo_file, "\n"]) }
-    if is_full { scenarios.set_disk_fault(:full) } else { scenarios.write_file("gig.json", left) }
+    (fault, added) = each((DiskFault.ok, "\n"), (DiskFault.full, ""), (DiskFault.error, ""))
+    left = concat([demo_file, added])
+    scenarios.write_file("gig.json", left)
+    scenarios.set_disk_fault(fault, optional: true)
     press(app, "jp")
     expect shows(app, "NOT SAVED")
     is_undone = each(true, false)
@@ -229,6 +238,21 @@ test "a save that fails at its last step still counts as failed at the end" with
     scenarios.wait(each(0s, 3s))
     app.type_text("q")
     expect app.wait_for_exit(5s) == 1 and app.terminal_output().contains(json.encode(pinned_demo()))
+  })
+}
+
+test "so does one that puts back the very bytes that were loaded" with scenarios {
+  with_demo(() => {
+    demo = Gig.from_json(demo_file)
+    scenarios.write_file("gig.json", demo.to_json())
+    app = start_editor()
+    scenarios.set_disk_fault(:error_after(1))
+    press(app, "jp")
+    scenarios.set_disk_fault(:error_after(1))
+    app.type_text("u")
+    expect becomes_true(3s, () => saved_gig() == demo)
+    app.type_text("q")
+    expect app.wait_for_exit(5s) == 1 and app.terminal_output().contains(json.encode(demo))
   })
 }
 
