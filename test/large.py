@@ -118,3 +118,23 @@ assert swapped[: PLAYED + 1] == later[: PLAYED + 1]
 placed, waiting = sheet.split(b"REQUESTS STILL WAITING")
 assert placed.count(b"for Iva") == 1 and waiting.strip() == b"Song1999, for Baba"
 check_keys(swapped, PLAYED + 1)
+
+# Give the last song but one a new chart a tritone away. Start every song, and ask for the last one,
+# typed with stray punctuation. It may be over, so b has to add it again.
+with open("gig.json") as file:
+    gig = json.load(file)
+for row, line in zip(gig["lineup"]["rows"][1:-3], swapped):
+    row["song"]["start"] = {"number": int(line[0]), "key": line[2], "sung": line[6]}
+with open("gig.json", "w") as file:
+    json.dump(gig, file)
+assert swapped[-2][1] == songs[-2]["title"]
+written = songs[-2]["key"]
+keys = MINOR if written in MINOR else MAJOR
+chart = keys[(keys.index(written) + 6) % 12]
+sheet, last = run_session(b"2\x1b[Fke\t\x15" + chart.encode() + b"\t\t\t\t\rnnr(song-0002)\rEma\rb")
+assert [line[1] for line in last] == [line[1] for line in swapped] + ["Song0002"]
+assert sheet.split(b"\n\nREQUESTS")[0].endswith(b"for Ema\n== stop ==")
+with open("gig.json") as file:
+    assert json.load(file)["songbook"]["songs"][-2]["key"] == chart
+check_keys(last, len(swapped))
+assert last[-3][2] in allowed[last[-3][1]]
