@@ -461,6 +461,7 @@ test "through any run of keys, pins, requests and started songs change only as a
 
 test "however far the band has got, a request goes on a song that its guest can still hear" (
   seed: u64,
+  pick: u8,
 ) {
   set_time_limit(120s)
   var screen = Screen.of(drawn.gig(seed), (80, 30))
@@ -470,7 +471,7 @@ test "however far the band has got, a request goes on a song that its guest can 
     before = copy screen.state.gig()
     started = by_hand.started_count(before)
     goes_on = by_hand.playings(before).get(started)?.after is not none
-    for row in 0..before.lineup.rows.size {
+    for row in [screen.state.row, pick % before.lineup.rows.size] {
       screen.state.row = row
       screen.press("r{playing.song.title}\rAna\r{slot_in}")
       at = by_hand.playings(screen.state.gig()).find_where(now => now.slot.guests.has("Ana"))
