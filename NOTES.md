@@ -45,8 +45,8 @@
   one that's typed comes first, and answers a request.
 - In a search, punctuation with no space beside it may be typed as a space or left out, and a word
   begins after it. Signs such as + count as punctuation, but pictures such as ♥ don't. A typed Đ
-  finds d and dj too. Of several whole titles, the very one that's typed comes first, then those with
-  its punctuation, and then those with its accents.
+  finds d and dj too. Of several whole titles, the very one that's typed comes first, then those
+  with its punctuation, and then those with its accents.
 - Only a search ignores punctuation or takes d for Đ. So "Oj Moravo" is another title than
   "Oj, Moravo", and `r` still offers it last, as a song that's not in the songbook.
 - A song that's too wide for its singer may be in the songbook, but not in the set list, unless it
