@@ -43,6 +43,17 @@ test "the melody stays on a switch between major and minor" {
   expect screen.keys() == "Dm Dm F Em Em Am A A A"
 }
 
+test "a pinned song keeps its pin under a new written key, which can't be of the other kind" {
+  var screen = Screen.demo()
+  screen.press("{"j".repeat(8)}p2jjjje\t{clear_line}A\t\t\t\t{clear_line}g3-c5\r")
+  expect screen.selection == "Makedonsko devojče Mira E3-A4 A 7/8 126"
+  screen.press("1")
+  expect screen.selection.contains("Makedonsko devojče Mira D*")
+  expect screen.shows("Pinned. Written in A. Mira sings A3-D5. Fits C Db D.")
+  screen.press("2e\t{clear_line}Am\t\t\t\t\r")
+  expect screen.shows("Makedonsko devojče is pinned to D, so it has to be major.")
+}
+
 test "a melody may move as far as C0 or B9, and no further" {
   (melody, key, moved) = each(
     ("D0-D1", "Bb", some("C0-C1")),

@@ -1,5 +1,6 @@
 // Runs the real main on a simulated machine, with --cues aimed at files that may not be cue sheets.
-import server/scenarios
+import file_details
+import server/scenarios { CommandResult, run_command }
 import ./samples { demo_file }
 import ./saving { press, saved_sheet, shows, start_editor, with_demo }
 
@@ -23,6 +24,24 @@ test "c replaces an empty file, or another gig's sheet" with scenarios {
     app = start_editor("--cues old.json")
     press(app, "c")
     expect scenarios.read_file("old.json") == saved_sheet() and shows(app, "ready to print")
+  })
+}
+
+test "c writes the sheet through a link to an empty or missing file, and keeps the link"
+    with scenarios {
+  with_demo(() => {
+    if each(true, false) { scenarios.write_file("stand.txt", "") }
+    file_details.make_symlink("stand.txt", "link")
+    press(start_editor("--cues link"), "c")
+    expect scenarios.read_file("stand.txt") == saved_sheet()
+    expect file_details.link_target("link") == "stand.txt"
+  })
+}
+
+test "--print prints the sheet and writes no file, even with --cues" with scenarios {
+  with_demo(() => {
+    expect run_command("gig.json --print --cues s.txt") == CommandResult { stdout: saved_sheet() }
+    expect saved_sheet().starts_with("CUE SHEET\n") and scenarios.read_file("s.txt") is none
   })
 }
 

@@ -273,6 +273,17 @@ test "a run that changed nothing ends quietly, whatever became of the file" with
   })
 }
 
+test "a change that's refused leaves the gig's file the same, byte for byte" with scenarios {
+  with_demo(() => {
+    app = start_editor()
+    press(app, "4j\r\x15Moravac\rG\r2/4\r100\r\r\r")
+    expect shows(app, "There's already a song called Moravac.")
+    press(app, "\x1b")
+    app.type_text("q")
+    expect app.wait_for_exit(5s) == 0 and scenarios.read_file_bytes("gig.json") == demo_file
+  })
+}
+
 test "a signal can't cut the last save short" with scenarios {
   with_demo(() => {
     app = start_editor()

@@ -32,3 +32,13 @@ test "the tempo limit decides what's flagged" {
   expect after_typing("1").shows("! meter tempo")
   expect not after_typing("t{clear_line}20\r1").shows("! meter tempo")
 }
+
+test "the tempo limit is from 0 to 999, and at 0 every change of tempo is a jolt" {
+  var screen = Screen.demo()
+  screen.press("5t{clear_line}1000\r")
+  expect screen.shows("Percent must be a whole number from 0 to 999.")
+  screen.press("{clear_line}0\r1")
+  expect screen.shows("This medley has 3 songs and 3 jolts.")
+  screen.press("jjjjj")
+  expect screen.selection.contains("First dance") and screen.shows("has 6 songs and 6 jolts.")
+}

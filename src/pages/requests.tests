@@ -2,7 +2,7 @@ import /src/by_hand
 import /src/drawn
 import /src/gig { Gig }
 import /src/samples { gig_of, kolo }
-import /src/screens { Screen, clear_line, down }
+import /src/screens { Screen, clear_line, down, escape }
 
 fn dance() -> Screen {
   Screen.of(gig_of(["[Dance", "Ajde Jano", "Užičko kolo", "]"]))
@@ -17,6 +17,25 @@ test "a request waits until it's slotted in below the selected song" {
   expect screen.selection.contains("♥ Moravac") and not screen.shows("waiting")
   screen.press("4")
   expect screen.selection == "Moravac Kum placed, as song 2"
+}
+
+test "with a medley's heading selected, Enter slots a request in at its start" {
+  var screen = Screen.demo()
+  screen.press("jjjjj4")
+  expect screen.selection == "Mesečina Baba Rada waiting"
+  expect screen.shows("Enter slots it in at the start of First dance")
+  screen.press("\r4")
+  expect screen.shows("Mesečina Baba Rada placed, as song 4")
+  expect screen.keys() == "Dm Dm F Em Em Em D A A A"
+}
+
+test "Enter on a placed request shows its song in the set list, and changes nothing" {
+  var screen = Screen.demo()
+  screen.press("4jj")
+  expect screen.selection == "Đurđevdan Kum Pera placed, as song 2"
+  screen.press("\r")
+  expect screen.state.page is :set_list and screen.selection.contains("♥ Đurđevdan")
+  expect not screen.state.has_changed()
 }
 
 test "a request for the selected song is answered by it" {
@@ -52,6 +71,15 @@ test "a song that the band doesn't know can be asked for, added and slotted in" 
   expect screen.selection == "Žikino kolo Kum waiting"
   screen.press("\r")
   expect screen.selection.contains("♥ Žikino kolo")
+}
+
+test "a requested song can't be added under a title that's taken, and its guest still waits" {
+  var screen = Screen.demo()
+  screen.press("4j\r{clear_line}Moravac\rG\r2/4\r100\r\r\r")
+  expect screen.shows("There's already a song called Moravac.") and screen.state.form is not none
+  screen.press(escape)
+  expect screen.selection == "Svilen konac Teča Mile waiting, not in the songbook"
+  expect not screen.state.has_changed()
 }
 
 test "a request is matched to a song that's added later with other accents" {
@@ -233,6 +261,25 @@ test "a playing song that the band goes straight on from is shared" {
   expect not screen.shows("may be over")
   screen.press("b4")
   expect screen.shows("Ajde Jano Ana playing, as song 5") and screen.state.plan.cues.size == 9
+}
+
+test "a song that may be over takes requests again once another is added after it" {
+  var screen = Screen.demo()
+  screen.press("nnnaMoravac\rrOj, Moravo\rAna\r")
+  expect screen.shows("b will share song 3, and add nothing.")
+  screen.press("b4")
+  expect screen.shows("Oj, Moravo Ana playing, as song 3")
+  expect screen.keys() == "Dm Dm F F F#m Bm D A A A"
+}
+
+test "a playing song that's in no medley may be over, so b adds it again just below" {
+  var screen = Screen.demo()
+  screen.press("dnrZapevala sojka ptica\rAna\r")
+  expect screen.shows("Zapevala sojka ptica may be over, so song 1 takes no new request.")
+  expect screen.shows("b does the same, since that place isn't in a medley.")
+  screen.press("b4")
+  expect screen.shows("Zapevala sojka ptica Ana placed, as song 2")
+  expect screen.keys() == "Dm Dm F#m F F#m Bm D A A A"
 }
 
 test "a played song takes no request, even if it's selected" {

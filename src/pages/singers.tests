@@ -40,3 +40,13 @@ test "a singer can be deleted only if she has no songs" {
   screen.press("aAna\rC4-C5\rd")
   expect screen.state.gig().songbook.singers.size == 2
 }
+
+test "a song finds its singer without case or accents, and he can't take another's name" {
+  var screen = Screen.demo()
+  screen.press("3aŽika\rA2-E4\r2aBiljana\rAm\r2/4\r100\rzika\rA3-A4\r")
+  expect screen.shows("Žika can sing it in Cm C#m Dm Ebm Em Am Bbm Bm.")
+  screen.press("3\r")
+  expect screen.shows("Edit singer") and screen.shows("Name Žika")
+  screen.press("{clear_line}mira\t\r")
+  expect screen.shows("There's already a singer called mira.")
+}
