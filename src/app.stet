@@ -5,7 +5,7 @@ import ./cue_sheet
 import ./form { Form }
 import ./gig { Gig, adds_one_song, is_answered }
 import ./lineup {
-  Request, Start, changes_one_song, changes_one_start, changes_only_guests, is_playing_at,
+  Request, Start, changes_one_song, changes_one_start, changes_only_guests, has_song_at,
   is_unbroken, keeps_requests, taken_back,
 }
 import ./placement
@@ -293,7 +293,7 @@ pub spec fn is_placed_or_refused(earlier: App, later: App, index: Size, title: N
 pub spec fn is_to_come(plan: Plan, title: Str, from: Size, at: Size) -> Bool {
   rows = plan.gig.lineup.rows
   from <= at
-    and is_playing_at(rows, at, title)
+    and has_song_at(rows, at, title)
     and is_unbroken(rows, from + 1, at)
     and not plan.may_be_over(at)
 }
@@ -317,7 +317,7 @@ pub spec fn shares_what_is_to_come(earlier: App, later: App, title: Name) -> Boo
     every at in 0..was.rows.size {
       not is_to_come(plan, title, from, at) and not is_to_come(plan, title, selected, at)
     }
-  } else if is_playing_at(was.rows, selected, title) and not plan.may_be_over(selected) {
+  } else if has_song_at(was.rows, selected, title) and not plan.may_be_over(selected) {
     later.row == selected
   } else {
     is_to_come(plan, title, from, later.row)
@@ -346,9 +346,9 @@ pub fn App.playing_to_share(self, title: Str) -> Size? {
 
   lineup = @plan.gig.lineup
   var row = @request_row()
-  if @plan.playing_row() is some(playing) and lineup.plays_on(playing, row) { row = playing }
+  if @plan.playing_row() is some(playing) and lineup.has_no_stop(playing, row) { row = playing }
   at = try @plan.playing_from(row, title)
-  if lineup.plays_on(row, at) { at } else { none }
+  if lineup.has_no_stop(row, at) { at } else { none }
 }
 
 // Answers a waiting request with the selected row if that's its song, or else with a new one below.

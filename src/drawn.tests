@@ -32,7 +32,7 @@ pub fn gig(seed: u64, most_rows: Size = 12) -> Gig {
 // A gig whose first songs were started in any keys that fit, however dear.
 pub fn under_way(seed: u64, most_rows: Size = 12) -> Gig {
   var drawn = gig(seed, most_rows), rng = random.new(~seed), number = 0
-  count = rng.between(1, max(by_hand.playings(drawn).size, 1))
+  count = rng.between(1, max(by_hand.entries(drawn).size, 1))
   book = copy drawn.songbook
   for at, row in copy drawn.lineup.rows {
     :song(slot) = row else continue

@@ -183,7 +183,7 @@ test "a started song can't be unpinned, nor taken out if it's the very last" {
   expect_refusal(edit screen, uzicko_kolo + 1, "d", "Čačak has been started")
 }
 
-test "two playings of one song can't change places either" {
+test "two rows with one song can't change places once the first has been started" {
   var screen = Screen.of(gig_of(["Moravac", "Moravac"]))
   screen.press(each("n", "nn"))
   expect_refusal(edit screen, 0, "J", "Moravac has been started, so Moravac can't go before it.")

@@ -82,7 +82,7 @@ pub fn Gig.answer(edit self, index: Size, title: Name, at: Size, is_new: Bool) {
   require are_alike(@lineup.waiting[index].song, title)
 
   // Or else respelling the request would turn a song of the set list into another.
-  require @lineup.waiting[index].song == title or not @lineup.plays(@lineup.waiting[index].song)
+  require @lineup.waiting[index].song == title or not @lineup.has_song(@lineup.waiting[index].song)
 
   claim is_answered(old @lineup, @lineup, index, title, at)
 

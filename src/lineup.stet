@@ -13,7 +13,7 @@ import ./songbook { Name, Songbook }
 // sheet, and an instrumental has no `sung` notes.
 pub data Start { number: Size, key: Key, sung: Range? = none }
 
-// One playing of a song, by its title. `guests` are those who asked for it.
+// A song as it stands in one row, by its title. `guests` are those who asked for it.
 pub data Slot { song: Name, pin: Key? = none, guests: List<Name> = [], start: Start? = none }
 
 // The song needn't be in the songbook.
@@ -42,7 +42,7 @@ pub spec fn keeps_requests(earlier: Lineup, later: Lineup) -> Bool {
   every request: Request { times_asked(later, request) == times_asked(earlier, request) }
 }
 
-// The songs in playing order, each with its pin and its guests.
+// The songs in the evening's order, each with its pin and its guests.
 pub spec fn songs_of(rows: [Row]) -> [Row] { rows.filter(row => row is :song(_)) }
 
 // The song at this row has the new pin, and nothing else is different.
@@ -173,7 +173,7 @@ fn Row.as_slot(self) -> Slot? {
 
 pub spec fn slots_of(rows: [Row]) -> [Slot] { rows.filter_map(row => row.as_slot()) }
 
-// The songs in playing order.
+// The songs in the evening's order.
 pub fn Lineup.slots(self) -> List<Slot> {
   claim result == slots_of(@rows)
 
@@ -251,7 +251,7 @@ pub fn Lineup.span(self, at: Size) -> (Size, Size) {
   (first, last + 1)
 }
 
-pub fn Lineup.plays(self, title: Str) -> Bool {
+pub fn Lineup.has_song(self, title: Str) -> Bool {
   @rows.any(row => row is :song(slot) and slot.song == title)
 }
 
@@ -259,14 +259,14 @@ pub fn Lineup.has_started(self, title: Str) -> Bool {
   @rows.any(row => row is :song(slot) and slot.song == title and slot.start is not none)
 }
 
-pub spec fn is_playing_at(rows: [Row], at: Int, title: Str) -> Bool {
+pub spec fn has_song_at(rows: [Row], at: Int, title: Str) -> Bool {
   rows.get(at) is some(:song(slot)) and slot.song == title
 }
 
 // The first row from `first` down that has this song.
-pub fn Lineup.playing_from(self, first: Size, title: Str) -> Size? {
-  claim if result is some(at) { first <= at and is_playing_at(@rows, at, title) }
-  claim every at in first..(result else @rows.size) { not is_playing_at(@rows, at, title) }
+pub fn Lineup.find_song(self, first: Size, title: Str) -> Size? {
+  claim if result is some(at) { first <= at and has_song_at(@rows, at, title) }
+  claim every at in first..(result else @rows.size) { not has_song_at(@rows, at, title) }
 
   for at in first..@rows.size {
     if @rows[at] is :song(slot) and slot.song == title { return at }
@@ -276,7 +276,7 @@ pub fn Lineup.playing_from(self, first: Size, title: Str) -> Size? {
 }
 
 // Whether the band plays on from one row to a later one, as it does within an outermost medley.
-pub fn Lineup.plays_on(self, from: Size, to: Size) -> Bool {
+pub fn Lineup.has_no_stop(self, from: Size, to: Size) -> Bool {
   require from <= to < @rows.size
 
   claim result == is_unbroken(@rows, from + 1, to)
@@ -500,7 +500,7 @@ pub fn Lineup.rename_song(edit self, from: Name, to: Name) {
 pub type Status = waiting(index: Size) | placed(row: Size, guest_index: Size)
 pub data Listed { request: Request, status: Status }
 
-// Every request. Those that are waiting come first, and then the rest in playing order.
+// Every request. Those that are waiting come first, and then the rest in the evening's order.
 pub fn Lineup.requests(self) -> List<Listed> {
   claim every request: Request { times_listed(result, request) == times_asked(self, request) }
   claim every entry in result { is_where_listed(self, entry) }

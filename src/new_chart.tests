@@ -88,7 +88,7 @@ test "whatever else is edited, a new key of the same kind leaves the singer her 
 
   // Another singer might not manage a pin, so only a song that's not in the set list gets one.
   var meant = copy was
-  if edit meant.singing is some(singing) and not gig.lineup.plays(was.title) {
+  if edit meant.singing is some(singing) and not gig.lineup.has_song(was.title) {
     singing.singer = each("Mira", "Zoran")
   }
 

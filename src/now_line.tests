@@ -71,11 +71,11 @@ test "whatever the titles, the line has both keys, and any stop or jolt" (
   screen = Screen.of(gig)
   started = by_hand.started_count(gig)
   if started == 0 { return }
-  playings = by_hand.playings(gig)
+  entries = by_hand.entries(gig)
   keys = screen.keys().words().map(key => "{key}")
   line = screen.now_line() else panic("there's no line")
-  expect line.starts_with("Now {playings[started - 1].song.title.first_bytes(4)}")
-  next = playings.get(started) else {
+  expect line.starts_with("Now {entries[started - 1].song.title.first_bytes(4)}")
+  next = entries.get(started) else {
     expect line.ends_with(" in {keys[started - 1]}   last song")
     return
   }

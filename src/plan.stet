@@ -193,14 +193,16 @@ fn untransposed_cues(gig: Gig) -> List<Cue> {
   }
 
   rows = gig.lineup.rows
-  var cues = List<Cue>(), depth = 0, is_playing = false
+
+  // `is_joined` is true while the band hasn't stopped since the last song.
+  var cues = List<Cue>(), depth = 0, is_joined = false
   for at, row in rows {
     invariant are_cues(gig, cues, at) and depth == rows[..at].sum(done => done.nesting())
     invariant cues.map(cue => cue.slot) == slots_of(rows[..at])
-    invariant is_playing
+    invariant is_joined
       == (not cues.is_empty() and is_unbroken(rows, cues[cues.size - 1].row + 1, at - 1))
 
-    if depth <= 0 { is_playing = false }
+    if depth <= 0 { is_joined = false }
     depth += row.nesting()
     :song(slot) = row else continue
     song = gig.songbook.song(slot.song) else fail Refusal.missing_song(slot.song)
@@ -210,8 +212,8 @@ fn untransposed_cues(gig: Gig) -> List<Cue> {
       part_for(gig.songbook, song, slot.pin)
     }
 
-    cues.push(Cue { row: at, slot, song, part: Part { ..part, is_joined: is_playing } })
-    is_playing = true
+    cues.push(Cue { row: at, slot, song, part: Part { ..part, is_joined } })
+    is_joined = true
   }
 
   cues
@@ -327,7 +329,7 @@ pub fn Plan.may_be_over(self, row: Size) -> Bool {
 
 // The first row from `first` down that has this song, leaving out `first` if it may be over.
 pub fn Plan.playing_from(self, first: Size, title: Str) -> Size? {
-  @gig.lineup.playing_from(if @may_be_over(first) { first + 1 } else { first }, title)
+  @gig.lineup.find_song(if @may_be_over(first) { first + 1 } else { first }, title)
 }
 
 pub type Stage = played | playing | to_come

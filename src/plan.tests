@@ -71,7 +71,7 @@ test "a started song keeps its octave, whatever its singer's range becomes" {
   expect cue.key() == key("Em") and cue.sung_range() == range("D4-D5")
 }
 
-test "a later playing of a started song has to be in the present range" {
+test "a later row with a started song has to be in the present range" {
   var gig = under_way()
   gig.lineup.add_song(2, "Ajde Jano")
   gig.songbook.singers[0].range = range("A3-A4")

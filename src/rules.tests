@@ -19,24 +19,24 @@ fn check_set_list(screen: Screen, rows: [ScreenRow]) {
 }
 
 fn check_songs(gig: Gig, rows: [ScreenRow]) {
-  playings = by_hand.playings(gig)
-  expect rows.size == playings.size
+  entries = by_hand.entries(gig)
+  expect rows.size == entries.size
   started = by_hand.started_count(gig)
   var total = 0, last_key: Key? = none
-  for at, playing in playings {
+  for at, entry in entries {
     :song(shown) = rows[at].line else panic("this row should be a song")
     expect shown == SongLine {
-      title: playing.song.title,
-      key: playing.slot.pin else shown.key,
-      is_joined: playing.after is not none,
-      jolts_in_meter: playing.jolts_in_meter(),
-      jolts_in_tempo: playing.jolts_in_tempo(gig.tempo_limit),
+      title: entry.song.title,
+      key: entry.slot.pin else shown.key,
+      is_joined: entry.after is not none,
+      jolts_in_meter: entry.jolts_in_meter(),
+      jolts_in_tempo: entry.jolts_in_tempo(gig.tempo_limit),
     }
 
-    expect rows[at].is_pinned == (playing.slot.pin is not none)
+    expect rows[at].is_pinned == (entry.slot.pin is not none)
     expect rows[at].mark
       == if at + 1 < started { "✓" } else if at + 1 == started { "▶" } else { "" }
-    expect playing.keys(gig.songbook).has(shown.key)
+    expect entry.keys(gig.songbook).has(shown.key)
     if rows[at].cost is some(cost) and last_key is some(from) {
       expect cost == gig.costs.between(from, shown.key)
       total += cost
@@ -112,7 +112,7 @@ fn Expected.of(screen: Screen) -> Expected {
   gig = screen.state.gig()
   Expected {
     started: copy sounds(screen)[..by_hand.started_count(gig)],
-    songs: by_hand.playings(gig).map(playing => (playing.slot.song, playing.slot.pin)),
+    songs: by_hand.entries(gig).map(entry => (entry.slot.song, entry.slot.pin)),
     requests: all_requests(gig).map(request => (request.guest, request.song)).sorted(),
   }
 }
@@ -120,8 +120,8 @@ fn Expected.of(screen: Screen) -> Expected {
 // Those that are waiting come first.
 fn all_requests(gig: Gig) -> List<Request> {
   var requests = copy gig.lineup.waiting
-  for playing in by_hand.playings(gig) {
-    for guest in playing.slot.guests { requests.push(Request { guest, song: playing.slot.song }) }
+  for entry in by_hand.entries(gig) {
+    for guest in entry.slot.guests { requests.push(Request { guest, song: entry.slot.song }) }
   }
 
   requests
@@ -131,7 +131,7 @@ fn all_requests(gig: Gig) -> List<Request> {
 fn statuses(gig: Gig) -> List<Text> {
   var found: List<Text> = gig.lineup.waiting.map(_ => "waiting")
   started = by_hand.started_count(gig)
-  for at, playing in by_hand.playings(gig) {
+  for at, entry in by_hand.entries(gig) {
     status = if at + 1 < started {
       "played"
     } else if at + 1 == started {
@@ -140,7 +140,7 @@ fn statuses(gig: Gig) -> List<Text> {
       "placed"
     }
 
-    for _ in playing.slot.guests { found.push(status) }
+    for _ in entry.slot.guests { found.push(status) }
   }
 
   found
@@ -150,9 +150,9 @@ fn songs_above(gig: Gig, row: Size) -> Size {
   gig.lineup.rows.first_items(row).count(above => above is :song(_))
 }
 
-// Whole songs, with their guests, so that two playings of one title can be told apart.
+// Whole songs, with their guests, so that two rows with one title can be told apart.
 fn sorted_slots(gig: Gig) -> List<Text> {
-  by_hand.playings(gig).map(playing => "{playing.slot}").sorted()
+  by_hand.entries(gig).map(entry => "{entry.slot}").sorted()
 }
 
 fn expect_refusal_for(screen: Screen, before: Gig, started_song: Str) {
@@ -195,7 +195,7 @@ fn edit_set_list(edit screen: Screen, edit expected: Expected, step: Step) {
       screen.press(typed)
       var moved = copy before
       if selected is not none { _ = moved.lineup.move(row, direction, stride) }
-      (was, now) = (by_hand.playings(before), by_hand.playings(moved))
+      (was, now) = (by_hand.entries(before), by_hand.entries(moved))
       for at in 0..started {
         if now[at].slot != was[at].slot {
           return expect_refusal_for(screen, before, was[at].slot.song)
@@ -252,11 +252,11 @@ fn edit_pin(edit screen: Screen, edit expected: Expected, action: Action) {
   screen.press(typed)
   some(:song(line)) = shown else return
   if at < expected.started.size { return expect_refusal_for(screen, before, line.title) }
-  playing = by_hand.playings(before)[at]
+  entry = by_hand.entries(before)[at]
   wanted = Key { ..line.key, tonic: (line.key.tonic + shift) % 12 }
-  if action is :toggle_pin and playing.slot.pin is not none {
+  if action is :toggle_pin and entry.slot.pin is not none {
     expected.songs[at].1 = none
-  } else if by_hand.singable_keys(before.songbook, playing.song).has(wanted) {
+  } else if by_hand.singable_keys(before.songbook, entry.song).has(wanted) {
     expected.songs[at].1 = wanted
   } else {
     expect screen.shows("Not changed. {line.title}, pinned to {wanted}, would leave")
@@ -297,8 +297,8 @@ fn edit_request(edit screen: Screen, edit expected: Expected, step: Step) {
   }
 
   song = before.songbook.song(request.song) else panic("drawn requests are for known songs")
-  is_selected = selected is some(:song(playing))
-    and playing.song == request.song
+  is_selected = selected is some(:song(entry))
+    and entry.song == request.song
     and selected_row != by_hand.row_that_may_be_over(before)
   is_too_wide = by_hand.singable_keys(before.songbook, song).is_empty()
   if step.action is :withdraw {
@@ -319,7 +319,7 @@ fn edit_request(edit screen: Screen, edit expected: Expected, step: Step) {
     }
 
     if step.action is :slot_in_best
-        and by_hand.shared_playing(before, request.song, selected_row) is some(shared) {
+        and by_hand.shared_row(before, request.song, selected_row) is some(shared) {
       expect row == shared
       return
     }
@@ -343,9 +343,9 @@ fn rename_song(edit screen: Screen, edit expected: Expected, index: Size, to: Na
 
 // The first song from a position on that has no key, going by its pin and its singer's range.
 fn first_with_no_key(gig: Gig, from: Size) -> Name? {
-  stuck = by_hand.playings(gig)[from..].first_where(playing => {
-    keys = by_hand.singable_keys(gig.songbook, playing.song)
-    not keys.any(key => playing.slot.pin is none or playing.slot.pin == key)
+  stuck = by_hand.entries(gig)[from..].first_where(entry => {
+    keys = by_hand.singable_keys(gig.songbook, entry.song)
+    not keys.any(key => entry.slot.pin is none or entry.slot.pin == key)
   })
 
   stuck?.song.title
@@ -466,15 +466,15 @@ test "however far the band has got, a request goes on a song that its guest can 
   set_time_limit(120s)
   var screen = Screen.of(drawn.gig(seed), (80, 30))
   slot_in = each("\r", "b")
-  for playing in by_hand.playings(screen.state.gig()) {
+  for entry in by_hand.entries(screen.state.gig()) {
     screen.press("n")
     before = copy screen.state.gig()
     started = by_hand.started_count(before)
-    goes_on = by_hand.playings(before).get(started)?.after is not none
+    goes_on = by_hand.entries(before).get(started)?.after is not none
     for row in [screen.state.row, pick % before.lineup.rows.size] {
       screen.state.row = row
-      screen.press("r{playing.song.title}\rAna\r{slot_in}")
-      at = by_hand.playings(screen.state.gig()).find_where(now => now.slot.guests.has("Ana"))
+      screen.press("r{entry.song.title}\rAna\r{slot_in}")
+      at = by_hand.entries(screen.state.gig()).find_where(now => now.slot.guests.has("Ana"))
         else panic("the request wasn't placed")
       expect at >= started or (at + 1 == started and goes_on)
       screen.press("uu")

@@ -61,7 +61,7 @@ pub proof fn kept_songs_are_left_alone(earlier: Plan, later: Plan, count: Size) 
 }
 
 // Fails unless the songs after an edit begin with the `started` ones. Each is known by its start,
-// which has its number, so it's told from another playing of it, and its title may change.
+// which has its number. So it's told from another row with that song, and its title may change.
 pub fn check_kept(started: [Slot], later: [Slot], goes_on: Bool) {
   claim succeeds == are_kept(started, later, started.size, goes_on)
 

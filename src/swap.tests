@@ -56,7 +56,7 @@ test "a started song isn't swapped, even for one that could have its key and not
   expect_refusal(edit screen, 0, "Užičko", "Moravac has been started, so it can't be swapped.")
 }
 
-test "the row keeps its pin, and other playings stay as they are" {
+test "a swapped row keeps its pin, and other rows with the new song stay as they are" {
   var screen = Screen.demo()
   screen.swap(uzicko_kolo, "Moravac")
   expect screen.songs().ends_with("Makedonsko devojče D, Moravac A, Moravac A, Čačak A")

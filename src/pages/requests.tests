@@ -45,7 +45,7 @@ test "a request for the selected song is answered by it" {
   expect screen.state.plan.cues.size == 2 and screen.shows("For Kum, Baba.")
 }
 
-test "the page doesn't promise a second playing of the selected song" {
+test "the page doesn't promise to add the selected song again" {
   var screen = dance()
   screen.press("jrjano\rKum\r")
   expect screen.shows("Enter or b answers it with Ajde Jano") and not screen.shows("slots it in")
@@ -149,7 +149,7 @@ const durdevdan = 2
 const ajde_jano = 7
 const cacak = 12
 
-test "b shares a playing that's still to come in the medley" {
+test "b shares a row that's still to come in the medley" {
   var screen = asked_for_moravac(ajde_jano)
   songs = screen.songs()
   screen.press("b")
@@ -161,7 +161,7 @@ test "b shares a playing that's still to come in the medley" {
   expect screen.shows("Moravac Ana waiting") and screen.shows("b will share song 7")
 }
 
-test "Enter adds a second playing, and the page says where the other one is" {
+test "Enter adds a song again, and the page says where it already is" {
   var screen = asked_for_moravac(ajde_jano)
   expect screen.shows("Moravac is already song 7") and screen.shows("slots it in after Ajde Jano")
   screen.press("\r4")
@@ -170,14 +170,14 @@ test "Enter adds a second playing, and the page says where the other one is" {
   expect cues[7].song.title == "Moravac" and cues[7].slot.guests.is_empty()
 }
 
-test "b doesn't share a playing in another medley, but the page names it" {
+test "b doesn't share a row in another medley, but the page names it" {
   var screen = asked_for_moravac(durdevdan)
   expect screen.shows("Moravac is already song 7") and not screen.shows("share")
   screen.press("b4")
   expect screen.shows("Moravac Ana placed, as song 4") and screen.state.plan.totals(0).songs == 4
 }
 
-test "a playing above the selection is neither shared nor named" {
+test "a row above the selection is neither shared nor named" {
   var screen = asked_for_moravac(cacak)
   expect not screen.shows("already") and not screen.shows("share")
   screen.press("b4")
@@ -186,7 +186,7 @@ test "a playing above the selection is neither shared nor named" {
   expect first_dance.songs == 7 and kolos.songs == 3
 }
 
-test "the selected song comes before a later playing of it" {
+test "the selected song comes before a later row with that song" {
   var screen = Screen.of(gig_of(["[Dance", "Moravac", "Ajde Jano", "Moravac", "]"]))
   screen.press("jrmor\rKum\r")
   expect screen.shows("Enter or b answers it") and not screen.shows("song 3")
@@ -194,7 +194,7 @@ test "the selected song comes before a later playing of it" {
   expect screen.selection == "Moravac Kum placed, as song 1"
 }
 
-test "a long title doesn't hide the number of its playing" {
+test "a long title doesn't hide its song's number on page 4" {
   title = "Kolo".repeat(30)
   var gig = gig_of(["Moravac", title])
   gig.put_song(none, kolo(title, "D", 150))
@@ -288,7 +288,7 @@ test "a played song takes no request, even if it's selected" {
   expect screen.shows("Ana placed, as song 3") and screen.state.plan.cues[0].slot.guests.is_empty()
 }
 
-test "the page gives the latest playing that's over, even while another is on" {
+test "the page gives a song's latest played row, even while it's playing again" {
   var screen = Screen.of(gig_of(["Moravac", "Moravac", "Ajde Jano", "Moravac", "Moravac"]))
   screen.press("{each("nnn", "nnnn")}rmor\rKum\r")
   expect screen.shows("Moravac was played as song 2.")
@@ -342,7 +342,7 @@ test "Enter still adds below the selection, and so does b for a song that has be
   expect screen.shows("{title} Iva placed, as song 10")
 }
 
-test "the selected song comes before a playing that's sooner" {
+test "the selected song comes before a sooner row with that song" {
   var screen = Screen.of(gig_of(["[Dance", "Ajde Jano", "Moravac", "Moravac", "]"]))
   screen.press("{each("njj", "nnj")}rmor\rKum\r")
   expect screen.shows("Enter or b answers it") and not screen.shows("share")
@@ -382,9 +382,9 @@ test "Enter and b do what the page says, whichever row is selected" (seed: u64, 
   says_smoothest = screen.shows("b finds the smoothest place")
   says_b_shares = number_after(screen, "b will share song")
   says_already = number_after(screen, "{song.title} is already song")
-  over = by_hand.playings(gig).first_items(max(by_hand.started_count(gig) - 1, 0))
+  over = by_hand.entries(gig).first_items(max(by_hand.started_count(gig) - 1, 0))
   expect number_after(screen, "{song.title} was played as song")
-    == over.find_last_where(playing => playing.song == song).map(at => at + 1)
+    == over.find_last_where(entry => entry.song == song).map(at => at + 1)
   may_be_over = by_hand.row_that_may_be_over(gig)
   expect number_after(screen, "{song.title} may be over, so song")
     == cues.find_where(cue => cue.row == may_be_over and cue.song == song).map(at => at + 1)
@@ -399,7 +399,7 @@ test "Enter and b do what the page says, whichever row is selected" (seed: u64, 
   screen.press("u4b")
   by_b = screen.state.gig().lineup
   shared = if by_b.rows.size == rows.size { some(screen.state.row) } else { none }
-  expect shared == by_hand.shared_playing(gig, song.title, selected)
+  expect shared == by_hand.shared_row(gig, song.title, selected)
   expect says_b_shares == if says_shared { none } else { shared.map(at => songs_up_to(gig, at)) }
   expect says_smoothest == (shared is none and by_b.depths()[screen.state.row] > 0)
   if not says_smoothest and says_b_shares is none { expect by_b == by_enter }
