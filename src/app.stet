@@ -5,10 +5,10 @@ import ./cue_sheet
 import ./form { Form }
 import ./gig { Gig, adds_one_song, is_answered }
 import ./lineup {
-  Request, Start, changes_one_song, changes_one_start, changes_only_guests, has_song_at,
-  is_unbroken, keeps_requests, taken_back,
+  Request, Start, changes_one_song, changes_one_start, changes_only_guests, keeps_requests,
+  taken_back,
 }
-import ./placement
+import ./placement { Place, is_nowhere_to_come, is_shared_first }
 import ./plan { Plan, suits_the_same_keys }
 import ./refusal { Refusal }
 import ./songbook { Name, Singer, Song }
@@ -217,12 +217,8 @@ pub fn App.put_song(edit self, replacing: Size?, typed: Song) -> Bool {
   true
 }
 
-pub fn App.row_below(self, row: Size) -> Size {
-  if @plan.gig.lineup.rows.is_empty() { 0 } else { row + 1 }
-}
-
 // Where a new row goes, which is just below the selected one.
-fn App.next_row(self) -> Size { @row_below(@row) }
+fn App.next_row(self) -> Size { @plan.gig.lineup.row_below(@row) }
 
 pub fn App.add_to_lineup(edit self, title: Name) {
   at = @next_row()
@@ -288,89 +284,42 @@ pub spec fn is_placed_or_refused(earlier: App, later: App, index: Size, title: N
       or changes_only_guests(was.rows, now.rows, later.row))
 }
 
-// The song is at this row, which is `from` or comes after it with no stop on the way. One that may
-// be over doesn't count.
-pub spec fn is_to_come(plan: Plan, title: Str, from: Size, at: Size) -> Bool {
-  rows = plan.gig.lineup.rows
-  from <= at
-    and has_song_at(rows, at, title)
-    and is_unbroken(rows, from + 1, at)
-    and not plan.may_be_over(at)
-}
-
-// What's to come is counted from the playing song, unless the band stops before the selected row.
-pub spec fn counted_from(state: App) -> Size {
-  playing = state.plan.playing_row() else return state.row
-  if is_unbroken(state.plan.gig.lineup.rows, playing + 1, state.row) { playing } else { state.row }
-}
-
-// A song is added only if none of its playings is to come. Otherwise the selected one is shared, or
+// A song is added only if no row with it is to come. Otherwise the selected one is shared, or
 // failing that, the first.
 pub spec fn shares_what_is_to_come(earlier: App, later: App, title: Name) -> Bool {
-  plan = earlier.plan.value
-  was = plan.gig.lineup
+  was = earlier.plan.gig.lineup
   now = later.plan.gig.lineup
-  selected = earlier.request_row()
-  from = counted_from(earlier)
   if now == was { return true }
   if now.rows.size > was.rows.size {
-    every at in 0..was.rows.size {
-      not is_to_come(plan, title, from, at) and not is_to_come(plan, title, selected, at)
-    }
-  } else if has_song_at(was.rows, selected, title) and not plan.may_be_over(selected) {
-    later.row == selected
+    is_nowhere_to_come(earlier.plan.value, earlier.row, title)
   } else {
-    is_to_come(plan, title, from, later.row)
-      and every at in 0..later.row { not is_to_come(plan, title, from, at) }
+    is_shared_first(earlier.plan.value, earlier.row, title, later.row)
   }
 }
 
-// The row that counts as selected when a request is slotted in. It's never above the playing song.
-pub fn App.request_row(self) -> Size { max(@row, @plan.playing_row() else 0) }
-
-// Whether that row is this song, and can take a request.
-pub fn App.is_song_selected(self, title: Str) -> Bool {
-  row = @request_row()
-  @plan.gig.lineup.rows.get(row) is some(:song(slot))
-    and slot.song == title
-    and not @plan.may_be_over(row)
-}
-
-// The row of the song's first playing in the rest of the selected medley. If the band is in that
-// medley, the rest of it begins with the playing song, unless that may be over.
-pub fn App.playing_to_share(self, title: Str) -> Size? {
-  spec rows = @plan.gig.lineup.rows
-  spec from = counted_from(self)
-  claim if result is some(at) { is_to_come(@plan.value, title, from, at) }
-  claim every at in from..(result else rows.size) { not is_to_come(@plan.value, title, from, at) }
-
-  lineup = @plan.gig.lineup
-  var row = @request_row()
-  if @plan.playing_row() is some(playing) and lineup.has_no_stop(playing, row) { row = playing }
-  at = try @plan.playing_from(row, title)
-  if lineup.has_no_stop(row, at) { at } else { none }
-}
-
-// Answers a waiting request with the selected row if that's its song, or else with a new one below.
+// Answers a waiting request at the nearest place, as Enter does.
 pub fn App.slot_in(edit self, index: Size, title: Name) {
   claim is_placed_or_refused(old self, self, index, title)
 
-  is_selected = @is_song_selected(title)
-  at = if is_selected { @request_row() } else { @row_below(@request_row()) }
-  if @change(gig => gig.answer(index, title, at, not is_selected)) { @show_row(at) }
+  place = placement.choose(@plan.value, @row, title).nearest_place(@plan.value)
+  @answer(index, title, place)
 }
 
-// Answers a waiting request in the rest of the selected medley: with the song's first playing
-// there, or else with a new one wherever it fits best. If its song is the selected one, or there's
-// no choice to make, this is the same as `slot_in`.
+// Answers it at the best place, as `b` does.
 pub fn App.slot_in_smoothly(edit self, index: Size, song: Song) {
   claim is_placed_or_refused(old self, self, index, song.title)
   claim shares_what_is_to_come(old self, self, song.title)
 
-  if @is_song_selected(song.title) { return @slot_in(index, song.title) }
-  shared = @playing_to_share(song.title)
-  at = shared
-    else placement.smoothest_row(@plan.value, song, @request_row())
-    else return @slot_in(index, song.title)
-  if @change(gig => gig.answer(index, song.title, at, shared is none)) { @show_row(at) }
+  place = placement.choose(@plan.value, @row, song.title).best_place(@plan.value, song)
+  @answer(index, song.title, place)
+}
+
+fn App.answer(edit self, index: Size, title: Name, place: Place) {
+  spec was = (old @plan).gig.lineup
+  claim is_placed_or_refused(old self, self, index, title)
+  claim if @plan.gig.lineup != was {
+    @row == place.row and (@plan.gig.lineup.rows.size > was.rows.size) == place.is_new
+  }
+
+  if @change(gig => gig.answer(index, title, place.row, place.is_new)) { @show_row(place.row) }
 }

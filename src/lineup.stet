@@ -213,6 +213,11 @@ pub fn Lineup.depths(self) -> List<Size> {
   depths
 }
 
+// Where a new row goes, to be just below this one. In an empty lineup, it's the first.
+pub fn Lineup.row_below(self, at: Size) -> Size {
+  if @rows.is_empty() { 0 } else { at + 1 }
+}
+
 // Whether a song that's added at this row would be in a medley.
 pub fn Lineup.is_inside_medley(self, at: Size) -> Bool { @rows[..at].sum(row => row.nesting()) > 0 }
 

@@ -321,17 +321,6 @@ pub fn Plan.goes_on_after(self, count: Size) -> Bool {
   @cues.get(count) is some(next) and next.part.is_joined
 }
 
-// Whether this row is the playing song, and no song follows straight on. The program can't know
-// when such a song has ended.
-pub fn Plan.may_be_over(self, row: Size) -> Bool {
-  row == @playing_row() and not @goes_on_after(@started_count())
-}
-
-// The first row from `first` down that has this song, leaving out `first` if it may be over.
-pub fn Plan.playing_from(self, first: Size, title: Str) -> Size? {
-  @gig.lineup.find_song(if @may_be_over(first) { first + 1 } else { first }, title)
-}
-
 pub type Stage = played | playing | to_come
 
 pub fn Plan.stage(self, cue: Cue) -> Stage {

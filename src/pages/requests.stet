@@ -5,6 +5,7 @@ import extra/tui { Style }
 import /src/app { App }
 import /src/form
 import /src/lineup { Listed, Request }
+import /src/placement { Choice }
 import /src/plan { Plan, Stage }
 import /src/widgets { attention }
 
@@ -67,7 +68,8 @@ fn song_number(plan: Plan, row: Size) -> Int { plan.cues_before(row) + 1 }
 
 fn waiting_keys(edit state: App, index: Size, request: Request) {
   if state.gig().songbook.song_like(request.song) is some(song) {
-    slot_in_hints(state, song.title)
+    plan = state.plan.value
+    slot_in_hints(plan, song.title, placement.choose(plan, state.row, song.title))
     if ui.is_pressed(:char('b'), help: "best place") { state.slot_in_smoothly(index, song) }
     if ui.is_pressed(:enter, help: "slot in") { state.slot_in(index, song.title) }
   } else {
@@ -82,36 +84,35 @@ fn waiting_keys(edit state: App, index: Size, request: Request) {
   }
 }
 
-fn slot_in_hints(state: App, title: Str) {
-  plan = state.plan
+fn slot_in_hints(plan: Plan, title: Str, choice: Choice) {
+  warn_of_other_rows(plan, title, choice)
+  what_b_does = match choice.route {
+    :share_anchor =>
+      return ui.label("Enter or b answers it with {title}, {why_this_song(plan, choice.anchor)}.")
+    :share_other(row) => "b will share song {song_number(plan, row)}, and add nothing."
+    :add_smoothly => "b finds the smoothest place for it in the rest of that medley."
+    :add_below => "b does the same, since that place isn't in a medley."
+  }
+
+  ui.label("Enter slots it in {place_below(plan, choice.anchor)}.")
+  ui.label(what_b_does)
+}
+
+// Says where else the set list has the song, so that the leader needn't look before adding it.
+fn warn_of_other_rows(plan: Plan, title: Str, choice: Choice) {
   short_title = unicode.truncate(title, longest_title_in_hint)
   played = plan.cues.last_where(cue => cue.song.title == title and plan.stage(cue) is :played)
   if played is some(cue) {
     ui.label("{short_title} was played as song {song_number(plan, cue.row)}.", style: attention)
   }
 
-  ending = plan.cues.last_where(cue => cue.song.title == title and plan.may_be_over(cue.row))
-  if ending is some(cue) {
-    number = song_number(plan, cue.row)
+  if choice.passed_over is some(row) {
+    number = song_number(plan, row)
     ui.label("{short_title} may be over, so song {number} takes no new request.", style: attention)
   }
 
-  from = state.request_row()
-  if state.is_song_selected(title) {
-    return ui.label("Enter or b answers it with {title}, {why_this_song(plan, from)}.")
-  }
-
-  if plan.playing_from(from, title) is some(row) {
-    ui.label("{short_title} is already song {song_number(state.plan, row)}.", style: attention)
-  }
-
-  ui.label("Enter slots it in {place_below(plan, from)}.")
-  if state.playing_to_share(title) is some(row) {
-    ui.label("b will share song {song_number(state.plan, row)}, and add nothing.")
-  } else if state.gig().lineup.is_inside_medley(state.row_below(from)) {
-    ui.label("b finds the smoothest place for it in the rest of that medley.")
-  } else {
-    ui.label("b does the same, since that place isn't in a medley.")
+  if choice.next_with_song is some(row) and row != choice.anchor {
+    ui.label("{short_title} is already song {song_number(plan, row)}.", style: attention)
   }
 }
 
@@ -127,11 +128,11 @@ fn why_this_song(plan: Plan, row: Size) -> Str {
   if row == plan.playing_row() { "which is playing" } else { "which is selected in the set list" }
 }
 
-// Describes the place just below the row that a request goes by.
-fn place_below(plan: Plan, row: Size) -> Text {
-  match plan.gig.lineup.rows.get(row) {
+// Describes the place just below the anchor.
+fn place_below(plan: Plan, anchor: Size) -> Text {
+  match plan.gig.lineup.rows.get(anchor) {
     none => "as the first song"
-    some(:song(slot)) => "after {slot.song}, {why_this_song(plan, row)}"
+    some(:song(slot)) => "after {slot.song}, {why_this_song(plan, anchor)}"
     some(:medley(name)) => "at the start of {name}, which is selected in the set list"
     some(:end) => "after the medley that's selected in the set list"
   }
