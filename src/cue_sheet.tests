@@ -1,6 +1,5 @@
 import ./lineup { Request }
-import ./samples { gig_of, key }
-import ./songbook
+import ./samples { gig_of, key, retitle }
 
 test "the sheet has the songs, keys, joins, jolts and requests" {
   var gig = gig_of(["[Dance", "Ajde Jano", "Đurđevdan", "[Kolos", "Moravac", "]", "]", "Moravac"])
@@ -36,7 +35,7 @@ test "the sheet has the songs, keys, joins, jolts and requests" {
 
 test "a name can't break a line or send the terminal a command" {
   var gig = gig_of(["[A\x1b[2J", "Moravac", "Užičko kolo", "]"])
-  gig.put_song(3, songbook.Song { ..gig.songbook.songs[3], title: "Mora\nvac" })
+  retitle(edit gig, "Moravac", "Mora\nvac")
   sheet = lines(Plan.of(gig))
   expect sheet.all(line => not line.has('\n') and not line.has('\x1b'))
   expect sheet[7].contains("Užičko kolo")

@@ -1,11 +1,10 @@
 // Follows the band through the demo's evening, with n, N and X.
 import ./cue_sheet
+import ./demo
 import ./drawn
 import ./gig { Gig }
 import ./samples { gig_of }
 import ./screens { Screen, clear_line }
-
-const demo_keys = "Dm Dm F F#m Bm D A A A"
 
 // The demo with Ajde Jano playing.
 fn at_song_five() -> Screen {
@@ -28,7 +27,7 @@ fn change_mira_to(range: Str) -> Text { "3e\t{clear_line}{range}\r" }
 
 test "n marks one song after another, until there's none left" {
   var screen = Screen.demo()
-  expect screen.marks() == "" and screen.keys() == demo_keys
+  expect screen.marks() == "" and screen.keys() == demo.keys
   screen.press("nnnnnn")
   expect screen.marks() == "✓✓✓✓✓▶" and screen.selection.contains("▶ Makedonsko devojče")
   expect screen.shows("│ ✓ ♥ Đurđevdan Boban Dm")
@@ -36,7 +35,7 @@ test "n marks one song after another, until there's none left" {
   expect screen.marks() == "✓✓✓✓✓✓✓✓▶" and not screen.shows("no song left")
   screen.press("n")
   expect screen.shows("There's no song left to start.") and screen.state.past.size == 9
-  expect screen.keys() == demo_keys
+  expect screen.keys() == demo.keys
 }
 
 test "a key that has nothing to do is refused" {
@@ -110,7 +109,7 @@ test "a start isn't taken back if its song would have no key" {
   screen.press(change_mira_to("A3-A4"))
   expect screen.shows("No key would keep Makedonsko devojče within Mira's range.")
   screen.press("\x1bn{change_mira_to("A3-A4")}1")
-  expect "{screen.state.gig().songbook.singers[0].range}" == "A3-A4" and screen.keys() == demo_keys
+  expect "{screen.state.gig().songbook.singers[0].range}" == "A3-A4" and screen.keys() == demo.keys
   expect screen.shows("Mira sings A3-D5. Fits no key.")
 
   (typed, blamed) = each(("N", "Makedonsko devojče"), ("X", "Zapevala sojka ptica"))
@@ -131,18 +130,10 @@ test "a dearer change moves no started song" {
   screen.press("5{"j".repeat(18)}he{clear_line}99\r")
   expect screen.shows("F#m to Bm (up a 4th) costs 99.")
   screen.press("1")
-  expect screen.keys() == demo_keys and screen.shows("Ajde Jano Mira Bm 7/8 116 99")
+  expect screen.keys() == demo.keys and screen.shows("Ajde Jano Mira Bm 7/8 116 99")
   screen.press("N")
   expect screen.keys() == "Dm Dm F F#m F#m D A A A"
 }
-
-// Rows of the demo's set list.
-const welcome = 0
-const durdevdan = 2
-const first_dance = 5
-const ajde_jano = 7
-const makedonsko = 8
-const uzicko_kolo = 11
 
 // Ajde Jano is the songbook's first song. Each field of its form is a tab further.
 fn edit_ajde_jano(field: Size, typed: Str) -> Text {
@@ -160,16 +151,16 @@ fn expect_refusal(edit screen: Screen, row: Size, typed: Str, message: Str) {
 
 test "an edit that would disturb a started song is refused by its name" {
   (row, typed, message) = each(
-    (ajde_jano, "d", "Ajde Jano has been started, so it can't be taken out."),
-    (durdevdan, "d", "Đurđevdan has been started, so it can't be taken out."),
-    (ajde_jano, each("p", "+", "-"), "Ajde Jano has been started, so it can't be pinned"),
-    (ajde_jano, each("J", "]"), "Ajde Jano has been started, so Makedonsko devojče can't go"),
-    (makedonsko, each("K", "["), "Ajde Jano has been started, so Makedonsko devojče can't go"),
-    (ajde_jano, "K", "Jovano, Jovanke has been started, so Ajde Jano can't go before it."),
-    (first_dance, "[", "Zapevala sojka ptica has been started, so Jovano, Jovanke"),
-    (durdevdan, "amoravac\r", "Oj, Moravo has been started, so Moravac can't go before it."),
-    (first_dance, "amoravac\r", "Jovano, Jovanke has been started, so Moravac can't go"),
-    (ajde_jano, "4jjw", "Đurđevdan has been started, so it keeps its requests."),
+    (demo.ajde_jano, "d", "Ajde Jano has been started, so it can't be taken out."),
+    (demo.durdevdan, "d", "Đurđevdan has been started, so it can't be taken out."),
+    (demo.ajde_jano, each("p", "+", "-"), "Ajde Jano has been started, so it can't be pinned"),
+    (demo.ajde_jano, each("J", "]"), "Ajde Jano has been started, so Makedonsko devojče can't go"),
+    (demo.makedonsko, each("K", "["), "Ajde Jano has been started, so Makedonsko devojče can't go"),
+    (demo.ajde_jano, "K", "Jovano, Jovanke has been started, so Ajde Jano can't go before it."),
+    (demo.first_dance, "[", "Zapevala sojka ptica has been started, so Jovano, Jovanke"),
+    (demo.durdevdan, "amoravac\r", "Oj, Moravo has been started, so Moravac can't go before it."),
+    (demo.first_dance, "amoravac\r", "Jovano, Jovanke has been started, so Moravac can't go"),
+    (demo.ajde_jano, "4jjw", "Đurđevdan has been started, so it keeps its requests."),
   )
 
   var screen = at_song_five()
@@ -179,8 +170,8 @@ test "an edit that would disturb a started song is refused by its name" {
 test "a started song can't be unpinned, nor taken out if it's the very last" {
   var screen = Screen.demo()
   screen.press("n".repeat(9))
-  expect_refusal(edit screen, uzicko_kolo, "p", "Užičko kolo has been started")
-  expect_refusal(edit screen, uzicko_kolo + 1, "d", "Čačak has been started")
+  expect_refusal(edit screen, demo.uzicko_kolo, "p", "Užičko kolo has been started")
+  expect_refusal(edit screen, demo.cacak, "d", "Čačak has been started")
 }
 
 test "two rows with one song can't change places once the first has been started" {
@@ -200,7 +191,12 @@ test "a started song's written key, singer and melody can't change" {
     "2e!\t{clear_line}Em\t\t\t\t\r",
   )
 
-  expect_refusal(edit screen, ajde_jano, typed, "Ajde Jano has been started, so it keeps its key")
+  expect_refusal(
+    edit screen,
+    demo.ajde_jano,
+    typed,
+    "Ajde Jano has been started, so it keeps its key",
+  )
 }
 
 test "nor can a started instrumental's key, though it could still be played as it was" {
@@ -224,13 +220,13 @@ test "its title, meter and tempo may change, and so may its singer's name" {
 
 test "medleys may change around the started songs, and a song may follow the playing one" {
   (row, typed) = each(
-    (welcome, each("d", "mAll\r", "e!\r")),
-    (welcome + 3, "J"),
-    (welcome + 4, each("K", "J", "mEmpty\r")),
-    (first_dance, "K"),
-    (first_dance + 1, "K"),
-    (ajde_jano, each("amoravac\r", "mSolo\r")),
-    (makedonsko, each("J", "d", "p")),
+    (demo.welcome, each("d", "mAll\r", "e!\r")),
+    (demo.oj_moravo, "J"),
+    (demo.end_of_welcome, each("K", "J", "mEmpty\r")),
+    (demo.first_dance, "K"),
+    (demo.jovano, "K"),
+    (demo.ajde_jano, each("amoravac\r", "mSolo\r")),
+    (demo.makedonsko, each("J", "d", "p")),
   )
 
   var screen = at_song_five()

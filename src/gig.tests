@@ -1,16 +1,17 @@
 import sim
 import tasks
+import ./demo
 import ./plan { Plan }
-import ./samples { demo_file, key }
+import ./samples { key }
 
 test "a gig is the same after it's saved and read back" (gig: Gig) {
   expect Gig.from_json(gig.to_json()) == gig
 }
 
-test "the demo is a valid gig" { expect Plan.of(Gig.from_json(demo_file)).cues.size == 9 }
+test "the demo is a valid gig" { expect Plan.of(demo.gig()).cues.size == 9 }
 
 test "an older file has nothing started, and is saved with no word of it" {
-  gig = Gig.from_json(demo_file)
+  gig = demo.gig()
   expect gig.lineup.slots().all(slot => slot.start is none)
   expect not gig.to_json().contains("start")
 }
@@ -41,7 +42,7 @@ test "a misspelled field or a value that's out of range is refused" {
 
 // Returns how many requests are still waiting.
 fn answer_for_mesecina(title: Name) -> Size {
-  var gig = Gig.from_json(demo_file)
+  var gig = demo.gig()
   gig.answer(0, title, 0, true)
   gig.lineup.waiting.size
 }

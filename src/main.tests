@@ -3,7 +3,7 @@ import file_details
 import sockets { FakeSignals }
 import system { FakeDisk, FakeEnv, FakeLog, FakeStdin, FakeStdout }
 import unix { FakeTerminal }
-import ./samples { demo_file }
+import ./demo
 
 with Env = FakeEnv { vars: Map(), arguments: ["gig.json"] },
   Fs, Disk, FileInfo, FileControl = FakeDisk.new(),
@@ -42,7 +42,7 @@ test "it says so if there's no terminal" {
 test "--print prints the cue sheet, and needs no terminal" {
   Terminal.attached = false
   Env.arguments.push("--print")
-  Fs.files["gig.json"] = copy demo_file
+  Fs.files["gig.json"] = copy demo.file
   expect main() == 0 and Stdout.out.contains("== First dance ==")
 }
 
@@ -57,7 +57,7 @@ fn saved_row_count() -> Size? { (try gig_file.load("gig.json")).0.gig.lineup.row
 
 test "changes are saved, however the program ends" {
   run_as_written()
-  Fs.files["gig.json"] = copy demo_file
+  Fs.files["gig.json"] = copy demo.file
   Stdin.after(1s, "jd")
   match each("q", "\x03", "signal") {
     "signal" => Signals.after(1100ms, :term)
@@ -70,7 +70,7 @@ test "changes are saved, however the program ends" {
 
 test "a file isn't rewritten or made unless something changes" {
   run_as_written()
-  if each(true, false) { Fs.files["gig.json"] = copy demo_file }
+  if each(true, false) { Fs.files["gig.json"] = copy demo.file }
   before = copy Fs.files
   Stdin.after(1s, "jjq")
   expect main() == 0 and Fs.files == before
@@ -78,11 +78,11 @@ test "a file isn't rewritten or made unless something changes" {
 
 test "a gig that can't be saved is printed at the end" {
   run_as_written()
-  Fs.files["gig.json"] = copy demo_file
+  Fs.files["gig.json"] = copy demo.file
   Fs.free_bytes = 0
   Stdin.after(1s, "jd")
   Stdin.after(2s, "q")
-  expect main() == 1 and Fs.files["gig.json"] == demo_file
+  expect main() == 1 and Fs.files["gig.json"] == demo.file
   expect Stdout.out.contains("NOT SAVED") and Stdout.out.contains(`{"songbook":`)
 }
 

@@ -1,11 +1,10 @@
 // Changes a song's written key on page 2, as for a new chart.
 import ./by_hand { singable_keys }
 import ./cue_sheet
+import ./demo
 import ./drawn
 import ./music { Key }
 import ./screens { Screen, clear_line }
-
-const demo_keys = "Dm Dm F F#m Bm D A A A"
 
 // The demo, once Makedonsko devojče has been given this key, and this melody if there is one.
 fn rewritten(key: Str, melody: Str? = none) -> Screen {
@@ -19,11 +18,11 @@ test "the melody moves with the key, as one change" {
   var screen = rewritten("A")
   expect screen.selection == "Makedonsko devojče Mira E3-A4 A 7/8 126"
   expect screen.shows("The melody moved with the key, and is now E3-A4.")
-  expect screen.shows("Mira can sing it in C Db D.") and screen.keys() == demo_keys
+  expect screen.shows("Mira can sing it in C Db D.") and screen.keys() == demo.keys
   sheet = cue_sheet.text(screen.state.plan.value).words().list().join(" ")
   expect sheet.contains("6 Makedonsko devojče D 7/8 126 Mira A3-D5 A -- Kolos")
   screen.press("u")
-  expect screen.state.gig() == Screen.demo().state.gig()
+  expect screen.state.gig() == demo.gig()
 }
 
 test "it goes the shorter way, and down for a tritone" {
@@ -45,7 +44,7 @@ test "the melody stays on a switch between major and minor" {
 
 test "a pinned song keeps its pin under a new written key, which can't be of the other kind" {
   var screen = Screen.demo()
-  screen.press("{"j".repeat(8)}p2jjjje\t{clear_line}A\t\t\t\t{clear_line}g3-c5\r")
+  screen.press("{"j".repeat(demo.makedonsko)}p2jjjje\t{clear_line}A\t\t\t\t{clear_line}g3-c5\r")
   expect screen.selection == "Makedonsko devojče Mira E3-A4 A 7/8 126"
   screen.press("1")
   expect screen.selection.contains("Makedonsko devojče Mira D*")

@@ -1,9 +1,8 @@
 import ./by_hand
+import ./demo
 import ./drawn
-import ./gig { Gig }
-import ./samples { Piece, demo_file }
+import ./samples { Piece, retitle }
 import ./screens { Screen }
-import ./songbook { Name, Song }
 
 fn Screen.now_line(self) -> Text? {
   line = try @text.lines().first_where(line => line.starts_with("Now "))
@@ -35,11 +34,6 @@ test "the line follows a request, and goes when the starts are taken back" {
   expect screen.now_line() is none
 }
 
-fn retitle(edit gig: Gig, from: Str, to: Name) {
-  at = gig.songbook.songs.find_where(song => song.title == from) else panic("no such song")
-  gig.put_song(at, Song { ..gig.songbook.songs[at], title: to })
-}
-
 test "long titles are shortened, each only as far as it must be" {
   (now, next, shown_now, shown_next) = each(
     ("a".repeat(70), "b".repeat(70), "a".repeat(23) + "…", "b".repeat(23) + "…"),
@@ -48,7 +42,7 @@ test "long titles are shortened, each only as far as it must be" {
     ("a".repeat(40), "b".repeat(8), "a".repeat(40), "b".repeat(8)),
   )
 
-  var gig = Gig.from_json(demo_file)
+  var gig = demo.gig()
   retitle(edit gig, "Makedonsko devojče", now)
   retitle(edit gig, "Moravac", next)
   var screen = Screen.of(gig)
@@ -90,7 +84,7 @@ test "whatever the titles, the line has both keys, and any stop or jolt" (
 test "on a screen of any height, the line hides no warning, message or waiting request" {
   (rows, page) = (each(1..=24), each(1..=6))
   seen = ["", "n"].map(typed => {
-    var screen = Screen.of(Gig.from_json(demo_file), (80, rows))
+    var screen = Screen.of(demo.gig(), (80, rows))
     screen.state.remember_sheet("an older sheet")
     screen.state.save_problem = "the disk is full"
     screen.press("{typed}{page}U")

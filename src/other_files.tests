@@ -1,12 +1,12 @@
 // Runs the real main on a simulated machine, with --cues aimed at files that may not be cue sheets.
 import file_details
 import server/scenarios { CommandResult, run_command }
-import ./samples { demo_file }
+import ./demo
 import ./saving { press, saved_sheet, shows, start_editor, with_demo }
 
 test "c leaves another gig alone, or half of one, even if it came after the start" with scenarios {
   with_demo(() => {
-    other = demo_file[..each(demo_file.size, demo_file.size / 2)]
+    other = demo.file[..each(demo.file.size, demo.file.size / 2)]
     is_there_at_start = each(true, false)
     if is_there_at_start { scenarios.write_file("old.json", other) }
     app = start_editor("--cues old.json")
@@ -53,7 +53,7 @@ table Piece  | bytes: [u8] {
   line_end   | "\n"
   crlf       | "\r\n"
   space      | " "
-  gig        | demo_file
+  gig        | demo.file
   not_text   | [0xff, 0xd8]
 }
 
@@ -98,7 +98,7 @@ test "once a gig has taken the sheet's file, the screen still says if it differs
   with_demo(() => {
     app = start_editor()
     press(app, "c")
-    scenarios.write_file("cue-sheet.txt", demo_file)
+    scenarios.write_file("cue-sheet.txt", demo.file)
     press(app, "c")
     expect shows(app, "cue-sheet.txt isn't a cue sheet") and not shows(app, "differs")
     press(app, "jd")

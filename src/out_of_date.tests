@@ -1,8 +1,9 @@
 // Runs the real main on a simulated machine, to see when it says that the cue sheet is out of date.
 import server/scenarios { HostProcess }
+import ./demo
 import ./saving { press, saved_sheet, shows, start_editor, with_demo }
 
-const select_ajde_jano = "jjjjjjj"
+const select_ajde_jano = "j".repeat(demo.ajde_jano)
 
 fn warns(app: HostProcess) -> Bool { shows(app, "Cue sheet out of date") }
 
@@ -38,9 +39,9 @@ test "a swap is saved, and puts the sheet out of date until it's undone" with sc
   with_demo(() => {
     app = start_editor()
     press(app, "c")
-    demo = saved_sheet()
+    written = saved_sheet()
     expect warns_after(app, "{select_ajde_jano}jsNiška Banja\r")
-    expect not warns_after(app, "u") and saved_sheet() == demo
+    expect not warns_after(app, "u") and saved_sheet() == written
     app.type_text("Uq")
     expect app.wait_for_exit(5s) == 0 and warns(start_editor())
     expect saved_sheet().words().list().join(" ").contains("6 Niška Banja Am 9/8")

@@ -1,4 +1,4 @@
-import ./samples { gig_of, key, range }
+import ./samples { gig_of, key, range, retitle }
 
 fn keys(gig: Gig) -> Text { Plan.of(gig).cues.map(cue => "{cue.key()}").join(" ") }
 
@@ -48,7 +48,7 @@ test "a gig is refused if it's inconsistent" {
 
 test "a song that's renamed stays in the lineup" {
   var gig = gig_of(["Moravac"])
-  gig.put_song(3, Song { ..gig.songbook.songs[3], title: "Brzi Moravac" })
+  retitle(edit gig, "Moravac", "Brzi Moravac")
   expect Plan.of(gig).cues[0].song.title == "Brzi Moravac"
 }
 

@@ -2,9 +2,7 @@
 import ./gig { Gig }
 import ./lineup { Lineup, Row, Slot }
 import ./music { Key, Meter, Range, Tempo }
-import ./songbook { Singer, Singing, Song, Songbook }
-
-pub const demo_file: [u8] = embed "../demo/wedding.json"
+import ./songbook { Name, Singer, Singing, Song, Songbook }
 
 pub const long_title = "Kad sam bio mlađan lovac ja, lovio sam lova razna svakojakog (duga verzija)"
 
@@ -62,4 +60,9 @@ pub fn gig_of(words: [Str]) -> Gig {
   })
 
   Gig { songbook: small_songbook(), lineup: Lineup.of(rows) }
+}
+
+pub fn retitle(edit gig: Gig, from: Str, to: Name) {
+  at = gig.songbook.songs.find_where(song => song.title == from) else panic("no such song")
+  gig.put_song(at, Song { ..gig.songbook.songs[at], title: to })
 }

@@ -2,12 +2,13 @@
 import json
 import extra/tui
 import server/scenarios { DiskFault, HostProcess, becomes_true, run_command, start_command }
+import ./demo
 import ./gig { Gig }
 import ./main
-import ./samples { demo_file, key, long_title }
+import ./samples { key, long_title }
 
 pub fn with_demo(scene: fn()) {
-  scenarios.run(main.main, autostart: false, files: [("gig.json", demo_file)], scene)
+  scenarios.run(main.main, autostart: false, files: [("gig.json", demo.file)], scene)
 }
 
 pub fn shows(app: HostProcess, text: Str) -> Bool {
@@ -73,16 +74,16 @@ test "a change is saved on time, whichever control key comes next" with scenario
 }
 
 fn quit_during_faults(pause: Duration, replay: Str = "") {
-  before = Gig.from_json(demo_file)
+  before = demo.gig()
   var after = copy before
-  after.lineup.remove(1)
+  after.lineup.remove(demo.zapevala)
   with_demo(() => {
     app = start_editor()
 
     // The change has been made, but not saved yet.
     app.type_text("jd")
     scenarios.wait(50ms)
-    expect not shows(app, "Zapevala") and scenarios.read_file_bytes("gig.json") == demo_file
+    expect not shows(app, "Zapevala") and scenarios.read_file_bytes("gig.json") == demo.file
     simulate(replay: replay, () => {
       scenarios.wait(pause)
       app.type_text("q")
@@ -112,8 +113,8 @@ test "nor is it lost if a save panics just before its last sync" with scenarios 
 
 // The demo with Zapevala sojka ptica pinned, which is what "jp" makes of it.
 fn pinned_demo() -> Gig {
-  var gig = Gig.from_json(demo_file)
-  gig.lineup.set_pin(1, key("Dm"))
+  var gig = demo.gig()
+  gig.lineup.set_pin(demo.zapevala, key("Dm"))
   gig
 }
 
@@ -135,10 +136,10 @@ test "a file that's replaced after the last change is kept, and the gig is print
     app = start_editor()
     app.type_text("jp")
     scenarios.wait(1s)
-    scenarios.write_file("gig.json", demo_file)
+    scenarios.write_file("gig.json", demo.file)
     app.type_text("q")
     expect app.wait_for_exit(5s) == 1 and app.terminal_output().contains(json.encode(pinned_demo()))
-    expect scenarios.read_file_bytes("gig.json") == demo_file
+    expect scenarios.read_file_bytes("gig.json") == demo.file
   })
 }
 
@@ -152,7 +153,7 @@ fn meet(fate: Fate) {
     :deleted => scenarios.remove_file("gig.json")
     :emptied => scenarios.write_file("gig.json", "")
     :damaged => scenarios.write_file("gig.json", found[..found.size / 2])
-    :older_copy => scenarios.write_file("gig.json", demo_file)
+    :older_copy => scenarios.write_file("gig.json", demo.file)
     :other_gig => scenarios.write_file("gig.json", "\{}")
     :reformatted => scenarios.write_file("gig.json", json.encode(Gig.from_json(found)))
   }
@@ -165,7 +166,7 @@ test "after any change, the gig ends up in its file or printed, whatever became 
     app = start_editor()
     app.type_text("jp")
     scenarios.wait(1s)
-    (typed, gig) = each(("", pinned_demo()), ("u", Gig.from_json(demo_file)))
+    (typed, gig) = each(("", pinned_demo()), ("u", demo.gig()))
     app.type_text(typed)
     scenarios.wait(1s)
     meet(each(Fate.all))
@@ -190,7 +191,7 @@ test "a failed save whose change is undone isn't a failure at the end" with scen
   with_demo(() => {
     app = start_editor()
     (fault, added) = each((DiskFault.ok, "\n"), (DiskFault.full, ""), (DiskFault.error, ""))
-    left = concat([demo_file, added])
+    left = concat([demo.file, added])
     scenarios.write_file("gig.json", left)
     scenarios.set_disk_fault(fault, optional: true)
     press(app, "jp")
@@ -208,15 +209,13 @@ test "after a failed save, the gig is printed just if its file doesn't hold it" 
   set_time_limit(120s)
   with_demo(() => {
     // The file may be in the program's own layout, so that a save has nothing to change.
-    if each(true, false) {
-      scenarios.write_file("gig.json", Gig.from_json(demo_file).to_json())
-    }
+    if each(true, false) { scenarios.write_file("gig.json", demo.gig().to_json()) }
 
     app = start_editor()
     meet(each(Fate.all))
     scenarios.set_disk_fault(each(:ok, :full), optional: true)
     press(app, "jp")
-    (typed, gig) = each(("", pinned_demo()), (each("u", "p"), Gig.from_json(demo_file)))
+    (typed, gig) = each(("", pinned_demo()), (each("u", "p"), demo.gig()))
     app.type_text(typed)
     scenarios.wait(each(0s, 3s))
     app.type_text("q")
@@ -243,16 +242,16 @@ test "a save that fails at its last step still counts as failed at the end" with
 
 test "so does one that puts back the very bytes that were loaded" with scenarios {
   with_demo(() => {
-    demo = Gig.from_json(demo_file)
-    scenarios.write_file("gig.json", demo.to_json())
+    loaded = demo.gig()
+    scenarios.write_file("gig.json", loaded.to_json())
     app = start_editor()
     scenarios.set_disk_fault(:error_after(1))
     press(app, "jp")
     scenarios.set_disk_fault(:error_after(1))
     app.type_text("u")
-    expect becomes_true(3s, () => saved_gig() == demo)
+    expect becomes_true(3s, () => saved_gig() == loaded)
     app.type_text("q")
-    expect app.wait_for_exit(5s) == 1 and app.terminal_output().contains(json.encode(demo))
+    expect app.wait_for_exit(5s) == 1 and app.terminal_output().contains(json.encode(loaded))
   })
 }
 
@@ -280,7 +279,7 @@ test "a change that's refused leaves the gig's file the same, byte for byte" wit
     expect shows(app, "There's already a song called Moravac.")
     press(app, "\x1b")
     app.type_text("q")
-    expect app.wait_for_exit(5s) == 0 and scenarios.read_file_bytes("gig.json") == demo_file
+    expect app.wait_for_exit(5s) == 0 and scenarios.read_file_bytes("gig.json") == demo.file
   })
 }
 
@@ -359,7 +358,7 @@ test "the cue sheet never replaces the gig, and a failure to write it is shown" 
     app = start_editor("--cues {sheet}")
     app.type_text("c")
     expect becomes_true(1s, () => shows(app, complaint))
-    expect scenarios.read_file_bytes("gig.json") is some(kept) and kept == demo_file
+    expect scenarios.read_file_bytes("gig.json") is some(kept) and kept == demo.file
   })
 }
 

@@ -1,9 +1,9 @@
 // Runs the view with no terminal, for the tests of each page.
 import extra/term_ui as ui
 import ./app { App }
+import ./demo
 import ./gig { Gig }
 import ./plan { Plan }
-import ./samples { demo_file }
 import ./view
 
 pub const escape = "\x1b"
@@ -18,7 +18,7 @@ pub fn Screen.of(gig: Gig, size: (Int, Int) = (80, 24)) -> Screen {
   screen
 }
 
-pub fn Screen.demo() -> Screen { Screen.of(Gig.from_json(demo_file)) }
+pub fn Screen.demo() -> Screen { Screen.of(demo.gig()) }
 
 pub fn Screen.press(edit self, keys: Str) {
   @session.send_keys(keys, uses_alt: false)

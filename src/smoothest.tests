@@ -1,8 +1,9 @@
 import ./by_hand
+import ./demo
 import ./drawn
 import ./gig { Gig }
 import ./lineup { Row }
-import ./samples { demo_file, gig_of }
+import ./samples { gig_of }
 
 fn best(words: [Str], title: Str, selected: Size) -> Size? {
   gig = gig_of(words)
@@ -28,15 +29,17 @@ test "there's no best row outside a medley, or for a song that has no key" {
 }
 
 test "no other row of the demo's second medley is smoother" {
-  gig = Gig.from_json(demo_file)
+  gig = demo.gig()
   song = gig.songbook.songs[each(0..12)]
-  chosen = totals_with(gig, song, smoothest_row(Plan.of(gig), song, 5) else panic("no row"))
-  for row in 6..15 { expect chosen <= totals_with(gig, song, row) }
+  chosen = smoothest_row(Plan.of(gig), song, demo.first_dance) else panic("no row")
+  for row in demo.jovano..=demo.end_of_first_dance {
+    expect totals_with(gig, song, chosen) <= totals_with(gig, song, row)
+  }
 }
 
 fn totals_with(take gig: Gig, song: Song, row: Size) -> (Int, Int) {
   gig.lineup.add_song(row, song.title)
-  totals = Plan.of(gig).totals(5)
+  totals = Plan.of(gig).totals(demo.first_dance)
   (totals.jolts, totals.cost)
 }
 

@@ -1,10 +1,11 @@
+import ./demo
 import ./drawn
 import ./gig { Gig }
 import ./music { Meter }
 import ./plan { Plan }
-import ./samples { Piece, demo_file, long_title }
+import ./samples { Piece, long_title, retitle }
 import ./screens { Screen, escape }
-import ./songbook { Name, Song }
+import ./songbook { Song }
 
 test "the cue sheet can be read on the screen" {
   var screen = Screen.demo()
@@ -14,14 +15,10 @@ test "the cue sheet can be read on the screen" {
   expect screen.shows("REQUESTS STILL WAITING")
 }
 
-fn demo_with_cacak_as(title: Name) -> Gig {
-  var gig = Gig.from_json(demo_file)
-  gig.put_song(1, Song { ..gig.songbook.songs[1], title })
-  gig
-}
-
 test "a long title doesn't hide the keys on page 6" {
-  var screen = Screen.of(demo_with_cacak_as(long_title))
+  var gig = demo.gig()
+  retitle(edit gig, "Čačak", long_title)
+  var screen = Screen.of(gig)
   screen.press("6")
   expect screen.shows("1 Zapevala sojka ptica Dm 4/4 88")
   screen.press("j".repeat(30))
@@ -67,7 +64,7 @@ test "? lists the keys, until it's closed" {
 }
 
 test "every page and dialog can be drawn at any size" (columns: u8, rows: u8) {
-  var screen = Screen.of(Gig.from_json(demo_file), (Int(columns), Int(rows)))
+  var screen = Screen.of(demo.gig(), (Int(columns), Int(rows)))
   screen.press(each("", "nn"))
   for keys in ["jj", "2", "e", escape, "3", "4", "r", escape, "5", "kh", "6", "?"] {
     screen.press(keys)
@@ -129,7 +126,7 @@ test "no run of actions loses a request, moves a pin or strains a singer" (actio
 
 test "no keys or clicks cause a panic, and all that they do can be undone" (choices: List<u16>) {
   set_time_limit(120s)
-  start = if choices.size % 4 == 0 { Gig {} } else { Gig.from_json(demo_file) }
+  start = if choices.size % 4 == 0 { Gig {} } else { demo.gig() }
   var screen = Screen.of(start)
   for choice in choices.first_items(60) {
     events = screen.session.active_events()

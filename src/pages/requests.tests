@@ -1,4 +1,5 @@
 import /src/by_hand
+import /src/demo
 import /src/drawn
 import /src/gig { Gig }
 import /src/samples { gig_of, kolo }
@@ -127,7 +128,8 @@ test "only a waiting request can be deleted" {
 test "b slots a request in where it jolts least" {
   var screen = Screen.demo()
   screen.press("jjjjj4b")
-  expect screen.selection.contains("♥ Mesečina") and screen.state.plan.totals(5).jolts == 1
+  expect screen.selection.contains("♥ Mesečina")
+    and screen.state.plan.totals(demo.first_dance).jolts == 1
   expect screen.shows("1 waiting")
 }
 
@@ -144,13 +146,8 @@ fn asked_for_moravac(row: Size) -> Screen {
   screen
 }
 
-// Rows of the demo's set list.
-const durdevdan = 2
-const ajde_jano = 7
-const cacak = 12
-
 test "b shares a row that's still to come in the medley" {
-  var screen = asked_for_moravac(ajde_jano)
+  var screen = asked_for_moravac(demo.ajde_jano)
   songs = screen.songs()
   screen.press("b")
   expect screen.songs() == songs and screen.state.plan.cues.size == 9
@@ -162,7 +159,7 @@ test "b shares a row that's still to come in the medley" {
 }
 
 test "Enter adds a song again, and the page says where it already is" {
-  var screen = asked_for_moravac(ajde_jano)
+  var screen = asked_for_moravac(demo.ajde_jano)
   expect screen.shows("Moravac is already song 7") and screen.shows("slots it in after Ajde Jano")
   screen.press("\r4")
   cues = screen.state.plan.cues
@@ -171,19 +168,20 @@ test "Enter adds a song again, and the page says where it already is" {
 }
 
 test "b doesn't share a row in another medley, but the page names it" {
-  var screen = asked_for_moravac(durdevdan)
+  var screen = asked_for_moravac(demo.durdevdan)
   expect screen.shows("Moravac is already song 7") and not screen.shows("share")
   screen.press("b4")
-  expect screen.shows("Moravac Ana placed, as song 4") and screen.state.plan.totals(0).songs == 4
+  expect screen.shows("Moravac Ana placed, as song 4")
+    and screen.state.plan.totals(demo.welcome).songs == 4
 }
 
 test "a row above the selection is neither shared nor named" {
-  var screen = asked_for_moravac(cacak)
+  var screen = asked_for_moravac(demo.cacak)
   expect not screen.shows("already") and not screen.shows("share")
   screen.press("b4")
   expect screen.shows("Moravac Ana placed, as song 10")
-  (first_dance, kolos) = (screen.state.plan.totals(5), screen.state.plan.totals(9))
-  expect first_dance.songs == 7 and kolos.songs == 3
+  plan = screen.state.plan
+  expect plan.totals(demo.first_dance).songs == 7 and plan.totals(demo.kolos).songs == 3
 }
 
 test "the selected song comes before a later row with that song" {
@@ -243,7 +241,8 @@ test "a playing song that the band stops after takes no request, and is added ag
   expect screen.shows("Oj, Moravo may be over, so song 3 takes no new request.")
   expect not screen.shows("already")
   screen.press(each("b", "\r"))
-  expect screen.keys() == "Dm Dm F F F#m Bm D A A A" and screen.state.plan.totals(0).songs == 4
+  expect screen.keys() == "Dm Dm F F F#m Bm D A A A"
+    and screen.state.plan.totals(demo.welcome).songs == 4
   expect screen.shows("▶ Oj, Moravo") and screen.state.plan.cues[2].slot.guests.is_empty()
   screen.press("4")
   expect screen.shows("Oj, Moravo Ana placed, as song 4")
@@ -305,12 +304,12 @@ test "a row below the playing song is taken as it is" {
 test "a second b during one song shares what's about to be played" {
   var screen = Screen.demo()
   screen.press("nnnnrČačak\rAna\rb")
-  expect screen.state.row == cacak
+  expect screen.state.row == demo.cacak
   screen.press("rMakedonsko devojče\rIva\r")
   expect screen.shows("b will share song 6, and add nothing.")
   screen.press("b4")
   expect screen.shows("Makedonsko devojče Iva placed, as song 6")
-  expect screen.keys() == "Dm Dm F F#m Bm D A A A"
+  expect screen.keys() == demo.keys
 }
 
 // The demo with some songs started, a row selected, and Iva's request just taken.
@@ -321,7 +320,7 @@ fn asked_below(started: Size, row: Size, title: Str) -> Screen {
 }
 
 test "b doesn't look above the selection while the band is in another medley" {
-  var screen = asked_below(1, cacak, "Makedonsko devojče")
+  var screen = asked_below(1, demo.cacak, "Makedonsko devojče")
   expect not screen.shows("share")
   screen.press("b4")
   expect screen.shows("Makedonsko devojče Iva placed, as song 10")
@@ -329,7 +328,7 @@ test "b doesn't look above the selection while the band is in another medley" {
 }
 
 test "b shares the playing song from anywhere below it in its medley, even on the end" {
-  var screen = asked_below(5, each(ajde_jano + 1..=cacak + 2), "Ajde Jano")
+  var screen = asked_below(5, each(demo.makedonsko..=demo.end_of_first_dance), "Ajde Jano")
   expect screen.shows("b will share song 5, and add nothing.")
   screen.press("b4")
   expect screen.shows("Ajde Jano Iva playing, as song 5") and screen.state.plan.cues.size == 9
@@ -337,7 +336,7 @@ test "b shares the playing song from anywhere below it in its medley, even on th
 
 test "Enter still adds below the selection, and so does b for a song that has been played" {
   (title, slot_in) = each(("Makedonsko devojče", "\r"), ("Jovano, Jovanke", "b"))
-  var screen = asked_below(5, cacak, title)
+  var screen = asked_below(5, demo.cacak, title)
   screen.press("{slot_in}4")
   expect screen.shows("{title} Iva placed, as song 10")
 }
@@ -351,7 +350,7 @@ test "the selected song comes before a sooner row with that song" {
 }
 
 test "the hints can be shown straight after the last row is taken out" {
-  var screen = asked_below(5, cacak + 2, "Ajde Jano")
+  var screen = asked_below(5, demo.end_of_first_dance, "Ajde Jano")
   screen.press("1d4")
   expect screen.shows("Enter slots it in after the medley") and not screen.shows("share")
 }
