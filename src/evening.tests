@@ -140,15 +140,6 @@ fn edit_ajde_jano(field: Size, typed: Str) -> Text {
   "2e{"\t".repeat(field)}{clear_line}{typed}{"\t".repeat(5 - field)}\r"
 }
 
-fn expect_refusal(edit screen: Screen, row: Size, typed: Str, message: Str) {
-  screen.state.row = row
-  before = copy screen.state.gig()
-  changes = screen.state.past.size
-  screen.press(typed)
-  expect screen.state.gig() == before and screen.state.past.size == changes
-  expect screen.state.row == row and screen.shows("Not changed. {message}")
-}
-
 test "an edit that would disturb a started song is refused by its name" {
   (row, typed, message) = each(
     (demo.ajde_jano, "d", "Ajde Jano has been started, so it can't be taken out."),
@@ -164,21 +155,25 @@ test "an edit that would disturb a started song is refused by its name" {
   )
 
   var screen = at_song_five()
-  expect_refusal(edit screen, row, typed, message)
+  screen.select(row)
+  screen.expect_refusal(typed, message)
 }
 
 test "a started song can't be unpinned, nor taken out if it's the very last" {
   var screen = Screen.demo()
   screen.press("n".repeat(9))
-  expect_refusal(edit screen, demo.uzicko_kolo, "p", "Užičko kolo has been started")
-  expect_refusal(edit screen, demo.cacak, "d", "Čačak has been started")
+  screen.select(demo.uzicko_kolo)
+  screen.expect_refusal("p", "Užičko kolo has been started")
+  screen.select(demo.cacak)
+  screen.expect_refusal("d", "Čačak has been started")
 }
 
 test "two rows with one song can't change places once the first has been started" {
   var screen = Screen.of(gig_of(["Moravac", "Moravac"]))
   screen.press(each("n", "nn"))
-  expect_refusal(edit screen, 0, "J", "Moravac has been started, so Moravac can't go before it.")
-  expect_refusal(edit screen, 0, "d", "Moravac has been started, so it can't be taken out.")
+  screen.select(0)
+  screen.expect_refusal("J", "Moravac has been started, so Moravac can't go before it.")
+  screen.expect_refusal("d", "Moravac has been started, so it can't be taken out.")
 }
 
 test "a started song's written key, singer and melody can't change" {
@@ -191,18 +186,13 @@ test "a started song's written key, singer and melody can't change" {
     "2e!\t{clear_line}Em\t\t\t\t\r",
   )
 
-  expect_refusal(
-    edit screen,
-    demo.ajde_jano,
-    typed,
-    "Ajde Jano has been started, so it keeps its key",
-  )
+  screen.expect_refusal(typed, "Ajde Jano has been started, so it keeps its key")
 }
 
 test "nor can a started instrumental's key, though it could still be played as it was" {
   var screen = Screen.of(gig_of(["Moravac"]))
   screen.press("n")
-  expect_refusal(edit screen, 0, "2jjje\t{clear_line}D\t\t\t\t\r", "Moravac has been started")
+  screen.expect_refusal("2jjje\t{clear_line}D\t\t\t\t\r", "Moravac has been started")
 }
 
 test "its title, meter and tempo may change, and so may its singer's name" {
@@ -230,7 +220,7 @@ test "medleys may change around the started songs, and a song may follow the pla
   )
 
   var screen = at_song_five()
-  screen.state.row = row
+  screen.select(row)
   screen.press(typed)
   expect screen.state.past.size == 6
   expect screen.songs().starts_with(

@@ -155,9 +155,7 @@ fn sorted_slots(gig: Gig) -> List<Text> {
   by_hand.entries(gig).map(entry => "{entry.slot}").sorted()
 }
 
-fn expect_refusal_for(screen: Screen, before: Gig, started_song: Str) {
-  expect screen.state.gig() == before and screen.shows("{started_song} has been started")
-}
+fn since_started(title: Str) -> Text { "{title} has been started" }
 
 fn edit_set_list(edit screen: Screen, edit expected: Expected, step: Step) {
   before = copy screen.state.gig()
@@ -167,19 +165,22 @@ fn edit_set_list(edit screen: Screen, edit expected: Expected, step: Step) {
   match step.action {
     :add => {
       song = before.songbook.songs[step.pick % before.songbook.songs.size]
-      screen.press("a{song.title}\r")
+      typed = "a{song.title}\r"
       at = songs_above(before, row + 1)
       if at < started {
-        expect_refusal_for(screen, before, expected.songs[at].0)
-      } else if not by_hand.singable_keys(before.songbook, song).is_empty() {
+        return screen.expect_refusal(typed, since_started(expected.songs[at].0))
+      }
+
+      screen.press(typed)
+      if not by_hand.singable_keys(before.songbook, song).is_empty() {
         expected.songs.insert(at, (song.title, none))
       }
     }
     :remove => {
-      screen.press("d")
-      some(:song(slot)) = selected else return
+      some(:song(slot)) = selected else return screen.press("d")
       at = songs_above(before, row)
-      if at < started { return expect_refusal_for(screen, before, slot.song) }
+      if at < started { return screen.expect_refusal("d", since_started(slot.song)) }
+      screen.press("d")
       expected.songs.remove(at)
     }
     :group => screen.press("mGroup\r")
@@ -192,16 +193,16 @@ fn edit_set_list(edit screen: Screen, edit expected: Expected, step: Step) {
         else => ("]", Direction.down, Stride.hop)
       }
 
-      screen.press(typed)
       var moved = copy before
       if selected is not none { _ = moved.lineup.move(row, direction, stride) }
       (was, now) = (by_hand.entries(before), by_hand.entries(moved))
       for at in 0..started {
         if now[at].slot != was[at].slot {
-          return expect_refusal_for(screen, before, was[at].slot.song)
+          return screen.expect_refusal(typed, since_started(was[at].slot.song))
         }
       }
 
+      screen.press(typed)
       expect screen.state.gig() == moved and sorted_slots(moved) == sorted_slots(before)
       expected.songs = Expected.of(screen).songs
     }
@@ -218,25 +219,25 @@ fn swap_song(edit screen: Screen, edit expected: Expected, song: Song) {
     return
   }
 
-  screen.press("{song.title}\r")
-  expect screen.state.row == row
+  typed = "{song.title}\r"
   at = songs_above(before, row)
   keys = by_hand.singable_keys(before.songbook, song)
   if song.title == slot.song {
+    screen.expect_no_change(typed)
     expect screen.state.notice is none
   } else if at < expected.started.size {
-    expect_refusal_for(screen, before, slot.song)
+    screen.expect_refusal(typed, since_started(slot.song))
   } else if not keys.any(key => slot.pin is none or slot.pin == key) {
+    screen.expect_no_change(typed)
     expect screen.state.notice is some(:refused(message)) and message.contains(song.title)
   } else {
+    screen.press(typed)
     expected.songs[at].0 = song.title
     var rows = copy before.lineup.rows
     rows[row] = :song(Slot { song: song.title, pin: slot.pin })
-    expect screen.state.gig().lineup.rows == rows and screen.state.past.size == changes + 1
-    return
+    expect screen.state.gig().lineup.rows == rows and screen.state.row == row
+    expect screen.state.past.size == changes + 1
   }
-
-  expect screen.state.gig() == before and screen.state.past.size == changes
 }
 
 fn edit_pin(edit screen: Screen, edit expected: Expected, action: Action) {
@@ -249,9 +250,12 @@ fn edit_pin(edit screen: Screen, edit expected: Expected, action: Action) {
     else => ("p", 0)
   }
 
+  some(:song(line)) = shown else return screen.press(typed)
+  if at < expected.started.size {
+    return screen.expect_refusal(typed, since_started(line.title))
+  }
+
   screen.press(typed)
-  some(:song(line)) = shown else return
-  if at < expected.started.size { return expect_refusal_for(screen, before, line.title) }
   entry = by_hand.entries(before)[at]
   wanted = Key { ..line.key, tonic: (line.key.tonic + shift) % 12 }
   if action is :toggle_pin and entry.slot.pin is not none {
@@ -277,6 +281,10 @@ fn edit_request(edit screen: Screen, edit expected: Expected, step: Step) {
     }
 
   screen.state.request = index
+  if step.action is :unplace and statuses(before)[index] is "played" | "playing" {
+    return screen.expect_refusal("4w", since_started(all_requests(before)[index].song))
+  }
+
   screen.press(match step.action {
     :slot_in => "4\r"
     :slot_in_best => "4b"
@@ -287,10 +295,6 @@ fn edit_request(edit screen: Screen, edit expected: Expected, step: Step) {
   after = screen.state.gig()
   request = waiting.get(index) else {
     sent_back = all_requests(before)[index]
-    if step.action is :unplace and statuses(before)[index] != "placed" {
-      return expect_refusal_for(screen, before, sent_back.song)
-    }
-
     expect after.lineup.waiting
       == if step.action is :unplace { waiting + [sent_back] } else { waiting }
     return
@@ -383,7 +387,7 @@ fn take_step(edit screen: Screen, edit expected: Expected, step: Step, number: S
   before = copy screen.state.gig()
   pick = Int(step.pick)
   song = pick % before.songbook.songs.size
-  screen.state.row = step.row % max(before.lineup.rows.size, 1)
+  screen.select(step.row % max(before.lineup.rows.size, 1))
   (screen.state.song, screen.state.singer) = (song, pick % 2)
   match step.action {
     :toggle_pin | :pin_higher | :pin_lower => edit_pin(edit screen, edit expected, step.action)
@@ -472,7 +476,7 @@ test "however far the band has got, a request goes on a song that its guest can 
     started = by_hand.started_count(before)
     goes_on = by_hand.entries(before).get(started)?.after is not none
     for row in [screen.state.row, pick % before.lineup.rows.size] {
-      screen.state.row = row
+      screen.select(row)
       screen.press("r{entry.song.title}\rAna\r{slot_in}")
       at = by_hand.entries(screen.state.gig()).find_where(now => now.slot.guests.has("Ana"))
         else panic("the request wasn't placed")

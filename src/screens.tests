@@ -28,6 +28,9 @@ pub fn Screen.press(edit self, keys: Str) {
   @selection = squeezed(ui.highlighted_text(frame))
 }
 
+// Selects a row of the set list, whichever page is open.
+pub fn Screen.select(edit self, row: Size) { @state.row = row }
+
 // True if some line has these words in a row, however they're spaced.
 pub fn Screen.shows(self, words: Str) -> Bool {
   @text.lines().any(line => squeezed(line).contains(words))
@@ -39,5 +42,19 @@ pub fn Screen.songs(self) -> Text {
 }
 
 pub fn Screen.keys(self) -> Text { @state.plan.cues.map(cue => "{cue.key()}").join(" ") }
+
+// These keys change neither the gig, its history nor the selected row, and leave no search open.
+pub fn Screen.expect_no_change(edit self, keys: Str) {
+  before = copy @state
+  @press(keys)
+  expect @state.gig() == before.gig() and @state.row == before.row and @state.picker is none
+  expect @state.past.size == before.past.size and @state.undone.size == before.undone.size
+}
+
+// They change nothing, and the leader is given a reason that begins with these words.
+pub fn Screen.expect_refusal(edit self, keys: Str, reason: Str) {
+  @expect_no_change(keys)
+  expect @shows("Not changed. {reason}")
+}
 
 fn squeezed(line: Str) -> Text { line.words().list().join(" ") }

@@ -139,15 +139,15 @@ test "b is the same as Enter outside a medley" {
   expect screen.songs() == "Moravac G"
 }
 
-// The demo, with a row of the set list selected and Ana's request just taken.
-fn asked_for_moravac(row: Size) -> Screen {
+// The demo with some songs started, a row selected, and Ana's request just taken.
+fn asked_for(title: Str, row: Size, started: Size = 0) -> Screen {
   var screen = Screen.demo()
-  screen.press("{"j".repeat(row)}rMoravac\rAna\r")
+  screen.press("{"n".repeat(started)}\x1b[H{"j".repeat(row)}r{title}\rAna\r")
   screen
 }
 
 test "b shares a row that's still to come in the medley" {
-  var screen = asked_for_moravac(demo.ajde_jano)
+  var screen = asked_for("Moravac", demo.ajde_jano)
   songs = screen.songs()
   screen.press("b")
   expect screen.songs() == songs and screen.state.plan.cues.size == 9
@@ -159,7 +159,7 @@ test "b shares a row that's still to come in the medley" {
 }
 
 test "Enter adds a song again, and the page says where it already is" {
-  var screen = asked_for_moravac(demo.ajde_jano)
+  var screen = asked_for("Moravac", demo.ajde_jano)
   expect screen.shows("Moravac is already song 7") and screen.shows("slots it in after Ajde Jano")
   screen.press("\r4")
   cues = screen.state.plan.cues
@@ -168,7 +168,7 @@ test "Enter adds a song again, and the page says where it already is" {
 }
 
 test "b doesn't share a row in another medley, but the page names it" {
-  var screen = asked_for_moravac(demo.durdevdan)
+  var screen = asked_for("Moravac", demo.durdevdan)
   expect screen.shows("Moravac is already song 7") and not screen.shows("share")
   screen.press("b4")
   expect screen.shows("Moravac Ana placed, as song 4")
@@ -176,7 +176,7 @@ test "b doesn't share a row in another medley, but the page names it" {
 }
 
 test "a row above the selection is neither shared nor named" {
-  var screen = asked_for_moravac(demo.cacak)
+  var screen = asked_for("Moravac", demo.cacak)
   expect not screen.shows("already") and not screen.shows("share")
   screen.press("b4")
   expect screen.shows("Moravac Ana placed, as song 10")
@@ -201,15 +201,8 @@ test "a long title doesn't hide its song's number on page 4" {
   expect screen.shows("… is already song 2.")
 }
 
-// The demo with some songs started, song 1 selected, and Ana's request just taken.
-fn asked_late(started: Size, title: Str) -> Screen {
-  var screen = Screen.demo()
-  screen.press("{"n".repeat(started)}\x1b[Hjr{title}\rAna\r")
-  screen
-}
-
 test "a song that has been played is added again, after the playing one" {
-  var screen = asked_late(5, "Jovano")
+  var screen = asked_for("Jovano", demo.zapevala, started: 5)
   expect screen.shows("Jovano, Jovanke was played as song 4.") and not screen.shows("already")
   expect screen.shows("Enter slots it in after Ajde Jano, which is playing.")
   screen.press("b4")
@@ -225,7 +218,7 @@ test "a song that has been played is added again, after the playing one" {
 }
 
 test "the playing song answers a request, even if a row above it is selected" {
-  var screen = asked_late(5, "Ajde")
+  var screen = asked_for("Ajde", demo.zapevala, started: 5)
   expect screen.shows("Enter or b answers it with Ajde Jano, which is playing.")
   expect not screen.shows("was played")
   screen.press("{each("\r", "b")}4")
@@ -282,7 +275,7 @@ test "a playing song that's in no medley may be over, so b adds it again just be
 }
 
 test "a played song takes no request, even if it's selected" {
-  var screen = asked_late(2, "Zapevala")
+  var screen = asked_for("Zapevala", demo.zapevala, started: 2)
   screen.press("\r4")
   expect screen.shows("Ana placed, as song 3") and screen.state.plan.cues[0].slot.guests.is_empty()
 }
@@ -312,33 +305,26 @@ test "a second b during one song shares what's about to be played" {
   expect screen.keys() == demo.keys
 }
 
-// The demo with some songs started, a row selected, and Iva's request just taken.
-fn asked_below(started: Size, row: Size, title: Str) -> Screen {
-  var screen = Screen.demo()
-  screen.press("{"n".repeat(started)}\x1b[H{"j".repeat(row)}r{title}\rIva\r")
-  screen
-}
-
 test "b doesn't look above the selection while the band is in another medley" {
-  var screen = asked_below(1, demo.cacak, "Makedonsko devojče")
+  var screen = asked_for("Makedonsko devojče", demo.cacak, started: 1)
   expect not screen.shows("share")
   screen.press("b4")
-  expect screen.shows("Makedonsko devojče Iva placed, as song 10")
+  expect screen.shows("Makedonsko devojče Ana placed, as song 10")
   expect screen.keys() == "Dm Dm F F#m Bm D A A D D"
 }
 
 test "b shares the playing song from anywhere below it in its medley, even on the end" {
-  var screen = asked_below(5, each(demo.makedonsko..=demo.end_of_first_dance), "Ajde Jano")
+  var screen = asked_for("Ajde Jano", each(demo.makedonsko..=demo.end_of_first_dance), started: 5)
   expect screen.shows("b will share song 5, and add nothing.")
   screen.press("b4")
-  expect screen.shows("Ajde Jano Iva playing, as song 5") and screen.state.plan.cues.size == 9
+  expect screen.shows("Ajde Jano Ana playing, as song 5") and screen.state.plan.cues.size == 9
 }
 
 test "Enter still adds below the selection, and so does b for a song that has been played" {
   (title, slot_in) = each(("Makedonsko devojče", "\r"), ("Jovano, Jovanke", "b"))
-  var screen = asked_below(5, demo.cacak, title)
+  var screen = asked_for(title, demo.cacak, started: 5)
   screen.press("{slot_in}4")
-  expect screen.shows("{title} Iva placed, as song 10")
+  expect screen.shows("{title} Ana placed, as song 10")
 }
 
 test "the selected song comes before a sooner row with that song" {
@@ -350,7 +336,7 @@ test "the selected song comes before a sooner row with that song" {
 }
 
 test "the hints can be shown straight after the last row is taken out" {
-  var screen = asked_below(5, demo.end_of_first_dance, "Ajde Jano")
+  var screen = asked_for("Ajde Jano", demo.end_of_first_dance, started: 5)
   screen.press("1d4")
   expect screen.shows("Enter slots it in after the medley") and not screen.shows("share")
 }
@@ -373,7 +359,7 @@ test "Enter and b do what the page says, whichever row is selected" (seed: u64, 
   song = gig.songbook.song(request.song) else panic("drawn requests are for known songs")
   if by_hand.singable_keys(gig.songbook, song).is_empty() { return }
   var screen = Screen.of(gig)
-  screen.state.row = pick % max(rows.size, 1)
+  screen.select(pick % max(rows.size, 1))
   selected = by_hand.request_row(gig, screen.state.row)
   cues = copy screen.state.plan.cues
   screen.press("4")
