@@ -1,5 +1,6 @@
 // Runs the real main on a simulated machine, to see when it says that the cue sheet is out of date.
 import server/scenarios { HostProcess }
+import ./actions { Action }
 import ./demo
 import ./saving { press, saved_sheet, shows, start_editor, with_demo }
 
@@ -69,41 +70,17 @@ test "following the band to the last song never puts the sheet out of date" with
   })
 }
 
-// Whole things that a leader might do. Some change the sheet, and some only seem to.
-table Action    | keys: Str {
-  write_sheet   | "c"
-  select_down   | "1jj"
-  move_down     | "1J"
-  remove        | "1d"
-  group         | "1mMore\r"
-  add_song      | "1aniska\r"
-  toggle_pin    | "1p"
-  pin_higher    | "1+"
-  ask           | "rmoravac\rAna\r"
-  slot_in_best  | "4b"
-  unplace       | "4\x1b[Fw"
-  withdraw      | "4d"
-  rename_song   | "2e!\t\t\t\t\t\r"
-  hoarse_singer | "3e\t\x15A3-D5\r\x1b"
-  dearer_change | "5+++a"
-  start_next    | "n"
-  take_back     | "N"
-  take_back_all | "X"
-  undo          | "u"
-  redo          | "U"
-}
-
 fn above_waiting(sheet: Str) -> Str { sheet.cut_text("REQUESTS STILL WAITING").0.trim_end() }
 
 test "through any run of keys, it warns just when --print differs from the written sheet" (
-  actions: [Action; 8],
+  steps: [Action; 13],
 ) with scenarios {
   set_time_limit(120s)
   with_demo(() => {
     app = start_editor()
     press(app, "c")
     var written = saved_sheet()
-    for action in actions {
+    for action in steps {
       press(app, action.keys)
       now = saved_sheet()
       if action is :write_sheet { written = now }

@@ -1,3 +1,4 @@
+import ./actions { Action }
 import ./demo
 import ./drawn
 import ./gig { Gig }
@@ -71,29 +72,6 @@ test "every page and dialog can be drawn at any size" (columns: u8, rows: u8) {
   }
 }
 
-// Whole things that a leader might do, none of which deletes a request or touches a pin.
-table Action         | keys: Str {
-  select_down        | "1j"
-  select_up          | "1k"
-  select_last        | "1\x1b[F"
-  move_down          | "1J"
-  move_up            | "1K"
-  hop_down           | "1]"
-  hop_up             | "1["
-  group              | "1mMore\r"
-  add_song           | "1aniska\r"
-  slot_in            | "4\r\x1b"
-  slot_in_best       | "4b"
-  unplace            | "4jw"
-  first_request      | "4\x1b[H"
-  hoarse_singer      | "3e\t\x15A3-D5\r\x1b"
-  very_hoarse_singer | "3e\t\x15A3-A4\r\x1b"
-  dearer_change      | "5jl+++a"
-  undo               | "u"
-  redo               | "U"
-  remove             | "1d"
-}
-
 // Checks the rules as a player would, from the gig and the printed sheet.
 fn check_rules(screen: Screen) {
   gig = screen.state.gig()
@@ -115,11 +93,12 @@ fn check_rules(screen: Screen) {
   }
 }
 
-test "no run of actions loses a request, moves a pin or strains a singer" (actions: List<Action>) {
+test "no run of gentle actions loses a request, moves a pin or strains a singer" (picks: List<u8>) {
   set_time_limit(120s)
   var screen = Screen.demo()
-  for action in actions.first_items(40) {
-    screen.press(action.keys)
+  gentle = Action.all.filter(action => action.is_gentle)
+  for pick in picks.first_items(50) {
+    screen.press(gentle[pick % gentle.size].keys)
     check_rules(screen)
   }
 }
