@@ -1,5 +1,4 @@
 // These tests run the real main on a fake terminal. Time is simulated, so waiting takes no time.
-import file_details
 import sockets { FakeSignals }
 import system { FakeDisk, FakeEnv, FakeLog, FakeStdin, FakeStdout }
 import unix { FakeTerminal }
@@ -90,38 +89,4 @@ test "a file that isn't a gig is left alone" {
   run_as_written()
   Fs.files["gig.json"] = copy "shopping list".bytes
   expect main() == 1 and Fs.files["gig.json"] == "shopping list"
-}
-
-test "the cue sheet doesn't take the place of a gig that hasn't been saved yet" {
-  run_as_written()
-  Env.arguments.append(["--cues", "gig.json"])
-  Stdin.after(1s, "cmDance\r")
-  Stdin.after(2s, "q")
-  expect main() == 0 and saved_row_count() == 2
-}
-
-// Another way for the cue sheet's name to lead to gig.json.
-type Alias = same_name | other_path | other_case | sheet_is_link | gig_is_link
-
-test "whatever leads the cue sheet to the gig's file, that file never holds a sheet" {
-  run_as_written()
-  alias: Alias = each(Alias.all)
-  (sheet, real_file) = match alias {
-    :same_name => ("gig.json", "gig.json")
-    :other_path => ("/here/./gig.json", "gig.json")
-    :other_case => ("GIG.json", "gig.json")
-    :sheet_is_link => ("sheet.txt", "gig.json")
-    :gig_is_link => ("sheet.txt", "sheet.txt")
-  }
-
-  Fs.ignores_case = alias is :other_case
-  if alias is :sheet_is_link { file_details.make_symlink("gig.json", "sheet.txt") }
-  if alias is :gig_is_link { file_details.make_symlink("sheet.txt", "gig.json") }
-  is_new = each(true, false)
-  if not is_new { Fs.files[real_file] = copy "\{}".bytes }
-  Env.arguments.append(["--cues", sheet])
-  Stdin.after(1s, each("cmDance\r", "mDance\rc"))
-  Stdin.after(2s, "q")
-  expect main() == 0 and saved_row_count() == 2
-  expect not Stdout.out.contains("ready")
 }

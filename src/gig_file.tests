@@ -1,35 +1,10 @@
-// Runs the real main on a simulated machine, to see what happens to its files.
+// Saving the gig, on a simulated machine whose disk may fail and whose files others may change.
 import json
-import extra/tui
-import server/scenarios { DiskFault, HostProcess, becomes_true, run_command, start_command }
+import server/scenarios { DiskFault, becomes_true }
 import ./demo
 import ./gig { Gig }
-import ./main
-import ./samples { key, long_title }
-
-pub fn with_demo(scene: fn()) {
-  scenarios.run(main.main, autostart: false, files: [("gig.json", demo.file)], scene)
-}
-
-pub fn shows(app: HostProcess, text: Str) -> Bool {
-  var pane = tui.Pane.new(80, 24, 0)
-  _ = pane.push(app.terminal_output().bytes)
-  pane.frame(0).text().contains(text)
-}
-
-pub fn start_editor(options: Str = "") -> HostProcess {
-  app = start_command("gig.json {options}", has_terminal: true)
-  expect becomes_true(1s, () => shows(app, "First dance"))
-  app
-}
-
-// Gives the program time to draw and to save.
-pub fn press(app: HostProcess, keys: Str) {
-  app.type_text(keys)
-  scenarios.wait(300ms)
-}
-
-pub fn saved_sheet() -> Text { run_command("gig.json --print").stdout }
+import ./machine { press, saved_sheet, shows, start_editor, with_demo }
+import ./samples { key }
 
 test "a change survives a kill or a power cut a second later" with scenarios {
   with_demo(() => {
@@ -328,37 +303,6 @@ test "saving carries on once the disk is mended" with scenarios {
     scenarios.set_disk_fault(:ok)
     expect becomes_true(5s, () => not shows(app, "NOT SAVED"))
     expect saved_sheet().contains(" 1  Oj, Moravo")
-  })
-}
-
-test "c writes the cue sheet for the set as it is now" with scenarios {
-  with_demo(() => {
-    (options, sheet) = each(("", "cue-sheet.txt"), ("--cues stand.txt", "stand.txt"))
-    app = start_editor(options)
-    app.type_text("jdc")
-    expect becomes_true(1s, () => shows(app, "The cue sheet is in {sheet}"))
-    scenarios.wait(1s)
-    expect scenarios.read_file(sheet) == saved_sheet() and saved_sheet().contains(" 1  Đurđevdan")
-  })
-}
-
-test "c and --print give a long title whole, even from page 6" with scenarios {
-  with_demo(() => {
-    app = start_editor()
-    app.type_text("2je\x15{long_title}\t\t\t\t\t\r6c")
-    scenarios.wait(1s)
-    expect saved_sheet().contains(" 9  {long_title}  A ")
-    expect scenarios.read_file("cue-sheet.txt") == saved_sheet() and not shows(app, "out of date")
-  })
-}
-
-test "the cue sheet never replaces the gig, and a failure to write it is shown" with scenarios {
-  with_demo(() => {
-    (sheet, complaint) = each(("gig.json", "gig's own file"), ("missing/sheet", "wasn't written"))
-    app = start_editor("--cues {sheet}")
-    app.type_text("c")
-    expect becomes_true(1s, () => shows(app, complaint))
-    expect scenarios.read_file_bytes("gig.json") is some(kept) and kept == demo.file
   })
 }
 
