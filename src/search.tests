@@ -1,6 +1,6 @@
 // Finds songs by their titles, as r, a and s do.
 import random { Rng }
-import ./samples { kolo }
+import ./samples { gig_of, kolo, small_songbook }
 import ./screens { Screen, down }
 import ./songbook { Songbook }
 
@@ -31,6 +31,49 @@ test "a title's beginning comes before a word's, and that before the rest" {
   key = each("a", "s")
   expect listed("{key}ko") == "Užičko kolo / Makedonsko devojče / Tamo daleko"
   expect listed("{key}mo") == "Moravac / Oj, Moravo / Tamo daleko"
+}
+
+test "typing more of a title selects the first match again" {
+  var screen = Screen.of(gig_of([]))
+  screen.press("a{down.repeat(4)}an\r")
+  expect screen.songs() == "Ajde Jano Dm"
+}
+
+test "a title that's typed in full adds that song, and not one that differs by accents" {
+  var gig = gig_of([])
+  for title in ["Kuca", "Kuća"] { gig.put_song(none, kolo(title, "D", 150)) }
+  var screen = Screen.of(gig)
+  screen.press("aKuća\r")
+  expect screen.songs() == "Kuća D"
+}
+
+test "songs are found without regard to accents, and an empty search lists them all" {
+  var book = small_songbook()
+  for title in ["Čačak", "Kolo"] { book.put_song(none, kolo(title, "D", 150)) }
+  expect book.search("djurdj").map(at => book.songs[at].title) == ["Đurđevdan"]
+  expect book.search("ko").map(at => book.songs[at].title) == ["Kolo", "Užičko kolo"]
+  expect book.search("").size == 7 and book.search("waltz").is_empty()
+}
+
+test "a whole title is found before one that only contains it" {
+  book = Songbook { songs: [kolo("Brzo kolo", "D", 150), kolo("Kolo", "D", 150)] }
+  expect book.search("kolo") == [1, 0]
+}
+
+test "a whole title finds its own song first, whatever else the songbook has" (picks: List<u8>) {
+  titles = ["Kuca", "Kuća", "Kuča", "Kuća moja", "Ah, kuća", "Djurdja", "Đurđa", "Djurđa"]
+  var book = Songbook {}
+  for pick in picks {
+    title = titles[pick % titles.size]
+    if book.song(title) is none { book.put_song(none, kolo(title, "D", 150)) }
+  }
+
+  for at, song in book.songs {
+    for typed in [song.title, unicode.lower(song.title), unicode.nfd(song.title)] {
+      expect book.search(typed).first() == at and book.song_like(typed) == song
+      expect book.search(typed).sorted() == book.search(songbook.plain_spelling(typed)).sorted()
+    }
+  }
 }
 
 fn first_found(titles: [Str], typed: Str) -> Text {

@@ -1,5 +1,5 @@
 import /src/gig { Gig }
-import /src/samples { gig_of, kolo }
+import /src/samples { gig_of }
 import /src/screens { Screen, clear_line, down, escape }
 
 test "each song is shown with its key, and each jolt is flagged" {
@@ -73,20 +73,6 @@ test "a medley is built from songs that are found by a few letters" {
   screen.press("jmKolos\ra{down.repeat(3)}\r")
   expect screen.songs() == "Ajde Jano Dm, Đurđevdan Gm, Moravac G"
   expect screen.state.gig().lineup.depths() == [0, 1, 1, 0, 0, 1, 0]
-}
-
-test "typing more of a title selects the first match again" {
-  var screen = Screen.of(gig_of([]))
-  screen.press("a{down.repeat(4)}an\r")
-  expect screen.songs() == "Ajde Jano Dm"
-}
-
-test "a title that's typed in full adds that song, and not one that differs by accents" {
-  var gig = gig_of([])
-  for title in ["Kuca", "Kuća"] { gig.put_song(none, kolo(title, "D", 150)) }
-  var screen = Screen.of(gig)
-  screen.press("aKuća\r")
-  expect screen.songs() == "Kuća D"
 }
 
 test "a song that's unknown or too wide isn't added" {
