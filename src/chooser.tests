@@ -44,12 +44,12 @@ test "a later song changes the keys before it" {
   expect chosen_keys([free, free, Part { ..pinned("D"), is_joined: false }]) == "C C D"
 }
 
-test "it takes a dearer first change to avoid a much dearer second one" {
+test "the chooser takes a dearer first change to avoid a much dearer second one" {
   // Staying in C is free, but then F# costs 9. Going through B costs 7 and 2, and Db 3 and 1.
   expect chosen_keys([pinned("C"), sung("C", "C4-C5", "B3-C#5"), pinned("F#")]) == "C Db F#"
 }
 
-test "it says which song has no key" {
+test "the chooser says which song has no key" {
   parts = [pinned("C"), sung("C", "C4-C5", "C4-B4"), pinned("C")]
   expect choose(parts, Costs.usual()) fails NoKey { at: 1 }
 }
@@ -93,7 +93,11 @@ fn Drawn.part(self) -> Part {
   Part { written: @written, vocal: Vocal { melody, voice }, is_joined: @is_joined }
 }
 
-test "it agrees with a search of every choice" (first: Part, rest: [Drawn; 3], costs: Costs) {
+test "the chooser agrees with a search of every choice" (
+  first: Part,
+  rest: [Drawn; 3],
+  costs: Costs,
+) {
   parts = [first] + rest.map(drawn => drawn.part())
   best = best_by_search(parts, costs, 0, none) else {
     expect choose(parts, costs) fails NoKey { at: 0 }

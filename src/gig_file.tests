@@ -82,7 +82,7 @@ test "whatever fails, the file is whole, and a change isn't lost silently" with 
   quit_during_faults(each(0s, 1s))
 }
 
-test "nor is it lost if a save panics just before its last sync" with scenarios {
+test "a change isn't lost silently if a save panics before its last sync" with scenarios {
   quit_during_faults(1s, replay: "cancel(Disk.sync_yielding, 2), task_panic(Disk.sync, 1)")
 }
 
@@ -215,7 +215,7 @@ test "a save that fails at its last step still counts as failed at the end" with
   })
 }
 
-test "so does one that puts back the very bytes that were loaded" with scenarios {
+test "a failed save that puts back the loaded bytes counts as failed at the end" with scenarios {
   with_demo(() => {
     loaded = demo.gig()
     scenarios.write_file("gig.json", loaded.to_json())

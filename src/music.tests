@@ -11,7 +11,11 @@ test "what isn't a range, a key or a meter is refused" {
   expect Meter.read(each("", "4", "0/4", "4/3", "-2/4", "2/4/4")) is none
 }
 
-test "what's written reads back" (range: Range, key: Key, meter: Meter) {
+test "a range, a key or a meter reads back as it was written" (
+  range: Range,
+  key: Key,
+  meter: Meter,
+) {
   expect Range.read("{range}") == range
   expect Key.read("{key}") == key
   expect Meter.read("{meter}") == meter

@@ -26,7 +26,7 @@ test "every page has the playing song, the next one, and what comes between them
   }
 }
 
-test "the line follows a request, and goes when the starts are taken back" {
+test "the Now line follows a request, and goes when the starts are taken back" {
   var screen = Screen.demo()
   screen.press("nnnnnrMoravac\rAna\r\r")
   expect screen.now_line() == "Now Ajde Jano in Bm   Next Moravac in D   ! meter"
@@ -34,7 +34,7 @@ test "the line follows a request, and goes when the starts are taken back" {
   expect screen.now_line() is none
 }
 
-test "long titles are shortened, each only as far as it must be" {
+test "the Now line shortens long titles, each only as far as it must be" {
   (now, next, shown_now, shown_next) = each(
     ("a".repeat(70), "b".repeat(70), "a".repeat(23) + "…", "b".repeat(23) + "…"),
     ("a".repeat(70), "b".repeat(8), "a".repeat(39) + "…", "b".repeat(8)),
@@ -50,7 +50,7 @@ test "long titles are shortened, each only as far as it must be" {
   expect screen.now_line() == "Now {shown_now} in D   Next {shown_next} in A   ! meter"
 }
 
-test "whatever the titles, the line has both keys, and any stop or jolt" (
+test "whatever the titles, the Now line has both keys, and any stop or jolt" (
   seed: u64,
   pieces: [Piece; 3],
   repeats: u8,
@@ -81,7 +81,7 @@ test "whatever the titles, the line has both keys, and any stop or jolt" (
   expect line.ends_with(" in {keys[started]}{ending}")
 }
 
-test "on a screen of any height, the line hides no warning, message or waiting request" {
+test "on a screen of any height, the Now line hides no warning, message or waiting request" {
   (rows, page) = (each(1..=24), each(1..=6))
   seen = ["", "n"].map(typed => {
     var screen = Screen.of(demo.gig(), (80, rows))

@@ -56,7 +56,7 @@ test "b doesn't share a row in another medley, but the page names it" {
     and screen.state.plan.totals(demo.welcome).songs == 4
 }
 
-test "a row above the selection is neither shared nor named" {
+test "a row above the selection is neither shared by b nor named on page 4" {
   var screen = asked_for("Moravac", demo.cacak)
   expect not screen.shows("already") and not screen.shows("share")
   screen.press("b4")
@@ -65,7 +65,7 @@ test "a row above the selection is neither shared nor named" {
   expect plan.totals(demo.first_dance).songs == 7 and plan.totals(demo.kolos).songs == 3
 }
 
-test "the selected song comes before a later row with that song" {
+test "b shares the selected song before a later row with that song" {
   var screen = Screen.of(gig_of(["[Dance", "Moravac", "Ajde Jano", "Moravac", "]"]))
   screen.press("jrmor\rKum\r")
   expect screen.shows("Enter or b answers it") and not screen.shows("song 3")
@@ -113,7 +113,7 @@ test "a playing song that the band stops after takes no request, and is added ag
   expect screen.shows("Oj, Moravo Ana placed, as song 4")
 }
 
-test "nor does the set list's last, though it keeps the requests that it has" {
+test "the set list's last song takes no new request once it's playing, but keeps those it has" {
   var screen = Screen.demo()
   screen.press("{"n".repeat(8)}rČačak\rIva\rbnrČačak\rAna\r{each("b", "\r")}4")
   expect screen.shows("Čačak Iva playing, as song 9") and screen.shows("Ana placed, as song 10")
@@ -152,13 +152,13 @@ test "a played song takes no request, even if it's selected" {
   expect screen.shows("Ana placed, as song 3") and screen.state.plan.cues[0].slot.guests.is_empty()
 }
 
-test "the page gives a song's latest played row, even while it's playing again" {
+test "page 4 gives a song's latest played row, even while it's playing again" {
   var screen = Screen.of(gig_of(["Moravac", "Moravac", "Ajde Jano", "Moravac", "Moravac"]))
   screen.press("{each("nnn", "nnnn")}rmor\rKum\r")
   expect screen.shows("Moravac was played as song 2.")
 }
 
-test "a row below the playing song is taken as it is" {
+test "a request goes by the selected row if that's below the playing song" {
   var screen = Screen.demo()
   screen.press("nnnnnjrĐurđevdan\rAna\r")
   expect screen.shows("after Makedonsko devojče, which is selected in the set list")
@@ -192,14 +192,14 @@ test "b shares the playing song from anywhere below it in its medley, even on th
   expect screen.shows("Ajde Jano Ana playing, as song 5") and screen.state.plan.cues.size == 9
 }
 
-test "Enter still adds below the selection, and so does b for a song that has been played" {
+test "Enter adds below the selection, and so does b for a song that has been played" {
   (title, slot_in) = each(("Makedonsko devojče", "\r"), ("Jovano, Jovanke", "b"))
   var screen = asked_for(title, demo.cacak, started: 5)
   screen.press("{slot_in}4")
   expect screen.shows("{title} Ana placed, as song 10")
 }
 
-test "the selected song comes before a sooner row with that song" {
+test "b shares the selected song before a sooner row with that song" {
   var screen = Screen.of(gig_of(["[Dance", "Ajde Jano", "Moravac", "Moravac", "]"]))
   screen.press("{each("njj", "nnj")}rmor\rKum\r")
   expect screen.shows("Enter or b answers it") and not screen.shows("share")
@@ -223,7 +223,7 @@ fn songs_up_to(gig: Gig, row: Size) -> Int {
   gig.lineup.rows[..=row].count(above => above is :song(_))
 }
 
-test "Enter and b do what the page says, whichever row is selected" (seed: u64, pick: u8) {
+test "Enter and b do what page 4 says, whichever row is selected" (seed: u64, pick: u8) {
   set_time_limit(120s)
   gig = each(drawn.gig(seed), drawn.under_way(seed))
   rows = gig.lineup.rows

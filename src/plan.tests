@@ -11,7 +11,7 @@ test "keys are chosen across a medley and those inside it, but not across a stop
   expect keys(nested) == "Bb Bb"
 }
 
-test "the band's own table decides" {
+test "the band's own table decides the keys" {
   var gig = gig_of(["[A", "Ajde Jano", "Đurđevdan", "]"])
   expect keys(gig) == "Dm Gm"
   gig.costs.set(key("Em"), key("G#m"), 0)

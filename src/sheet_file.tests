@@ -235,7 +235,7 @@ test "a swap is saved, and puts the sheet out of date until it's undone" with sc
   })
 }
 
-test "the warning hides neither NOT SAVED nor the waiting requests" with scenarios {
+test "the sheet's warning hides neither NOT SAVED nor the waiting requests" with scenarios {
   with_demo(() => {
     app = start_editor()
     press(app, "c")
@@ -258,7 +258,7 @@ test "following the band to the last song never puts the sheet out of date" with
 
 fn above_waiting(sheet: Str) -> Str { sheet.cut_text("REQUESTS STILL WAITING").0.trim_end() }
 
-test "through any run of keys, it warns just when --print differs from the written sheet" (
+test "through any run of keys, the screen warns just when --print differs from the written sheet" (
   steps: [Action; 13],
 ) with scenarios {
   set_time_limit(120s)
@@ -298,7 +298,7 @@ test "a sheet that's found at the start is out of date unless just its waiting r
   })
 }
 
-test "with no readable sheet there, nothing is said" with scenarios {
+test "a file that's no readable sheet is never called out of date" with scenarios {
   with_demo(() => {
     scenarios.write_file("picture", [0xff, 0xd8])
     scenarios.write_file("folder/notes.txt", "")

@@ -18,7 +18,7 @@ test "a kolo goes beside another kolo, but never above the selected row" {
   expect best(words, "Užičko kolo", 2) == 3
 }
 
-test "it stays out of an inner medley if it can" {
+test "the smoothest row is outside an inner medley if it can be" {
   expect best(["[A", "[B", "Moravac", "]", "]"], "Užičko kolo", 2) == 4
 }
 

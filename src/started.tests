@@ -38,7 +38,7 @@ test "n marks one song after another, until there's none left" {
   expect screen.keys() == demo.keys
 }
 
-test "a key that has nothing to do is refused" {
+test "n, N and X are refused when they have nothing to do" {
   var screen = Screen.demo()
   screen.press(each("N", "X"))
   expect screen.shows("No song has been started") and not screen.state.has_changed()
@@ -189,13 +189,13 @@ test "a started song's written key, singer and melody can't change" {
   screen.expect_refusal(typed, "Ajde Jano has been started, so it keeps its key")
 }
 
-test "nor can a started instrumental's key, though it could still be played as it was" {
+test "a started instrumental's written key can't change, though it could still sound the same" {
   var screen = Screen.of(gig_of(["Moravac"]))
   screen.press("n")
   screen.expect_refusal("2jjje\t{clear_line}D\t\t\t\t\r", "Moravac has been started")
 }
 
-test "its title, meter and tempo may change, and so may its singer's name" {
+test "a started song's title, meter and tempo may change, and so may its singer's name" {
   (typed, line) = each(
     (edit_ajde_jano(0, "Jano"), "▶ Jano Mira Bm 7/8 116"),
     (edit_ajde_jano(2, "9/8"), "▶ Ajde Jano Mira Bm 9/8 116"),

@@ -42,13 +42,13 @@ test "a request for the selected song is answered by it" {
   expect screen.state.plan.cues.size == 2 and screen.shows("For Kum, Baba.")
 }
 
-test "the page doesn't promise to add the selected song again" {
+test "page 4 doesn't promise to add the selected song again" {
   var screen = dance()
   screen.press("jrjano\rKum\r")
   expect screen.shows("Enter or b answers it with Ajde Jano") and not screen.shows("slots it in")
 }
 
-test "the page doesn't promise a place in a medley that has ended" {
+test "page 4 doesn't promise a place in a medley that has ended" {
   var screen = dance()
   screen.press("jjjrmor\rKum\r")
   expect screen.shows("b does the same") and not screen.shows("smoothest")
@@ -105,7 +105,7 @@ test "a request never gets a song that differs by accents, if the band has the v
   expect screen.songs() == "Cacak D, Čačak D, Čačak D" and screen.shows("For Kum.")
 }
 
-test "nor does it if it was typed in another case, before the band had either song" {
+test "a request in another case gets the song with its accents, even if both came later" {
   var screen = dance()
   screen.press("rkuća\rKum\r2aKuca\rG\r2/4\r100\r\r\raKuća\rAm\r3/4\r80\r\r\r4\r")
   expect screen.selection.contains("♥ Kuća")

@@ -132,7 +132,7 @@ test "a swapped row keeps its pin, and other rows with the new song stay as they
   screen.expect_refusal(swap_for("Niška Banja"), "Niška Banja is pinned to A, so it")
 }
 
-test "the new song's singer has to reach the pinned key" {
+test "a swap is refused unless the new song's singer can reach the pinned key" {
   var screen = Screen.demo()
   screen.press("{"j".repeat(demo.ajde_jano)}p")
   screen.expect_refusal(swap_for("Mesečina"), "Mesečina, pinned to Bm, would leave Boban's")
@@ -157,7 +157,7 @@ test "s does nothing on a medley's heading or end, or in an empty set list" {
   expect screen.text == before and screen.state.picker is none
 }
 
-test "neither Escape nor the song that's there leaves anything to undo" {
+test "a swap that's canceled, or is for the same song, leaves nothing to undo" {
   var screen = Screen.demo()
   screen.press("{"j".repeat(demo.oj_moravo)}s")
   expect screen.shows("Swap the selected song for another")
@@ -176,7 +176,7 @@ test "a song that's swapped for itself keeps its requests, whether or not it has
   expect screen.shows("For Kum Pera.") and screen.state.notice is none
 }
 
-test "requests for the old song wait again, and those for the new one still wait" {
+test "after a swap, requests for the old song wait again, and those for the new one still wait" {
   var screen = Screen.demo()
   screen.select(demo.durdevdan)
   screen.press(swap_for("Mesečina"))

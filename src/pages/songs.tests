@@ -22,7 +22,7 @@ test "a song with no singer and no melody is an instrumental" {
   expect after_typing("aČačak\rD\r2/4\r152\r\r\r").selection == "Čačak - D 2/4 152"
 }
 
-test "each mistake is explained" {
+test "each mistake in a song's form is explained" {
   expect after_typing("aX\r{each("H", "h")}\r2/4\r100\r\r\r").shows("Key must be A to G")
   expect after_typing("aX\rC\r7\r100\r\r\r").shows("Meter must be a time signature")
   expect after_typing("aX\rC\r2/4\r{each("0", "1000", "fast")}\r\r\r").shows("Tempo must be")
@@ -40,7 +40,7 @@ test "a key with a small letter and no m is refused, with both spellings" {
   expect screen.state.gig() == gig_of(["Moravac"])
 }
 
-test "a capital letter or an m leaves no doubt" {
+test "a key with a capital letter or an m is taken as typed" {
   (typed, meant) = each(("A", "A"), ("Am", "Am"), ("am", "Am"))
   expect after_typing("aKolo\r{typed}\r2/4\r100\r\r\r").selection == "Kolo - {meant} 2/4 100"
 }
@@ -99,12 +99,12 @@ test "the melody moves with the key, as one change" {
   expect screen.state.gig() == demo.gig()
 }
 
-test "it goes the shorter way, and down for a tritone" {
+test "a melody moves with its key by the shorter way, and down for a tritone" {
   (written, melody) = each(("F", "C4-F5"), ("F#", "C#3-F#4"))
   expect rewritten(written).selection == "Makedonsko devojče Mira {melody} {written} 7/8 126"
 }
 
-test "a melody that's changed too is as typed" {
+test "a melody that's changed along with its key is as typed" {
   screen = rewritten("A", "A3-D5")
   expect screen.selection.contains("A3-D5 A ") and not screen.shows("moved")
   expect screen.keys() == "Dm Dm F F#m F#m A A A A"
