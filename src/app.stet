@@ -1,7 +1,6 @@
 // The state of the interface, and the one way that it changes the gig. Nothing here uses the screen
 // or a file.
 import ./costs { KeyIndex }
-import ./cue_sheet
 import ./form { Form }
 import ./gig { Gig, adds_one_song, is_answered }
 import ./lineup {
@@ -11,6 +10,7 @@ import ./lineup {
 import ./placement { Place, is_nowhere_to_come, is_shared_first }
 import ./plan { Plan, suits_the_same_keys }
 import ./refusal { Refusal }
+import ./sheet_file { Contents, SheetFile, is_compared_with }
 import ./songbook { Name, Singer, Song }
 import ./started { leaves_alone }
 
@@ -41,12 +41,7 @@ pub data Version { plan: Frozen<Plan>, row: Size }
 
 pub type App {
   pub readonly plan: Frozen<Plan>,
-  // What's in the cue sheet's file, as it was found at the start or last written.
-  pub readonly sheet: Frozen<Text>? = none,
-  // This is kept, since making a long sheet for every frame would slow the screen.
-  pub readonly is_sheet_out_of_date: Bool = false,
-  // Whether `c` has since found something else in that file.
-  pub is_sheet_displaced: Bool = false,
+  pub readonly sheet: SheetFile = SheetFile.blank(),
   pub readonly past: Deque<Version> = Deque(),
   pub readonly undone: List<Version> = [],
   pub page: Page = :set_list,
@@ -65,16 +60,12 @@ pub type App {
   // Why the last save failed. This is shown until one succeeds.
   pub save_problem: Text? = none,
 }
-  claim @is_sheet_out_of_date == is_out_of_date(@sheet, @plan)
+  claim is_compared_with(@sheet, @plan.value)
 
   // Only taking starts back, or undoing and redoing, can disturb a started song.
   claim every method except [take_back, change_after, undo, redo, switch_to] {
     leaves_alone((old @plan).value, @plan.value, (old @plan).started_count())
   }
-
-fn is_out_of_date(sheet: Frozen<Text>?, plan: Frozen<Plan>) -> Bool {
-  sheet is some(written) and cue_sheet.is_out_of_date(written.value, plan.value)
-}
 
 pub fn App.new(plan: Frozen<Plan>) -> App { App { plan, row: plan.playing_row() else 0 } }
 
@@ -130,15 +121,13 @@ pub fn App.refuse(edit self, reason: Str) { @notice = :refused(reason) }
 
 fn App.refuse_change(edit self, refusal: Refusal) { @refuse("Not changed. {refusal.message()}") }
 
-pub fn App.remember_sheet(edit self, take text: Text) {
-  @sheet = Frozen.of(text)
-  @is_sheet_displaced = false
-  @is_sheet_out_of_date = is_out_of_date(@sheet, @plan)
+pub fn App.learn_of_sheet(edit self, take contents: Contents) {
+  @sheet.learn(contents, @plan.value)
 }
 
 // Returns the version that it replaces.
 fn App.switch_to(edit self, version: Version) -> Version {
-  @is_sheet_out_of_date = is_out_of_date(@sheet, version.plan)
+  @sheet.compare_with(version.plan.value)
   Version { plan: replace(edit @plan, version.plan), row: replace(edit @row, version.row) }
 }
 

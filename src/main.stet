@@ -2,23 +2,22 @@
 //
 // Edits the gig in FILE on the terminal, and saves it as it changes.
 import cli
-import file_changes
 import io
 import json
 import screen_io { ScreenIo }
 import sockets
 import system
-import tasks
 import terminal
 import extra/term_ui as ui
 import ./app { App }
 import ./cue_sheet
 import ./gig_file { GigFile }
 import ./plan { Plan }
+import ./sheet_file
 import ./view
 
 // Nothing else writes a file, so nothing gets around the rules on these two.
-claim never uses files except [files.read, GigFile.save, replace_cue_sheet]
+claim never uses files except [files.read, GigFile.save, sheet_file.replace_sheet]
 
 // Builds a wedding band's set list, and keeps it in FILE.
 data Options {
@@ -58,72 +57,16 @@ fn autosave(path: Path, edit state: State) {
   })
 }
 
-// Returns none if there's no sheet that can be read. A printer or a pipe isn't opened, as reading
-// one could wait forever.
-fn read_cue_sheet(paths: Paths) -> Text? {
-  {
-    is_file = io.stat(paths.cues)?.kind == :file
-    if not is_file or io.is_same_file(paths.cues, paths.gig) { return none }
-    text = io.read_text(paths.cues)
-    if cue_sheet.may_replace(text) { text } else { none }
-  } catch _ {
-    none
-  }
-}
-
-// Returns false, and leaves it alone, if there's an ordinary file that isn't a cue sheet.
-fn replace_cue_sheet(path: Path, sheet: Str) -> Bool {
-  claim never uses files except [files.read, file_changes.Snapshot.replace_if_unchanged, io.save]
-  claim before file_changes.Snapshot.replace_if_unchanged(seen, _, _, _) {
-    if seen.bytes is some(bytes) { cue_sheet.may_replace(bytes) }
-  }
-
-  // This doesn't look at what it replaces, so it's only for the likes of a printer.
-  claim before io.save(to, _, _) {
-    last io.stat(to) returned found and found is some(stat) and stat.kind != :file
-  }
-
-  if io.stat(path) is some(target) and target.kind != :file {
-    io.save(path, sheet)
-    return true
-  }
-
-  there = file_changes.snapshot(path)
-  if there.bytes is some(contents) and not cue_sheet.may_replace(contents) { return false }
-  tasks.limit_waits(1s, () => there.replace_if_unchanged(path, sheet))
-  true
-}
-
 fn write_cue_sheet(paths: Paths, edit state: State) {
   sheet = cue_sheet.text(state.app.plan.value)
-  name = paths.cues.display()
-  {
-    // Two names can only be told to mean one file if that file exists.
-    if io.stat(paths.gig) is none {
-      state.file.forget_save()
-      save(paths.gig, edit state)
-    }
+  attempt = sheet_file.write(paths.cues, sheet, paths.gig, () => {
+    state.file.forget_save()
+    save(paths.gig, edit state)
+  })
 
-    if io.is_same_file(paths.cues, paths.gig) {
-      return state.app.refuse(
-        "The cue sheet can't go in the gig's own file, {name}. Start with --cues SHEET."
-      )
-    }
-
-    if not replace_cue_sheet(paths.cues, sheet) {
-      state.app.is_sheet_displaced = true
-      return state.app.refuse(
-        "{name} isn't a cue sheet, so it's left alone. Start with --cues SHEET."
-      )
-    }
-  } catch e {
-    // A save can fail after the new file is in place.
-    if read_cue_sheet(paths) == sheet { state.app.remember_sheet(sheet) }
-    return state.app.refuse("The cue sheet wasn't written: {e}")
-  }
-
-  state.app.remember_sheet(sheet)
-  state.app.notice = :done("The cue sheet is in {name}, ready to print.")
+  if attempt.contents is some(contents) { state.app.learn_of_sheet(contents) }
+  if attempt.problem is some(problem) { return state.app.refuse(problem) }
+  state.app.notice = :done("The cue sheet is in {paths.cues.display()}, ready to print.")
 }
 
 // Takes over the terminal, runs the view until it ends, and then puts the terminal back.
@@ -143,7 +86,7 @@ fn run_on_screen(paths: Paths, edit state: State) -> ui.Ending {
 
 fn edit_gig(paths: Paths, plan: Frozen<Plan>, file: GigFile) -> u8 {
   var state = State { app: App.new(plan), file }
-  if read_cue_sheet(paths) is some(sheet) { state.app.remember_sheet(sheet) }
+  if sheet_file.load(paths.cues, paths.gig) is some(text) { state.app.learn_of_sheet(:sheet(text)) }
   exit_code: u8 = match run_on_screen(paths, edit state) {
     :quit => 0
     :interrupted => 130  // as a shell reports Ctrl-C

@@ -85,7 +85,7 @@ test "on a screen of any height, the Now line hides no warning, message or waiti
   (rows, page) = (each(1..=24), each(1..=6))
   seen = ["", "n"].map(typed => {
     var screen = Screen.of(demo.gig(), (80, rows))
-    screen.state.remember_sheet("an older sheet")
+    screen.state.learn_of_sheet(:sheet("an older sheet"))
     screen.state.save_problem = "the disk is full"
     screen.press("{typed}{page}U")
     ["nothing to redo", "NOT SAVED", "out of date", "2 waiting"].filter(

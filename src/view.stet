@@ -94,8 +94,8 @@ fn notice_line(state: App) {
 
 // The players may still have the last sheet, even if its file has become something else.
 fn sheet_warning(state: App) {
-  if not state.is_sheet_out_of_date { return }
-  warning = if state.is_sheet_displaced {
+  if not state.sheet.is_out_of_date { return }
+  warning = if state.sheet.is_displaced {
     "The set list differs from the last cue sheet, and c couldn't write a new one."
   } else {
     "Cue sheet out of date. Press c to write it again."
