@@ -7,24 +7,31 @@ import ./refusal { Refusal }
 
 pub data Unusable { reason: Text }
 
-// What this run knows about the file.
+// What one read of the file found.
+pub data Loaded { plan: Frozen<Plan>, bytes: List<u8> }
+
+// What this run knows about the file. If it holds neither the `durable` bytes nor any `doubtful`
+// ones, another program has changed it. A save that succeeds makes its plan `saved` and its bytes
+// `durable`, and leaves nothing `doubtful`.
 pub type GigFile {
-  // The plan that the file has, or none if that's in doubt, as it is after a failed save.
+  // The plan that needs no save, or none if the next save has to write, as after one that failed.
   saved: Frozen<Plan>?,
-  // What the file may hold if nobody else has changed it.
-  expected: List<List<u8>>,
-  // What was loaded or last saved, unless a failed save may since have written that afresh.
-  synced: List<u8>? = none,
+  // The bytes that were loaded or last saved, which would outlast a power cut. There are none for a
+  // new gig, or once a failed save may have written the same bytes afresh.
+  durable: List<u8>? = none,
+  // What failed saves have tried to write since. A save can fail after its file is in place, so the
+  // file may hold any of these, but a power cut could still undo that.
+  doubtful: List<List<u8>> = [],
 }
 
 // Returns none if there's no such file.
-pub fn load(path: Path) -> (Frozen<Plan>, GigFile)? {
-  contents = io.read(path) catch e {
+pub fn load(path: Path) -> Loaded? {
+  bytes = io.read(path) catch e {
     if e.reason is :missing { return none }
     fail Unusable { reason: "{e}" }
   }
 
-  plan = Frozen.of(Plan.of(Gig.from_json(contents))) catch e {
+  plan = Frozen.of(Plan.of(Gig.from_json(bytes))) catch e {
     fail Unusable {
       reason: match e {
         json.Error(problem) => "{problem}"
@@ -33,13 +40,17 @@ pub fn load(path: Path) -> (Frozen<Plan>, GigFile)? {
     }
   }
 
-  (plan, GigFile { saved: plan, expected: [contents], synced: contents })
+  Loaded { plan, bytes }
+}
+
+pub fn GigFile.of(take loaded: Loaded) -> GigFile {
+  GigFile { saved: loaded.plan, durable: loaded.bytes }
 }
 
 // A new gig, whose file isn't made until it's needed.
 pub fn blank() -> (Frozen<Plan>, GigFile) {
   plan = Frozen.of(Plan.empty())
-  (plan, GigFile { saved: plan, expected: [] })
+  (plan, GigFile { saved: plan })
 }
 
 pub fn GigFile.has(self, plan: Frozen<Plan>) -> Bool {
@@ -49,8 +60,8 @@ pub fn GigFile.has(self, plan: Frozen<Plan>) -> Bool {
 // Has the next save write the file, even if the gig hasn't changed.
 pub fn GigFile.forget_save(edit self) { @saved = none }
 
-// Counts the plan as saved just if the file holds its gig now, whatever became of the last save or
-// of the file since. If it can't be read, the next save will say why.
+// Reads the file again, and counts the plan as saved just if its gig is there and a failed save
+// can't have put it there. If the file can't be read, the next save will say why.
 pub fn GigFile.recheck(edit self, path: Path, plan: Frozen<Plan>) {
   // Reading a pipe that has taken its place would wait forever.
   loaded = {
@@ -60,11 +71,12 @@ pub fn GigFile.recheck(edit self, path: Path, plan: Frozen<Plan>) {
   }
 
   @saved = none
-  (found, GigFile { synced: bytes, .. }) = loaded else return
+  found = loaded else return
 
-  // A save can fail after its file is in place, and a power cut could still undo that one.
-  may_be_unsynced = bytes == plan.gig.to_json().into_bytes() and bytes != @synced
-  if found.gig == plan.gig and not may_be_unsynced { @saved = plan }
+  // A save writes just these bytes, so the same gig in another layout didn't come from one.
+  may_be_from_failed_save =
+    found.bytes == plan.gig.to_json().into_bytes() and found.bytes != @durable
+  if found.plan.gig == plan.gig and not may_be_from_failed_save { @saved = plan }
 }
 
 // Saves the plan if the file doesn't have it yet. It won't overwrite another program's changes.
@@ -74,22 +86,25 @@ pub fn GigFile.save(edit self, path: Path, plan: Frozen<Plan>) {
   claim if succeeds and not (old self).has(plan) { io.update returned _ }
 
   if @has(plan) { return }
-  contents = plan.gig.to_json().into_bytes()
+  bytes = plan.gig.to_json().into_bytes()
   @saved = none
-  @expected.push_unique(contents)
+  @doubtful.push_unique(bytes)
   io.update(path, wait: 1s, found => {
-    if found is some(bytes) and not @expected.any(ours => ours == bytes) {
+    if found is some(there) and not @is_expected(there) {
       fail Unusable { reason: "another program has changed the file" }
     }
 
-    // A file that has these bytes already isn't replaced.
-    if @synced == contents and found != contents { @synced = none }
-    copy contents
+    // The same bytes are about to be written afresh, unless the file has them already.
+    if @durable == bytes and found != bytes { @durable = none }
+    copy bytes
   }) catch io.Error(e) {
     fail Unusable { reason: "{e}" }
   }
 
-  @saved = plan
-  @expected = [contents]
-  @synced = contents
+  (@saved, @durable, @doubtful) = (plan, bytes, [])
+}
+
+// Whether the file could hold these bytes without another program having changed it.
+fn GigFile.is_expected(self, bytes: [u8]) -> Bool {
+  @durable == bytes or @doubtful.any(tried => tried == bytes)
 }

@@ -111,7 +111,7 @@ fn save_at_exit(path: Path, edit state: State, exit_code: u8) -> u8 {
     (result == 1 and Console.print called)
       or io.update returned _
       or any gig_file.load(from) returned loaded {
-        from == path and loaded is some((found, _)) and found.gig == state.app.plan.gig
+        from == path and loaded is some(found) and found.plan.gig == state.app.plan.gig
       }
   }
 
@@ -142,11 +142,11 @@ fn main() -> u8 {
   path = options.file.path()
   loaded = gig_file.load(path) catch e { return complain("can't read the gig: {e.reason}") }
   if options.print {
-    (plan, _) = loaded else return complain("there's no such file")
-    return print_cue_sheet(plan.value)
+    found = loaded else return complain("there's no such file")
+    return print_cue_sheet(found.plan.value)
   }
 
-  (plan, file) = loaded else gig_file.blank()
+  (plan, file) = loaded.map(found => (found.plan, GigFile.of(found))) else gig_file.blank()
   cues: Path = if options.cues is some(named) { named.path() } else { "cue-sheet.txt" }
   edit_gig(Paths { gig: path, cues }, plan, file)
 }

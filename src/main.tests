@@ -52,7 +52,7 @@ test "--print says what's wrong with the file" {
   expect main() == 1 and Log.lines.any(line => line.contains("needs the song Waltz"))
 }
 
-fn saved_row_count() -> Size? { (try gig_file.load("gig.json")).0.gig.lineup.rows.size }
+fn saved_row_count() -> Size? { (try gig_file.load("gig.json")).plan.gig.lineup.rows.size }
 
 test "changes are saved, however the program ends" {
   run_as_written()

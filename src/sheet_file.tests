@@ -66,7 +66,7 @@ fn expect_gig_and_no_sheet(sheet: Str, keys: Str) {
   expect shows(app, "gig's own file") == keys.ends_with("c")
   app.type_text("q")
   expect app.wait_for_exit(5s) == 0 and not app.terminal_output().contains("ready")
-  expect gig_file.load("gig.json")?.0.gig.lineup.rows.size == 2
+  expect gig_file.load("gig.json")?.plan.gig.lineup.rows.size == 2
 }
 
 test "the cue sheet doesn't take the place of a gig that hasn't been saved yet" with scenarios {
