@@ -3,7 +3,8 @@ import unicode
 import ./costs { Cost, max_cost }
 import ./jolts { TempoLimit, max_tempo_limit }
 import ./music { Key, Meter, Range, max_tempo }
-import ./songbook { Name, Singer, Singing, Song, Songbook, are_alike, is_same_name }
+import ./names
+import ./songbook { Name, Singer, Singing, Song, Songbook }
 
 pub table Field | label: Str | hint: Str {
   singer_name   | "Name"     | ""
@@ -129,8 +130,8 @@ fn Form.read_singing(self, book: Songbook) -> Singing? {
     fail Mistake { field: :singer, reason: "is needed, or else leave the melody blank too" }
   }
 
-  singer = book.singers.first_where(listed => is_same_name(listed.name, name))
-    else book.singers.first_where(listed => are_alike(listed.name, name))
+  singer = book.singers.first_where(listed => names.is_same_name(listed.name, name))
+    else book.singers.first_where(listed => names.are_alike(listed.name, name))
     else fail Mistake { field: :singer, reason: "isn't on the Singers page" }
   Singing { singer: singer.name, melody: @parsed<Range>(:melody) }
 }

@@ -6,7 +6,8 @@ import ./lineup {
   Lineup, Request, Row, carries_requests, changes_only_guests, redirected, retitled,
   retitled_request, times_placed,
 }
-import ./songbook { Name, Song, Songbook, are_alike }
+import ./names
+import ./songbook { Name, Song, Songbook }
 
 pub data Gig {
   songbook: Songbook = Songbook {},
@@ -79,7 +80,7 @@ pub spec fn adds_one_song(earlier: [Row], later: [Row], at: Size) -> Bool {
 // allow(slow-guard): respelling the request goes through the same rows anyway.
 pub fn Gig.answer(edit self, index: Size, title: Name, at: Size, is_new: Bool) {
   require index < @lineup.waiting.size
-  require are_alike(@lineup.waiting[index].song, title)
+  require names.are_alike(@lineup.waiting[index].song, title)
 
   // Or else respelling the request would turn a song of the set list into another.
   require @lineup.waiting[index].song == title or not @lineup.has_song(@lineup.waiting[index].song)

@@ -3,6 +3,7 @@ import unicode
 import extra/term_ui as ui
 import ./app { App, Picker }
 import ./form
+import ./search
 import ./songbook { Name, Song, Songbook }
 import ./widgets { muted }
 
@@ -31,7 +32,7 @@ pub fn show(edit state: App) {
 fn search_box(book: Songbook, edit picker: Picker) -> Name? {
   is_entered = ui.text_input("title", edit picker.typed, placeholder: "type part of its title")
   if ui.has_changed("typed", picker.typed) { picker.selected = 0 }
-  found = book.search(picker.typed)
+  found = search.find(book, picker.typed)
 
   // A guest may ask for anything, so the last choice is just what was typed.
   is_unknown = picker.purpose is :request and book.song_like(picker.typed) is none

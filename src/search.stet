@@ -1,46 +1,56 @@
-// How well a title fits what's typed into a search.
+// Which titles a search lists, and in what order. Nothing here makes two titles the same: that's in
+// names.stet.
 import unicode
+import ./names
+import ./songbook { Songbook }
+
+// The positions of the songs whose titles have this text, with the best fits first.
+pub fn find(book: Songbook, typed: Str) -> List<Size> {
+  if typed.is_blank() { return List.filled_by(book.songs.size, at => at) }
+  wanted = Spelling.of(typed)
+  var groups = Fit.all.map(_ => List<Size>())
+  for at, song in book.songs {
+    if fit(Spelling.of(song.title), wanted) is some(found) { groups[Int(found)].push(at) }
+  }
+
+  groups[Int(Fit.whole)].sort_by(at => Mismatch.between(book.songs[at].title, typed))
+  groups.flat_map(group => copy group)
+}
 
 // From best to worst: what's typed is the whole title, or begins it, or begins one of its words, or
 // is somewhere inside it.
-pub type Fit = whole | beginning | word | inside
+type Fit = whole | beginning | word | inside
 
 // A character that's optional may be left out, as the j may that spells Đ as dj.
 data Letter { char: Char, is_optional: Bool = false }
 
 // Text as a search sees it: in lower case, without accents, and with one space between its words.
 // That space is optional where just punctuation joins them, as in "rock'n'roll".
-pub type Spelling { letters: List<Letter> }
+type Spelling { letters: List<Letter> }
 
-pub fn Spelling.of(text: Str) -> Spelling {
+fn Spelling.of(text: Str) -> Spelling {
   var letters = List<Letter>(), gap: Letter? = none
-  for char in unicode.nfd(unicode.name_key(text)).chars {
+  names.each_plain_char(text, (char, is_added) => {
     if char.is_space() {
       gap = Letter { char: ' ' }
     } else if is_punctuation(char) {
       if gap is none { gap = Letter { char: ' ', is_optional: true } }
-    } else if not is_accent(char) {
+    } else {
       if gap.take() is some(space) and not letters.is_empty() { letters.push(space) }
-      if char == 'đ' {
-        letters.extend([Letter { char: 'd' }, Letter { char: 'j', is_optional: true }])
-      } else {
-        letters.push(Letter { char })
-      }
+      letters.push(Letter { char, is_optional: is_added })
     }
-  }
+  })
 
   Spelling { letters }
 }
 
-pub fn is_accent(char: Char) -> Bool { char is '\u{300}'..='\u{36f}' }
-
 // Signs such as + and ` count as punctuation, but pictures such as ♥ don't.
-pub fn is_punctuation(char: Char) -> Bool {
+fn is_punctuation(char: Char) -> Bool {
   unicode.is_punctuation_or_symbol(char) and unicode.category(char) is not :other_symbol
 }
 
 // Returns none if the title doesn't have what's typed.
-pub fn fit(title: Spelling, typed: Spelling) -> Fit? {
+fn fit(title: Spelling, typed: Spelling) -> Fit? {
   letters = title.letters
 
   // For each place in the title, the best fit of the letters typed so far that ends there.
@@ -67,4 +77,24 @@ pub fn fit(title: Spelling, typed: Spelling) -> Fit? {
 fn better(one: Fit?, other: Fit?) -> Fit? {
   if one is some(first) and other is some(second) and Int(second) < Int(first) { return other }
   one else other
+}
+
+// How a whole title differs from what's typed. This sorts the very title first, then those with its
+// punctuation, and then those with its accents.
+data Mismatch { in_more_than_case: Bool, in_punctuation: Bool, in_accents: Bool }
+
+Mismatch is Ordered
+
+fn Mismatch.between(title: Str, typed: Str) -> Mismatch {
+  Mismatch {
+    in_more_than_case: not names.is_same_name(title, typed),
+    in_punctuation: not names.are_alike(single_spaced(title), single_spaced(typed)),
+    in_accents: not names.is_same_name(run_together(title), run_together(typed)),
+  }
+}
+
+fn single_spaced(name: Str) -> Text { unicode.words(name).join(" ") }
+
+fn run_together(name: Str) -> Text {
+  unicode.split_where(name, char => char.is_space() or is_punctuation(char)).join("")
 }

@@ -2,7 +2,6 @@
 import random { Rng }
 import ./samples { gig_of, kolo, small_songbook }
 import ./screens { Screen, down }
-import ./songbook { Songbook }
 
 // The demo's titles that the dialog lists, from the top.
 fn listed(keys: Str) -> Text {
@@ -50,14 +49,14 @@ test "a title that's typed in full adds that song, and not one that differs by a
 test "songs are found without regard to accents, and an empty search lists them all" {
   var book = small_songbook()
   for title in ["Čačak", "Kolo"] { book.put_song(none, kolo(title, "D", 150)) }
-  expect book.search("djurdj").map(at => book.songs[at].title) == ["Đurđevdan"]
-  expect book.search("ko").map(at => book.songs[at].title) == ["Kolo", "Užičko kolo"]
-  expect book.search("").size == 7 and book.search("waltz").is_empty()
+  expect find(book, "djurdj").map(at => book.songs[at].title) == ["Đurđevdan"]
+  expect find(book, "ko").map(at => book.songs[at].title) == ["Kolo", "Užičko kolo"]
+  expect find(book, "").size == 7 and find(book, "waltz").is_empty()
 }
 
 test "a whole title is found before one that only contains it" {
   book = Songbook { songs: [kolo("Brzo kolo", "D", 150), kolo("Kolo", "D", 150)] }
-  expect book.search("kolo") == [1, 0]
+  expect find(book, "kolo") == [1, 0]
 }
 
 test "a whole title finds its own song first, whatever else the songbook has" (picks: List<u8>) {
@@ -70,15 +69,15 @@ test "a whole title finds its own song first, whatever else the songbook has" (p
 
   for at, song in book.songs {
     for typed in [song.title, unicode.lower(song.title), unicode.nfd(song.title)] {
-      expect book.search(typed).first() == at and book.song_like(typed) == song
-      expect book.search(typed).sorted() == book.search(songbook.plain_spelling(typed)).sorted()
+      expect find(book, typed).first() == at and book.song_like(typed) == song
+      expect find(book, typed).sorted() == find(book, names.plain_spelling(typed)).sorted()
     }
   }
 }
 
 fn first_found(titles: [Str], typed: Str) -> Text {
   book = Songbook { songs: titles.map(title => kolo(title, "D", 150)) }
-  book.songs[book.search(typed)[0]].title
+  book.songs[find(book, typed)[0]].title
 }
 
 test "of several whole titles, the nearest to what's typed comes first" {
@@ -165,12 +164,12 @@ test "a search lists just the titles that fit, group by group" (seed: u64) {
       4,
       group => List.filled_by(titles.size, at => at).filter(at => groups[at] == group),
     )
-    found = book.search(typed.text)
+    found = find(book, typed.text)
     whole = found.first_items(in_group[0].size)
     expect whole.sorted() == in_group[0]
     expect found[whole.size..] == in_group[1] + in_group[2] + in_group[3]
     if titles.any(title => title.text == typed.text) {
-      expect songbook.is_same_name(titles[found[0]].text, typed.text)
+      expect names.is_same_name(titles[found[0]].text, typed.text)
     }
   }
 }

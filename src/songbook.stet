@@ -2,8 +2,8 @@
 import unicode
 import ./jolts { Pulse }
 import ./music { Key, Meter, Range, Tempo }
+import ./names
 import ./refusal { Refusal, blamed_song }
-import ./search { Fit, Spelling }
 
 pub type Name = Text where not it.is_blank(), "can't be blank"
 
@@ -52,9 +52,9 @@ pub fn Songbook.song(self, title: Str) -> Song? {
 // The song with this title in any case, or else one whose title differs in accents too.
 pub fn Songbook.song_like(self, title: Str) -> Song? {
   claim if result is some(found) {
-    @songs.has(found) and are_alike(found.title, title)
+    @songs.has(found) and names.are_alike(found.title, title)
   } else {
-    every song in @songs { not are_alike(song.title, title) }
+    every song in @songs { not names.are_alike(song.title, title) }
   }
 
   // A song that only looks like it is never taken in place of the very one.
@@ -65,9 +65,9 @@ pub fn Songbook.song_like(self, title: Str) -> Song? {
   }
 
   if @song(title) is some(exact) { return exact }
-  wanted = plain_spelling(title)
-  alike = @songs.filter(song => plain_spelling(song.title) == wanted)
-  alike.first_where(song => is_same_name(song.title, title)) else alike.first()
+  wanted = names.plain_spelling(title)
+  alike = @songs.filter(song => names.plain_spelling(song.title) == wanted)
+  alike.first_where(song => names.is_same_name(song.title, title)) else alike.first()
 }
 
 // Each name means one singer or song, whatever its case, and every song's singer is listed.
@@ -140,54 +140,5 @@ pub fn Songbook.put_singer(edit self, replacing: Size?, singer: Singer) {
 // Adds a song, or replaces the one at a position. The songs are kept in order of title.
 pub fn Songbook.put_song(edit self, replacing: Size?, song: Song) {
   if replacing is some(at) { @songs[at] = song } else { @songs.push(song) }
-  @songs.sort_by(listed => plain_spelling(listed.title))
-}
-
-// The positions of the songs whose titles have this text, with the best fits first.
-pub fn Songbook.search(self, typed: Str) -> List<Size> {
-  if typed.is_blank() { return List.filled_by(@songs.size, at => at) }
-  wanted = Spelling.of(typed)
-  var groups = Fit.all.map(_ => List<Size>())
-  for at, song in @songs {
-    if search.fit(Spelling.of(song.title), wanted) is some(fit) { groups[Int(fit)].push(at) }
-  }
-
-  groups[Int(Fit.whole)].sort_by(at => differences(@songs[at].title, typed))
-  groups.flat_map(group => copy group)
-}
-
-// Sorts the very title that was typed first, then those with its punctuation, and then those with
-// its accents.
-fn differences(title: Str, typed: Str) -> (Bool, Bool, Bool) {
-  (
-    not is_same_name(title, typed),
-    not are_alike(single_spaced(title), single_spaced(typed)),
-    not is_same_name(run_together(title), run_together(typed)),
-  )
-}
-
-fn single_spaced(name: Str) -> Text { unicode.words(name).join(" ") }
-
-fn run_together(name: Str) -> Text {
-  unicode.split_where(name, char => char.is_space() or search.is_punctuation(char)).join("")
-}
-
-// The names differ in nothing but case.
-pub fn is_same_name(one: Str, other: Str) -> Bool {
-  unicode.name_key(one) == unicode.name_key(other)
-}
-
-// The names differ in nothing but case and accents.
-pub fn are_alike(one: Str, other: Str) -> Bool { plain_spelling(one) == plain_spelling(other) }
-
-// A name as it would be typed in a hurry, in lower case and without accents.
-pub fn plain_spelling(name: Str) -> Text { without_accents(unicode.name_key(name)) }
-
-fn without_accents(name: Str) -> Text {
-  var plain = ""
-  for char in unicode.nfd(name).chars {
-    if char == 'đ' { plain.add("dj") } else if not search.is_accent(char) { plain.push_char(char) }
-  }
-
-  plain
+  @songs.sort_by(listed => names.plain_spelling(listed.title))
 }
