@@ -152,7 +152,7 @@ pub spec fn suits_the_same_keys(one: Song, other: Song) -> Bool {
 }
 
 // The limits on a song's key, if it's played by itself.
-pub fn part_for(book: Songbook, song: Song, pin: Key?) -> Part {
+fn part_for(book: Songbook, song: Song, pin: Key?) -> Part {
   claim if succeeds { is_part(book, song, pin, result) }
   claim succeeds == has_singer_of(book, song)
 
@@ -278,11 +278,13 @@ pub fn Cue.sung_range(self) -> Range? {
   Range { low: melody.low + @shift, high: melody.high + @shift }
 }
 
-// The keys that the singer could manage now, whatever the song is pinned to or was started in.
-pub fn Plan.keys_in_range(self, song: Song) -> List<Key> {
-  part = part_for(@gig.songbook, song, none) catch _ { panic("a plan's songs have their singers") }
-  part.allowed_keys()
+// The limits on the key of a song of the songbook, if it's neither pinned nor started.
+pub fn Plan.limits_of(self, song: Song) -> Part {
+  part_for(@gig.songbook, song, none) catch _ { panic("a plan's songs have their singers") }
 }
+
+// The keys that the singer could manage now, whatever the song is pinned to or was started in.
+pub fn Plan.keys_in_range(self, song: Song) -> List<Key> { @limits_of(song).allowed_keys() }
 
 // The position in `cues` of the song at a row, or none if that row isn't a song.
 pub fn Plan.cue_index(self, row: Size) -> Size? {

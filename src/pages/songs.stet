@@ -2,8 +2,8 @@
 import extra/term_ui as ui
 import /src/app { App }
 import /src/form
-import /src/plan
-import /src/songbook { Song, Songbook }
+import /src/plan { Plan }
+import /src/songbook { Song }
 import /src/widgets { alarm }
 import /src/wording
 
@@ -18,8 +18,8 @@ table Column | title: Str | width: ui.Length | align: ui.Align {
 
 pub fn show(edit state: App) {
   if ui.is_pressed(:char('a'), help: "add") { state.form = form.for_song(none, none) }
-  current = copy state.plan
-  book = current.gig.songbook
+  plan = copy state.plan
+  book = plan.gig.songbook
   if book.songs.is_empty() {
     return widgets.empty_page("No songs yet. Press a to add one.")
   }
@@ -33,7 +33,7 @@ pub fn show(edit state: App) {
   at = widgets.move_by_letters(selected, book.songs.size)
   state.song = at
   ui.separator()
-  details(book, book.songs[at])
+  details(plan.value, book.songs[at])
   if widgets.is_edit_pressed() { state.form = form.for_song(at, book.songs[at]) }
   if ui.is_pressed(:char('d'), help: "delete") {
     _ = state.change(gig => { gig.songbook.songs.remove(at) })
@@ -51,10 +51,9 @@ fn cell(song: Song, column: Column) -> Text {
   }
 }
 
-fn details(book: Songbook, song: Song) {
+fn details(plan: Plan, song: Song) {
   singing = song.singing else return ui.label("Instrumental, so any key will do.")
-  part = plan.part_for(book, song, none) catch _ { panic("a plan's songs have their singers") }
-  keys = part.allowed_keys()
+  keys = plan.keys_in_range(song)
   if keys.is_empty() {
     ui.label("Too wide for {singing.singer} in any key, so it can't be played.", style: alarm)
   } else {
