@@ -69,9 +69,9 @@
   songbook's spelling when one is slotted in.
 - Enter and `b` go by the selected row, or by the playing song if the selection is above it. If that
   row has the song and can take a request, both put the request there, so several guests can share a
-  row. Otherwise Enter adds the song just below that row, and `b` shares a row as rule 8 asks, taking
-  the first. With none to share, `b` adds the song at the smoothest place further down the same
-  outermost medley, or where Enter would if that place isn't in a medley.
+  row. Otherwise Enter adds the song just below that row, and `b` shares a row as rule 8 asks,
+  taking the first. With none to share, `b` adds the song at the smoothest place further down the
+  same outermost medley, or where Enter would if that place isn't in a medley.
 - The smoothest place has the fewest jolts, then the lowest cost, and then is soonest. Between the
   same two songs, it stays out of an inner medley.
 - Page 4 says beforehand what Enter and `b` will do. It numbers the song's latest played row, its
