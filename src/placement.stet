@@ -5,7 +5,7 @@ import ./plan { Plan }
 import ./smoothest
 import ./songbook { Song }
 
-// What `b` does with the request. Enter adds the song below the anchor, unless it's the first case.
+// What `b` does with the request. Enter shares only the anchor, and otherwise adds the song below.
 pub type Route =
   | share_anchor            // The anchor has the song, and takes the request.
   | share_other(row: Size)  // Another row in the rest of the medley does.

@@ -56,6 +56,8 @@ pub proof fn kept_songs_are_left_alone(earlier: Plan, later: Plan, count: Size) 
       and sung_notes(later.cues[at]) == sung_notes(earlier.cues[at])
   } by {
     leaves_started_songs_alone(earlier, at)
+
+    // The later plan holds the song to the same start.
     leaves_started_songs_alone(later, at)
   }
 }
